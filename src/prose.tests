@@ -1,0 +1,34 @@
+fn word_texts(text: Str) -> List<Text> { words(text).map(word => copy text[word.start..word.end]) }
+
+fn sentence_texts(text: Str) -> List<Text> {
+  sentences(text).map(sentence => copy text[sentence.bytes.start..sentence.bytes.end])
+}
+
+test "a word keeps its marks and inner apostrophes, and ends at a hyphen" {
+  expect word_texts("“Ko\u{304}rero ā-iwi,” 'te w'enua' 1863")
+    == ["Ko\u{304}rero", "ā", "iwi", "te", "w'enua", "1863"]
+  expect is_one_word("nga\u{304}") and not is_one_word(each("", "te reo", "reo.", "ā-iwi"))
+}
+
+test "a sentence ends at a stop or a blank line, and keeps its quotes" {
+  expect sentence_texts("“Ae.” “Kāo!” He aha?\nTE RETA\r\n\r\nE hoa,\ntēnā koe")
+    == ["“Ae.” ", "“Kāo!” ", "He aha?\n", "TE RETA\r\n\r\n", "E hoa,\ntēnā koe"]
+}
+
+test "initials and decimal points don't end a sentence" {
+  expect sentence_texts("Nā H. M. Kara te 2.5 eka. Ae") == ["Nā H. M. Kara te 2.5 eka. ", "Ae"]
+}
+
+const pieces = ["a", "Ā", "\u{304}", " ", "\u{a0}", ".", "!", "\n", "’", "-", "“", "7"]
+
+test "the sentences add up to the text, and each has the same words when it's read alone" (
+  choices: List<u8>,
+  tail: Text,
+) {
+  text = choices.map(choice => pieces[choice % pieces.size]).join("") + tail
+  expect sentence_texts(text).join("") == if words(text).is_empty() { "" } else { text }
+  for sentence in sentences(text) {
+    expect word_texts(text[sentence.bytes.start..sentence.bytes.end])
+      == sentence.words.map(word => copy text[word.start..word.end])
+  }
+}
