@@ -1,0 +1,43 @@
+// Separates a word's letters from the lengths of its vowels. This is only for comparing words, and
+// the texts are never shown in these forms.
+import unicode
+
+// `position` counts the word's vowels from 0. A short vowel is one beat, ā and aa are two, and the
+// middle of whakaāhua is three.
+pub data LongVowel { position: Int, beats: Int }
+
+pub type Spelling {
+  // The word without what never tells two words apart, such as capitals and Unicode's encodings.
+  pub readonly text: Text,
+  // The word with every vowel short.
+  pub readonly plain: Text,
+  pub readonly long_vowels: List<LongVowel>,
+}
+
+pub fn is_vowel(char: Char) -> Bool { char is 'a' | 'e' | 'i' | 'o' | 'u' }
+
+// The macron, and what printers have used for want of one: diaeresis, circumflex, acute and grave.
+fn is_length_mark(char: Char) -> Bool {
+  char is '\u{304}' | '\u{308}' | '\u{302}' | '\u{301}' | '\u{300}'
+}
+
+pub fn Spelling.of(word: Str) -> Spelling {
+  text = unicode.nfc(unicode.lower(word).replace("\u{ad}", "").replace("’", "'"))
+  var plain = "", vowel_beats = List<Int>(), open_vowel: Char? = none
+  for char in unicode.nfd(text).chars {
+    if open_vowel is some(vowel) and (char == vowel or is_length_mark(char)) {
+      vowel_beats[vowel_beats.size - 1] += 1
+    } else {
+      plain.push_char(char)
+      open_vowel = if is_vowel(char) { char } else { none }
+      if is_vowel(char) { vowel_beats.push(1) }
+    }
+  }
+
+  var long_vowels = List<LongVowel>()
+  for position, beats in vowel_beats {
+    if beats > 1 { long_vowels.push(LongVowel { position, beats }) }
+  }
+
+  Spelling { text, plain, long_vowels }
+}

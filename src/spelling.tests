@@ -1,0 +1,29 @@
+test "capitals, encodings and soft hyphens don't change a spelling" {
+  expect Spelling.of(each("KŌRERO", "ko\u{304}rero", "kō\u{ad}rero")) == Spelling.of("kōrero")
+  expect Spelling.of("w’enua") == Spelling.of("w'enua")
+}
+
+test "it matters which vowel is long, and how long" {
+  expect Spelling.of("kēke").long_vowels == [LongVowel { position: 0, beats: 2 }]
+  expect Spelling.of("kekē").long_vowels == [LongVowel { position: 1, beats: 2 }]
+  expect Spelling.of(each("whakaāhua", "whakaaahua")).long_vowels
+    == [LongVowel { position: 1, beats: 3 }]
+}
+
+test "marked and doubled vowels are equally long, and plain ones are short" (
+  syllables: List<(u8, Bool)>,
+) {
+  mark = each("\u{304}", "\u{308}", "\u{302}")
+  var marked = "", doubled = "", plain = ""
+  for (choice, is_long) in syllables {
+    vowel = ["a", "e", "i", "o", "u"][choice % 5]
+    plain.add("k{vowel}")
+    marked.add(if is_long { "k{vowel}{mark}" } else { "k{vowel}" })
+    doubled.add(if is_long { "k{vowel}{vowel}" } else { "k{vowel}" })
+  }
+
+  expect Spelling.of(marked).plain == plain and Spelling.of(doubled).plain == plain
+  expect Spelling.of(marked).long_vowels == Spelling.of(doubled).long_vowels
+  expect Spelling.of(marked).long_vowels.size == syllables.count(syllable => syllable.1)
+  expect Spelling.of(plain).long_vowels.is_empty()
+}
