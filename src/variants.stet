@@ -1,0 +1,114 @@
+// The editors' table of spelling variants, and the rule for when two spellings match.
+import csv
+import unicode
+import ./prose
+import ./spelling { Spelling }
+
+// A loose match depends on ignoring vowel length, so it may be a different word.
+pub type Match = exact | loose
+
+pub type Variants {
+  // Each has a headword, and then its other spellings.
+  entries: List<List<Spelling>> = [],
+  // Gives one form to all the ways of writing a long vowel that the table calls the same.
+  vowel_forms: Map<Char, Text> = Map(),
+}
+
+pub fn Variants.empty() -> Variants { Variants {} }
+
+pub data NotAWord { line: Size, cell: Text }
+
+fn is_lone_vowel(word: Spelling) -> Bool {
+  word.plain.char_list() is [char] and spelling.is_vowel(char)
+}
+
+// A row such as "ā,aa,ä" is about that vowel in every word.
+fn vowel_forms(entries: [List<Spelling>]) -> Map<Char, Text> {
+  var ways_by_vowel = Map<(Text, Int), List<Text>>(), forms = Map<Char, Text>()
+  for entry in entries {
+    if not entry.all(word => is_lone_vowel(word) and word.plain == entry[0].plain) { continue }
+    for word in entry {
+      if word.long_vowels is [vowel] {
+        ways_by_vowel.get_or_insert((word.plain, vowel.beats), []).push(word.text)
+      }
+    }
+  }
+
+  for _, ways in ways_by_vowel {
+    // Doubling is preferred, since aā and āa are both doubled to aaa, which can't be undone.
+    form = ways.first_where(way => way.char_count() > 1) else ways[0]
+    for way in ways {
+      if way.char_list() is [char] { forms[char] = form }
+    }
+  }
+
+  forms
+}
+
+// Reads rows of CSV or TSV. Rows that start with the same headword are joined.
+pub fn Variants.parse(text: Str) -> Variants {
+  var reader = csv.reader(text, if text.has('\t') { '\t' } else { ',' })
+  var by_headword = Map<Text, List<Spelling>>()
+  while reader.next() {
+    var row = List<Spelling>()
+    for cell in reader.row {
+      word = unicode.trim(cell)
+      if word.is_empty() { continue }
+      if not prose.is_one_word(word) { fail NotAWord { line: reader.line, cell: word } }
+      row.push(Spelling.of(word))
+    }
+
+    if row.first() is some(headword) { by_headword.get_or_insert(headword.text, []).extend(row) }
+  }
+
+  entries = by_headword.values()
+  Variants { vowel_forms: vowel_forms(entries), entries }
+}
+
+fn Variants.with_common_vowels(self, word: Spelling) -> Text {
+  var text = ""
+  for char in word.text.chars {
+    if @vowel_forms.get(char) is some(form) { text.add(form) } else { text.push_char(char) }
+  }
+
+  text
+}
+
+// A word to look for, with what the table says about it.
+pub type Query {
+  pub readonly word: Spelling,
+  // The spellings that the table calls this very word.
+  vouched: List<Text>,
+  // The plain spellings from each entry that has this word, if vowel length is ignored.
+  listed_plain: List<Text>,
+}
+
+// Entries aren't chained, so two words that share a spelling don't become the same word.
+pub fn Variants.query(self, word: Spelling) -> Query {
+  claim result.word == word
+
+  written = @with_common_vowels(word)
+  var vouched: List<Text> = [written], listed_plain = List<Text>()
+  for entry in @entries {
+    if not entry.any(listed => listed.plain == word.plain) { continue }
+    listed_plain.append(entry.map(listed => listed.plain))
+    forms = entry.map(listed => @with_common_vowels(listed))
+    if forms.has(written) { vouched.append(forms) }
+  }
+
+  Query { word, vouched, listed_plain }
+}
+
+pub fn Variants.compare(self, query: Query, found: Spelling) -> Match? {
+  // Whatever the table says, a word whose vowels differ in length is never an exact match.
+  claim if result == :exact { found.long_vowels == query.word.long_vowels }
+  claim if found == query.word { result == :exact }
+
+  // No way of writing the vowels' lengths hides a word.
+  claim if found.plain == query.word.plain { result is not none }
+
+  if found == query.word { return :exact }
+  if found.plain != query.word.plain and not query.listed_plain.has(found.plain) { return none }
+  has_same_lengths = found.long_vowels == query.word.long_vowels
+  if has_same_lengths and query.vouched.has(@with_common_vowels(found)) { :exact } else { :loose }
+}

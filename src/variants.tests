@@ -1,0 +1,52 @@
+fn compared(rows: Str, wanted: Str, found: Str) -> Match? {
+  variants = Variants.parse(rows)
+  variants.compare(variants.query(Spelling.of(wanted)), Spelling.of(found))
+}
+
+test "with no table, only the same spelling is exact" {
+  expect compared("", "kēkē", "KĒKĒ") == :exact
+  expect compared("", "kēkē", each("keke", "kekē", "keekee", "këkë")) == :loose
+  expect compared("", "kēkē", "kākā") is none
+}
+
+test "a row makes its spellings exact, from any of them" {
+  expect compared("kēkē,keekee", "kēkē", "keekee") == :exact
+  expect compared("\u{feff}whenua\t wenua\t\r\n\r\nwhenua\thenua", "henua", "wenua") == :exact
+}
+
+test "a row for a vowel applies to every word" {
+  rows = each("ā,aa,ä,a", "ā,ä\nā,aa")
+  expect compared(rows, "kākā", each("kaakaa", "käkä", "kaakā")) == :exact
+  expect compared(rows, "whakaāhua", "whakaaahua") == :exact
+  expect compared(rows, "kākā", each("kaka", "kâkâ")) == :loose
+  expect compared(rows, "kēkē", "keekee") == :loose
+}
+
+test "a listed spelling with other vowel lengths stays loose" {
+  expect compared("kēkē,keke", "kēkē", "keke") == :loose
+  expect compared("whānau,wanau", "whānau", "wanau") == :loose
+}
+
+test "rows for vowels and rows for words combine" {
+  rows = "ā,aa\nwhānau,wānau"
+  expect compared(rows, "whaanau", "waanau") == :exact
+  expect compared(rows, "whānau", "wanau") == :loose
+  expect compared(rows, "whanau", "wanau") == :loose
+}
+
+test "two words that share a spelling don't match each other" {
+  expect compared("whai,wai\nvai,wai", "whai", "vai") is none
+}
+
+test "a cell that isn't one word is refused" {
+  expect Variants.parse("ā,aa\nkōrero,te reo") fails NotAWord { line: 2, cell: "te reo" }
+}
+
+const some_words = ["ā", "aa", "ä", "a", "kā", "kaa", "kä", "ka", "ngā", "nga", "ngaa"]
+
+fn some_word(choice: u8) -> Str { some_words[choice % some_words.size] }
+
+test "two words match the same way, whichever is looked up" (pairs: List<(u8, u8)>, a: u8, b: u8) {
+  rows = pairs.map(pair => "{some_word(pair.0)},{some_word(pair.1)}").join("\n")
+  expect compared(rows, some_word(a), some_word(b)) == compared(rows, some_word(b), some_word(a))
+}
