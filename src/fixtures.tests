@@ -11,3 +11,22 @@ pub fn corpus_of(texts: [(Str, Str, Str)]) -> Corpus {
 
   Corpus(documents)
 }
+
+// The makings of a generated text. It has so few different words that passages often repeat.
+pub data Draft { year: u8, writer: u8, words: Words }
+pub type Words = List<u8> where 1 <= it.size <= 30
+pub type Drafts = List<Draft> where 1 <= it.size <= 8
+
+const vocabulary = ["kā ", "te ", "ka ", "reo. "]
+
+pub fn corpus_of_drafts(drafts: Drafts) -> Corpus {
+  var documents = List<Document>()
+  for draft in drafts {
+    writer = ["", "Mere", "Hone"][draft.writer % 3]
+    body = draft.words.map(word => vocabulary[word % vocabulary.size])
+    header = "date: {1850 + Int(draft.year) % 8 * 5}\nwriter: {writer}"
+    documents.push(Document.parse("draft", "{header}\n\n{body.join("")}"))
+  }
+
+  Corpus(documents)
+}

@@ -65,6 +65,25 @@ pub fn Variants.parse(text: Str) -> Variants {
   Variants { vowel_forms: vowel_forms(entries), entries }
 }
 
+// Maps the plain form of each listed spelling to that of its headword. Entries that share a
+// spelling share a headword too, which is safe only for comparing whole passages.
+pub fn Variants.plain_headwords(self) -> Map<Text, Text> {
+  var headwords = Map<Text, Text>()
+  for entry in @entries {
+    known = entry.filter_map(word => copy headwords.get(word.plain))
+    headword = known.first() else entry[0].plain
+    if known.any(other => other != headword) {
+      for _, edit other in headwords {
+        if known.has(other) { other = headword }
+      }
+    }
+
+    for word in entry { headwords[word.plain] = headword }
+  }
+
+  headwords
+}
+
 fn Variants.with_common_vowels(self, word: Spelling) -> Text {
   var text = ""
   for char in word.text.chars {

@@ -1,0 +1,105 @@
+// Finds reprinted passages, and decides which printing of each word counts.
+import ./corpus { Corpus }
+import ./spans { Span }
+import ./variants { Variants }
+
+// How many words in a row have to be the same for a passage to be a reprint.
+pub type PassageLength = Int where it >= 2
+
+pub const usual_passage_length = 10
+
+pub type Reprints {
+  // For each position, where that word of that passage was first printed.
+  pub readonly origins: List<Size>,
+  // For each position, one past the closest earlier printing, or 0 if there's none.
+  after_previous: List<Size>,
+}
+  claim @after_previous.size == @origins.size
+  claim every at in 0..@origins.size {
+    is_after_latest(@origins, @origins[at], at, @after_previous[at])
+  }
+
+// Says that `after` is one past the last printing of `origin` before `at`, or 0 if there's none.
+spec fn is_after_latest(origins: [Size], origin: Int, at: Int, after: Int) -> Bool {
+  0 <= after <= at
+    and (after == 0 or origins[after - 1] == origin)
+    and every between in after..at { origins[between] != origin }
+}
+
+fn Reprints.from_origins(take origins: List<Size>) -> Reprints {
+  var after_previous = List<Size>(), after_latest = List<Size>.filled(origins.size, 0)
+  for at, origin in origins {
+    invariant after_previous.size == at
+    invariant every done in 0..at {
+      is_after_latest(origins, origins[done], done, after_previous[done])
+    }
+
+    invariant every each_origin in 0..after_latest.size {
+      is_after_latest(origins, each_origin, at, after_latest[each_origin])
+    }
+
+    after_previous.push(after_latest[origin])
+    after_latest[origin] = at + 1
+  }
+
+  Reprints { origins, after_previous }
+}
+
+// A word counts in its first printing within the view, even if the original is out of view.
+pub fn Reprints.counts(self, position: Size, view: Span) -> Bool {
+  require view.has(position), position < @origins.size
+  claim result == every earlier in view.start..position { @origins[earlier] != @origins[position] }
+
+  @after_previous[position] <= view.start
+}
+
+pub fn Reprints.is_reprint(self, position: Size) -> Bool { @origins[position] != position }
+
+// A union-find forest over positions. Each links to an earlier printing, or else to itself.
+type Printings { links: List<Size> }
+
+fn Printings.first(edit self, position: Size) -> Size {
+  var at = position
+  while @links[at] != at {
+    @links[at] = @links[@links[at]]
+    at = @links[at]
+  }
+
+  at
+}
+
+fn Printings.join(edit self, a: Size, b: Size) {
+  (first_a, first_b) = (@first(a), @first(b))
+  @links[max(first_a, first_b)] = min(first_a, first_b)
+}
+
+// Numbers the words so that they stay equal when a reprint modernizes their spelling.
+fn respelling_keys(texts: Corpus, table: Variants) -> List<Size> {
+  headwords = table.plain_headwords()
+  var numbers = Map<Text, Size>(), keys = List<Size>()
+  for word in texts.spellings {
+    next = numbers.size
+    keys.push(numbers.get_or_insert(headwords.get(word.plain) else word.plain, next))
+  }
+
+  texts.words.map(word => keys[word])
+}
+
+// Wherever `length` words in a row come again, each is another printing of the same word. A text
+// that's shorter than that is a reprint if it's the whole of another.
+pub fn Reprints.find(texts: Corpus, table: Variants, length: PassageLength) -> Reprints {
+  keys = respelling_keys(texts, table)
+  var printings = Printings { links: List.filled_by(keys.size, at => at) }
+  var first_seen = Map<[Size], Size>()
+  for document in 0..texts.documents.size {
+    span = texts.division(:document).span(document)
+    size = min(length, span.size())
+    for start in span.start..=span.end - size {
+      first = first_seen.get_or_insert(keys[start..start + size], start)
+      if first == start { continue }
+      for offset in 0..size { printings.join(first + offset, start + offset) }
+    }
+  }
+
+  Reprints.from_origins(List.filled_by(keys.size, at => printings.first(at)))
+}
