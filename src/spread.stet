@@ -1,0 +1,96 @@
+// Measures how widely a word is used within the view.
+import ./census { Census }
+import ./corpus { Corpus, Level }
+import ./reprints { Reprints }
+import ./search { Hit }
+import ./spans { Span }
+
+pub type Verdict = absent | too_rare | lone_writer | favorite_of(Size) | patchy | widespread
+
+pub data Spread {
+  found: Size,
+  // This and the rest count each reprinted passage once.
+  counted: Size,
+  texts: Size,
+  writers: Size,
+  decades: Size,
+  evenness_percent: Int?,
+  verdict: Verdict,
+}
+
+// How often one writer uses the word, and how many words they have in all.
+data Share { uses: Size, words: Size }
+
+// This is 1 minus Gries's DP: the part of the word's uses that fall where they would if all writers
+// used it at one rate. It's none if there's nothing to compare.
+fn evenness_percent(shares: [Share]) -> Int? {
+  all_uses = shares.sum(share => share.uses)
+  all_words = shares.sum(share => share.words)
+  if all_uses == 0 or shares.count(share => share.words > 0) < 2 { return none }
+
+  overlap = shares.sum(share => min(share.uses * all_words, share.words * all_uses))
+  overlap.mul_div(100, all_uses * all_words, :half_even) else panic("it's at most 100")
+}
+
+const min_uses_to_judge = 5
+const min_writers_if_widespread = 3
+const min_percent_if_even = 50
+
+// A favorite is used at this many times the other writers' rate, or more.
+const favorite_rate_factor = 3
+
+fn verdict(shares: [Share]) -> Verdict {
+  // A word that only one or two writers use is never called widespread, however often they do.
+  claim if result is :widespread { shares.count(share => share.uses > 0) >= 3 }
+  claim if result is :favorite_of(writer) {
+    2 * shares[writer].uses > shares.sum(share => share.uses)
+  }
+
+  all_uses = shares.sum(share => share.uses)
+  if all_uses == 0 { return :absent }
+  if all_uses < min_uses_to_judge { return :too_rare }
+  evenness = evenness_percent(shares) else return :lone_writer
+
+  top_writer = shares.find_max_by(share => share.uses) else panic("someone uses the word")
+  top = shares[top_writer]
+  other_uses = all_uses - top.uses
+  other_words = shares.sum(share => share.words) - top.words
+
+  // The others are allowed one more use, since they may have written too little to need the word.
+  is_far_ahead = top.uses * other_words >= favorite_rate_factor * (other_uses + 1) * top.words
+  if top.uses > other_uses and is_far_ahead { return :favorite_of(top_writer) }
+
+  // A rare word can't reach most writers, so it's also enough that none has over a third of it.
+  is_shared = evenness >= min_percent_if_even or top.uses * 3 <= all_uses
+  has_enough_writers = shares.count(share => share.uses > 0) >= min_writers_if_widespread
+  if is_shared and has_enough_writers { :widespread } else { :patchy }
+}
+
+fn count_parts(texts: Corpus, level: Level, hits: [Hit]) -> Size {
+  hits.chunks_by(hit => texts.division(level).part_at(hit.position)).size
+}
+
+// `hits` are in order, and they and `totals` are those of `view`.
+pub fn Spread.of(
+  texts: Corpus,
+  copies: Reprints,
+  view: Span,
+  totals: Census,
+  hits: [Hit],
+) -> Spread {
+  counted = hits.filter(hit => copies.counts(hit.position, view))
+  var shares = totals.by_writer.map(words => Share { uses: 0, words })
+  for hit in counted {
+    shares[census.first_writer(texts, copies, hit.position)].uses += 1
+  }
+
+  Spread {
+    found: hits.size,
+    counted: counted.size,
+    texts: count_parts(texts, :document, counted),
+    writers: shares.count(share => share.uses > 0),
+    decades: count_parts(texts, :decade, counted),
+    evenness_percent: evenness_percent(shares),
+    verdict: verdict(shares),
+  }
+}
