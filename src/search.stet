@@ -10,6 +10,13 @@ pub data Tally { exact: Size = 0, loose: Size = 0 }
 
 pub fn Tally.total(self) -> Int { @exact + @loose }
 
+pub fn Tally.add(edit self, kind: Match, count: Size) {
+  match kind {
+    :exact => @exact += count
+    :loose => @loose += count
+  }
+}
+
 pub fn Tally.of(hits: [Hit]) -> Tally {
   Tally {
     exact: hits.count(hit => hit.kind is :exact),

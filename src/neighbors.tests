@@ -1,0 +1,38 @@
+import ./fixtures { corpus_of }
+import ./reprints { Reprints }
+import ./variants { Variants }
+
+fn neighbors_in(bodies: [Str], part: Span? = none) -> Text {
+  texts = corpus_of(bodies.map(body => ("1900", "", body)))
+  view = part else texts.whole()
+  found = Search(texts, Variants.empty(), "kā")
+  totals = Census.of(texts, Reprints.find(texts, Variants.empty(), 10), view)
+  ranked(texts, view, totals, found, found.hits_in(view))
+    .map(each => "{each.word} {each.near.exact}+{each.near.loose}")
+    .join(", ")
+}
+
+test "neighbors are the three words on each side" {
+  expect neighbors_in(["g h k m kā n p. r t"]) == "h 1+0, k 1+0, m 1+0, n 1+0, p 1+0, r 1+0"
+}
+
+test "neighbors don't come from the document before or after" {
+  expect neighbors_in(["mua", "kā ahi", "muri", "kā", "waho"]) == "ahi 1+0"
+}
+
+test "neighbors don't come from outside the view" {
+  expect neighbors_in(["mua. kā ahi. muri"], Span { start: 1, end: 3 }) == "ahi 1+0"
+}
+
+test "the neighbors of loose matches are counted apart" {
+  expect neighbors_in(["kā ahi", "ka ahi", "ka haere"]) == "ahi 1+1, haere 0+1"
+}
+
+test "a word isn't its own neighbor, and one between two uses counts once" {
+  expect neighbors_in(["kā ahi kā"]) == "ahi 1+0"
+}
+
+test "a true companion ranks above a particle that's everywhere" {
+  expect neighbors_in(["te ahi kā te", "te ahi kā", "te h te k te m te n te p te r"])
+    == "ahi 2+0, te 3+0"
+}
