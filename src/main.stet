@@ -8,7 +8,10 @@ import system
 import terminal
 import extra/term_ui as ui
 import ./app { App }
+import ./corpus { Corpus }
 import ./load
+import ./reprints
+import ./variants { Variants }
 import ./view
 
 // Shows where a word occurs in a collection of dated texts, and how widely it's used.
@@ -34,7 +37,13 @@ fn run_on_screen(edit app: App) -> ui.Ending {
   ending
 }
 
-fn open(options: Options) -> App { App.new(load.documents(options.folder.path())) }
+fn open(options: Options) -> App {
+  App(
+    Corpus(load.documents(options.folder.path())),
+    Variants.empty(),
+    reprints.usual_passage_length,
+  )
+}
 
 fn main() -> u8 {
   options = cli.read<Options>("kupu") catch e { return cli.report(e) }

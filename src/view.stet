@@ -1,13 +1,16 @@
 // What the screen shows, and what each key does.
 import extra/term_ui as ui
+import extra/tui { Key }
 import ./app { App }
+import ./parts_view
+
+fn is_any_pressed(keys: [Key]) -> Bool { keys.count(key => ui.is_pressed(key)) > 0 }
 
 pub fn show(edit state: App) {
-  state.selected = ui.list("texts", state.documents.value.size, state.selected, index => {
-    text = state.documents.value[index]
-    ui.label("{text.date} {text.title}")
-  })
-
-  if ui.is_pressed(:char('q'), help: "quit") { ui.quit() }
-  ui.key_help()
+  parts_view.show(edit state)
+  if is_any_pressed([:enter, :char('+'), :char('=')]) { state.zoom_in() }
+  if is_any_pressed([:escape, :backspace, :char('-')]) { state.zoom_out() }
+  if ui.is_pressed(:left) { state.step(:earlier) }
+  if ui.is_pressed(:right) { state.step(:later) }
+  if ui.is_pressed(:char('q')) { ui.quit() }
 }

@@ -1,8 +1,16 @@
-import ./document { Document }
+import ./fixtures { corpus_of }
+import ./variants { Variants }
 
-test "the texts are listed by date" {
-  texts = [Document.parse("b", "date: 1900\n\nAe"), Document.parse("a", "date: 1860\n\nAe")]
-  var state = App.new(texts), session = ui.Session.new((40, 10))
-  frame = session.render((edit provider) => with ui.View = edit provider { show(edit state) })
-  expect frame.text().starts_with("1860 a\n1900 b")
+fn screen_after(keys: Str) -> Text {
+  texts = corpus_of([("1900", "Hone", "Kāo."), ("1860", "Mere", "Ae. Tena koe.")])
+  var state = App(texts, Variants.empty(), 10), session = ui.Session.new((80, 24))
+  session.send_keys(keys)
+  session.render((edit provider) => with ui.View = edit provider { show(edit state) }).text()
+}
+
+test "Enter zooms from decades to documents to sentences" {
+  expect screen_after("").contains("1860s") and screen_after("").contains("1900s")
+  expect screen_after("\r").contains("Mere") and not screen_after("\r").contains("Hone")
+  expect screen_after("\r\r").contains("Tena koe.")
+  expect screen_after("\r\r\r").contains("Ae.") and not screen_after("\r\r\r").contains("Tena")
 }

@@ -1,0 +1,123 @@
+// The list of decades, documents or sentences in view, or else the one sentence.
+import extra/term_ui as ui
+import extra/tui { Run, Style }
+import ./app { App }
+import ./corpus
+import ./document { Document }
+import ./look
+import ./prose
+import ./search { Tally }
+import ./spans { Span }
+
+pub fn show(edit state: App) {
+  // The component's name makes each view start with its own scroll position.
+  ui.component("{state.level.name} {state.view().start}", () => {
+    match state.level {
+      :collection | :decade => count_table(edit state)
+      :document => sentence_list(edit state)
+      :sentence => ui.scroll("sentence", () => sentence_page(state))
+    }
+  })
+}
+
+pub fn decade_name(text: Document) -> Text { "{corpus.decade_of(text)}s" }
+
+fn citation(text: Document) -> Text { "{text.date} · {text.writer else "unsigned"} · {text.title}" }
+
+pub fn count_label(count: Int, style: Style, width: ui.Length = :auto) {
+  ui.label(count.with_commas(), if count == 0 { look.muted } else { style }, :right, width)
+}
+
+fn count_table(edit state: App) {
+  parts = state.parts().parts_in(state.view())
+  is_decades = state.level is :collection
+  columns = [
+    ui.TableColumn { title: if is_decades { "Decade" } else { "Text" } },
+    ui.TableColumn { title: "exact", width: :fit, align: :right },
+    ui.TableColumn { title: "loose", width: :fit, align: :right },
+  ]
+  before = state.selected() - parts.start
+  after = ui.table_list("parts", columns, parts.size(), before, (row, column) => {
+    span = state.parts().span(parts.start + row)
+    text = state.texts.document_at(span.start)
+    match column {
+      0 => ui.label(if is_decades { decade_name(text) } else { citation(text) })
+      1 => count_label(Tally.of(state.found.hits_in(span)).exact, look.exact)
+      else => count_label(Tally.of(state.found.hits_in(span)).loose, look.loose)
+    }
+  })
+
+  if after != before { state.select(parts.start + after) }
+}
+
+// Returns the sentence as its file has it, with the matches picked out.
+fn marked_sentence(state: App, sentence: Size) -> List<Run> {
+  text = state.texts.sentence_text(sentence)
+  span = state.texts.division(:sentence).span(sentence)
+  words = prose.words(text)
+  var runs = List<Run>(), done: Size = 0
+  for hit in state.found.hits_in(span) {
+    word = words[hit.position - span.start]
+    style = Style { ..look.of_match(hit.kind), underline: true }
+    runs.push(Run { text: text[done..word.start] })
+    runs.push(Run { text: text[word.start..word.end], style })
+    done = word.end
+  }
+
+  runs.push(Run { text: text[done..] })
+  runs
+}
+
+// A file's line breaks suit its own width, so each stretch of white space becomes one space.
+fn reflowed(runs: [Run]) -> List<Run> {
+  var flowing = List<Run>(), is_after_space = true
+  for run in runs {
+    var text = ""
+    for char in run.text.chars {
+      if not char.is_space() { text.push_char(char) } else if not is_after_space { text.push(' ') }
+      is_after_space = char.is_space()
+    }
+
+    flowing.push(Run { text, style: run.style })
+  }
+
+  flowing
+}
+
+// Returns the documents in which this sentence's reprinted words were first printed.
+fn sources(state: App, span: Span) -> List<Size> {
+  var documents = List<Size>()
+  for at in span.start..span.end {
+    if state.copies.is_reprint(at) {
+      documents.push_unique(state.texts.division(:document).part_at(state.copies.origins[at]))
+    }
+  }
+
+  documents
+}
+
+fn sentence_list(edit state: App) {
+  parts = state.parts().parts_in(state.view())
+  before = state.selected() - parts.start
+  ui.label(citation(state.texts.document_at(state.cursor)), look.heading)
+  after = ui.list("sentences", parts.size(), before, row => {
+    sentence = parts.start + row
+    is_reprinted = not sources(state, state.parts().span(sentence)).is_empty()
+    ui.row(() => {
+      ui.label(if is_reprinted { "↺" } else { "" }, look.muted, width: :fixed(2))
+      ui.styled_text(reflowed(marked_sentence(state, sentence)), width: :fill)
+    })
+  })
+
+  if after != before { state.select(parts.start + after) }
+}
+
+fn sentence_page(state: App) {
+  ui.column(gap: 1, () => {
+    ui.text(citation(state.texts.document_at(state.cursor)), look.heading)
+    ui.styled_text(reflowed(marked_sentence(state, state.selected())))
+    for source in sources(state, state.view()) {
+      ui.text("↺ Has words first printed in {citation(state.texts.documents[source])}", look.muted)
+    }
+  })
+}
