@@ -1,6 +1,8 @@
 // Reads the editors' files.
+import csv
 import io
 import ./document { Document }
+import ./variants { Variants }
 
 // Has a line for each fault, so that the editors can mend them all at once.
 pub data LoadError { problems: List<Text> }
@@ -35,4 +37,17 @@ pub fn documents(folder: Path) -> List<Document> {
   }
 
   loaded
+}
+
+pub fn variant_table(path: Path) -> Variants {
+  Variants.parse(io.read_text(path)) catch e {
+    problem: Text = match e {
+      io.Error(reason) => "{reason}"
+      csv.ParseError(reason) => "{path.display()}: {reason}"
+      variants.NotAWord(fault) =>
+        "{path.display()}: \"{fault.cell}\" isn't one word, on line {fault.line}"
+    }
+
+    fail LoadError { problems: [problem] }
+  }
 }

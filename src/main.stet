@@ -1,4 +1,4 @@
-// kupu FOLDER
+// kupu FOLDER [WORD] [--variants FILE] [--reprint-words N]
 //
 // Loads a collection of dated texts, and shows it on the terminal until the user quits.
 import cli
@@ -10,26 +10,34 @@ import extra/term_ui as ui
 import ./app { App }
 import ./corpus { Corpus }
 import ./load
+import ./prose
 import ./reprints
 import ./variants { Variants }
 import ./view
 
 // Shows where a word occurs in a collection of dated texts, and how widely it's used.
 data Options {
-  folder: cli.File,  // the folder of .txt files
+  folder: cli.File,     // the folder of .txt files
+  word: Text?,          // the word to start with
+  variants: cli.File?,  // a CSV table, with a row for each word's spellings
+  // N words in a row make a reprint
+  reprint_words: reprints.PassageLength = reprints.usual_passage_length,
 }
 
-Options is cli.Cli { folder as "FOLDER" }
+Options is cli.Cli { folder as "FOLDER", word as "WORD" }
 
 // How long the program has to finish after a signal such as SIGTERM.
 const time_to_stop = 5s
 
 // Takes over the terminal, runs the view until it ends, and then puts the terminal back.
-fn run_on_screen(edit app: App) -> ui.Ending {
+fn run_on_screen(take state: view.Screen) -> ui.Ending {
   (ending, received) = terminal.full_screen(time_to_stop, screen => with ScreenIo = screen.io() {
-    ui.run(edit app, (edit draft, edit provider) => with ui.View = edit provider {
-      view.show(edit draft)
-    })
+    // The mouse is left to the terminal, so that editors can select a sentence to quote.
+    ui.run(
+      edit state,
+      ui.Options { uses_alt: false, uses_mouse: false },
+      (edit draft, edit provider) => with ui.View = edit provider { view.show(edit draft) },
+    )
   })
 
   // If a signal stopped the program, it exits by that signal once main has returned.
@@ -38,21 +46,30 @@ fn run_on_screen(edit app: App) -> ui.Ending {
 }
 
 fn open(options: Options) -> App {
-  App(
-    Corpus(load.documents(options.folder.path())),
-    Variants.empty(),
-    reprints.usual_passage_length,
-  )
+  table = if options.variants is some(file) {
+    load.variant_table(file.path())
+  } else {
+    Variants.empty()
+  }
+
+  App(Corpus(load.documents(options.folder.path())), table, options.reprint_words)
 }
 
 fn main() -> u8 {
   options = cli.read<Options>("kupu") catch e { return cli.report(e) }
+  word = options.word.map(
+    typed => prose.typed_word(typed) else fail cli.invalid("kupu", "WORD has to be one word")
+  ) catch e {
+    return cli.report(e)
+  }
+
   var app = open(options) catch e {
     for problem in e.problems { Log.line("kupu: {system.unquoted_line(problem)}") }
     return 1
   }
 
-  ending = run_on_screen(edit app) catch e {
+  if word is some(wanted) { app.look_up(wanted) }
+  ending = run_on_screen(view.Screen(app)) catch e {
     return io.report(1, "kupu: can't use the terminal: {e}")
   }
 

@@ -12,7 +12,7 @@ fn disk_with_texts() -> FakeDisk {
   disk
 }
 
-with Env = FakeEnv { vars: Map(), arguments: ["texts"] },
+with Env = FakeEnv { vars: Map(), arguments: ["texts", "whenua"] },
   Fs, Disk, FileInfo, FileControl = disk_with_texts(),
   Log = FakeLog.new(),
   Signals = FakeSignals.new(),
@@ -61,4 +61,26 @@ test "a folder that's missing or has no texts is refused" {
   (folder, message) = each(("scans", "has no .txt files"), ("nowhere", "no such file"))
   Env.arguments = [folder]
   expect main() == 1 and Log.lines[0].contains(message)
+}
+
+test "the table of variants is used" {
+  run_as_written()
+  Fs.files["table.csv"] = copy "whenua,wenua".bytes
+  Env.arguments = ["texts", "whenua", "--variants", "table.csv"]
+  Stdin.after(1s, "q")
+  expect main() == 0 and Stdout.out.contains("wenua 1")
+}
+
+test "a faulty table is refused, with its line" {
+  run_as_written()
+  (row, fault) = each(("te reo", `"te reo" isn't one word`), (`"reo`, "a quote isn't closed"))
+  Fs.files["table.csv"] = "a,aa\n{row}".into_bytes()
+  Env.arguments = ["texts", "--variants", "table.csv"]
+  expect main() == 1 and Log.lines[0] == "kupu: table.csv: {fault}, on line 2"
+}
+
+test "a phrase is refused as the word" {
+  run_as_written()
+  Env.arguments = ["texts", "te reo"]
+  expect main() == 2
 }

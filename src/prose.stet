@@ -34,6 +34,12 @@ pub fn words(text: Str) -> List<Span> {
 
 pub fn is_one_word(text: Str) -> Bool { words(text) == [Span { start: 0, end: text.size }] }
 
+// Reads the word that a user wants. Not every keyboard has macrons, so an underscore adds one.
+pub fn typed_word(typed: Str) -> Text? {
+  word = unicode.nfc(unicode.trim(typed).replace("_", "\u{304}"))
+  if is_one_word(word) { word } else { none }
+}
+
 fn is_initial(word: Str) -> Bool {
   unicode.grapheme_count(word) == 1 and word.chars.any(char => unicode.is_upper(char))
 }

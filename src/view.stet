@@ -1,16 +1,112 @@
-// What the screen shows, and what each key does.
+// How the screen is laid out, and what each key does.
 import extra/term_ui as ui
-import extra/tui { Key }
-import ./app { App }
+import extra/tui { Key, Run, Style }
+import ./app { App, Direction }
+import ./look
 import ./parts_view
+import ./prose
+
+type Mode = browsing | asking
+
+pub type Screen {
+  state: App,
+  mode: Mode,
+  typed: Text = "",
+  // This is shown until the next key.
+  notice: Text = "",
+}
+
+pub fn Screen.new(take state: App) -> Screen {
+  Screen { mode: if state.word.is_empty() { :asking } else { :browsing }, state }
+}
+
+const warning = Style { color: :red, bold: true }
+const key_hints = "/ word  Enter in  Esc out  ←→ move  n N match  v loose  q quit"
+
+pub fn show(edit screen: Screen) {
+  ui.intercept_keys(_ => {
+    screen.notice.clear()
+    false
+  })
+
+  title_bar(screen.state)
+  spellings_line(screen.state)
+  parts_view.show(edit screen.state)
+  if screen.mode is :browsing and not screen.notice.is_empty() {
+    ui.label(screen.notice, warning)
+  } else {
+    ui.label(key_hints, look.muted)
+  }
+
+  match screen.mode {
+    :browsing => handle_keys(edit screen)
+    :asking => word_dialog(edit screen)
+  }
+}
+
+fn title_bar(state: App) {
+  text = state.texts.document_at(state.cursor)
+  trail: List<Text> = ["All texts", parts_view.decade_name(text), text.title, "sentence"]
+  ui.row(gap: 2, padding: (1, 0), style: Style { reverse: true }, () => {
+    ui.label(state.word, look.heading)
+    ui.label(trail[..Int(state.level) + 1].join(" › "), width: :fill)
+  })
+}
+
+fn spellings_line(state: App) {
+  var runs = List<Run>()
+  for group in state.summary.spellings.chunks_by(each => each.kind) {
+    counts = group.map(each => "{each.text} {each.count.with_commas()}").join(" · ")
+    runs.push(Run { text: "{group[0].kind.name}: ", style: look.muted })
+    runs.push(Run { text: "{counts}   ", style: look.of_match(group[0].kind) })
+  }
+
+  if state.word.is_empty() {
+    ui.label("Press / to look up a word.")
+  } else if state.found.hits.is_empty() {
+    ui.label("“{state.word}” isn't in the collection.")
+  } else if runs.is_empty() {
+    ui.label("“{state.word}” isn't in this view.")
+  } else {
+    ui.styled_text(runs, wraps: false)
+  }
+}
 
 fn is_any_pressed(keys: [Key]) -> Bool { keys.count(key => ui.is_pressed(key)) > 0 }
 
-pub fn show(edit state: App) {
-  parts_view.show(edit state)
-  if is_any_pressed([:enter, :char('+'), :char('=')]) { state.zoom_in() }
-  if is_any_pressed([:escape, :backspace, :char('-')]) { state.zoom_out() }
-  if ui.is_pressed(:left) { state.step(:earlier) }
-  if ui.is_pressed(:right) { state.step(:later) }
+fn handle_keys(edit screen: Screen) {
+  if is_any_pressed([:enter, :char('+'), :char('=')]) { screen.state.zoom_in() }
+  if is_any_pressed([:escape, :backspace, :char('-')]) { screen.state.zoom_out() }
+  if ui.is_pressed(:left) { screen.state.step(:earlier) }
+  if ui.is_pressed(:right) { screen.state.step(:later) }
+  if ui.is_pressed(:char('n')) { screen.jump(:later) }
+  if ui.is_pressed(:char('N')) { screen.jump(:earlier) }
+  if ui.is_pressed(:char('v')) { screen.state.toggle_loose() }
+  if ui.is_pressed(:char('/')) { (screen.mode, screen.typed) = (:asking, "") }
   if ui.is_pressed(:char('q')) { ui.quit() }
+}
+
+fn Screen.jump(edit self, direction: Direction) {
+  if not @state.jump(direction) {
+    @notice =
+      "There's no {direction.name} {if @state.follows_loose { "match" } else { "exact match" }}."
+  }
+}
+
+fn word_dialog(edit screen: Screen) {
+  ui.dialog("look up", "Look up a word", () => {
+    if ui.text_input("word", edit screen.typed) { screen.submit_word() }
+    ui.text("For a macron, you can type _ after the vowel, as in ko_rero.", look.muted)
+    if not screen.notice.is_empty() { ui.text(screen.notice, warning) }
+    if ui.is_pressed(:escape) { screen.mode = :browsing }
+  })
+}
+
+fn Screen.submit_word(edit self) {
+  if prose.typed_word(@typed) is some(word) {
+    @state.look_up(word)
+    @mode = :browsing
+  } else {
+    @notice = "Type one word, with no spaces or hyphens."
+  }
 }

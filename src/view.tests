@@ -1,16 +1,66 @@
 import ./fixtures { corpus_of }
 import ./variants { Variants }
 
-fn screen_after(keys: Str) -> Text {
-  texts = corpus_of([("1900", "Hone", "Kāo."), ("1860", "Mere", "Ae. Tena koe.")])
-  var state = App(texts, Variants.empty(), 10), session = ui.Session.new((80, 24))
-  session.send_keys(keys)
-  session.render((edit provider) => with ui.View = edit provider { show(edit state) }).text()
+fn new_screen() -> Screen {
+  texts = corpus_of([
+    ("1990", "Hone", "Kāo. He kōrero pai. He koorero roa."),
+    ("1860", "Mere", "Ae. Tena te korero pai."),
+    ("1995", "", "Tēnā te kōrero pai."),
+  ])
+  Screen(App(texts, Variants.parse("ō,oo"), 4))
 }
 
-test "Enter zooms from decades to documents to sentences" {
-  expect screen_after("").contains("1860s") and screen_after("").contains("1900s")
-  expect screen_after("\r").contains("Mere") and not screen_after("\r").contains("Hone")
-  expect screen_after("\r\r").contains("Tena koe.")
-  expect screen_after("\r\r\r").contains("Ae.") and not screen_after("\r\r\r").contains("Tena")
+fn screen_after(keys: Str, size: (Int, Int) = (80, 24)) -> Text {
+  var screen = new_screen(), session = ui.Session.new(size)
+  session.send_keys(keys, uses_alt: false)
+  session.render((edit provider) => with ui.View = edit provider { show(edit screen) }).text()
+}
+
+fn after_lookup(keys: Str) -> Text { screen_after("kōrero\r{keys}") }
+
+test "it starts by asking for a word, and counts each spelling that it finds" {
+  expect screen_after("").contains("Look up a word")
+  expect screen_after(each("kōrero\r", " KO_RERO \r"))
+    .contains("exact: kōrero 2 · koorero 1   loose: korero 1")
+}
+
+test "it says why there's nothing to show" {
+  expect screen_after("\x1b").contains("Press / to look up a word.")
+  expect screen_after(each("\r", "te reo\r")).contains("Type one word")
+  expect screen_after("quin\r").contains("“quin” isn't in the collection.")
+  expect after_lookup("\r/roa\r").contains("“roa” isn't in this view.")
+}
+
+test "Enter zooms from decades to documents to sentences, and Esc zooms back" {
+  expect after_lookup("").contains("1860s") and after_lookup("").contains("1990s")
+  expect after_lookup("\r").contains("Mere") and not after_lookup("\r").contains("Hone")
+  expect after_lookup("\r\r").contains("Ae.")
+  expect after_lookup("\r\r\r").contains("Tena te korero pai.")
+  expect after_lookup("\r\r\r").contains("All texts › 1860s › text 2 › sentence")
+  expect not after_lookup("\r\r\r").contains("Ae.")
+  expect after_lookup("\r\r\r\x7f-\x1b") == after_lookup("")
+}
+
+test "the arrows and n move to another decade" {
+  expect after_lookup(each("\x1b[B\r", "\x1b[C\r", "n\r", "\rn")).contains("All texts › 1990s")
+}
+
+test "a jump that finds nothing says so, until the next key" {
+  expect after_lookup("nn").contains("There's no later match.")
+  expect after_lookup("nvN").contains("There's no earlier exact match.")
+  expect not after_lookup("nn\r").contains("There's no")
+}
+
+test "a reprint keeps its own spelling, and names its source" {
+  shown = after_lookup("n\rn\r\r")
+  expect shown.contains("Tēnā te kōrero pai.") and shown.contains("first printed in 1860")
+}
+
+const some_keys = [
+  "\r", "-", "n", "N", "v", "/", "?", "te", "\t", "\x1b[A", "\x1b[B", "\x1b[C", "\x1b[D", "\x1b[F",
+]
+
+test "no keys or screen size cause a panic" (choices: List<u8>, columns: u8, rows: u8) {
+  typed = choices.map(choice => some_keys[choice % some_keys.size]).join("")
+  _ = screen_after("korero\r{typed}", (columns, rows))
 }

@@ -26,7 +26,7 @@ fn main() {
 
   io.make_folders("texts")
   io.save("texts/a.txt", "date: 1863\n\nHe korero.")
-  :started(child) = exec.start("{program} texts", options) else panic("it didn't start")
+  :started(child) = exec.start("{program} texts korero", options) else panic("it didn't start")
   terminal = Exec.stream(child, :input) else panic("it has no terminal")
   var screen = tui.Pane.new(80, 24, 0)
   wait_for(terminal, edit screen, "186")
