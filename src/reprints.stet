@@ -13,6 +13,8 @@ pub type Reprints {
   pub readonly origins: List<Size>,
   // For each position, one past the closest earlier printing, or 0 if there's none.
   after_previous: List<Size>,
+  // The positions that aren't a first printing, in order.
+  reprinted: List<Size>,
 }
   claim @after_previous.size == @origins.size
   claim every at in 0..@origins.size {
@@ -42,7 +44,12 @@ fn Reprints.from_origins(take origins: List<Size>) -> Reprints {
     after_latest[origin] = at + 1
   }
 
-  Reprints { origins, after_previous }
+  var reprinted = List<Size>()
+  for at, origin in origins {
+    if origin != at { reprinted.push(at) }
+  }
+
+  Reprints { origins, after_previous, reprinted }
 }
 
 // A word counts in its first printing within the view, even if the original is out of view.
@@ -54,6 +61,11 @@ pub fn Reprints.counts(self, position: Size, view: Span) -> Bool {
 }
 
 pub fn Reprints.is_reprint(self, position: Size) -> Bool { @origins[position] != position }
+
+pub fn Reprints.reprinted_in(self, span: Span) -> Size {
+  @reprinted.partition_point(at => at < span.end)
+    - @reprinted.partition_point(at => at < span.start)
+}
 
 // A union-find forest over positions. Each links to an earlier printing, or else to itself.
 type Printings { links: List<Size> }

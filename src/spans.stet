@@ -7,6 +7,8 @@ pub fn Span.size(self) -> Size { @end - @start }
 
 pub fn Span.has(self, position: Int) -> Bool { @start <= position < @end }
 
+pub fn Span.overlaps(self, other: Span) -> Bool { @start < other.end and other.start < @end }
+
 // Cuts the positions from 0 into parts that lie end to end, such as documents.
 pub type Division { pub readonly bounds: List<Size> }
   claim @bounds.size > 0 and @bounds[0] == 0

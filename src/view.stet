@@ -5,6 +5,7 @@ import ./app { App, Direction }
 import ./look
 import ./parts_view
 import ./prose
+import ./strip_view
 
 type Mode = browsing | asking
 
@@ -31,7 +32,11 @@ pub fn show(edit screen: Screen) {
 
   title_bar(screen.state)
   spellings_line(screen.state)
-  parts_view.show(edit screen.state)
+  ui.with_size((_, rows) => {
+    strip_view.show(screen.state, lane_rows(rows))
+    parts_view.show(edit screen.state)
+  })
+
   if screen.mode is :browsing and not screen.notice.is_empty() {
     ui.label(screen.notice, warning)
   } else {
@@ -42,6 +47,12 @@ pub fn show(edit screen: Screen) {
     :browsing => handle_keys(edit screen)
     :asking => word_dialog(edit screen)
   }
+}
+
+table lane_rows(rows: Size) -> Size {
+  0..=27  => 1
+  28..=39 => 2
+  else    => 3
 }
 
 fn title_bar(state: App) {
