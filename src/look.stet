@@ -1,4 +1,5 @@
 // The styles that the parts of the screen share. Each difference also shows without color.
+import extra/term_ui as ui
 import extra/tui { Style }
 import ./variants { Match }
 
@@ -10,4 +11,8 @@ pub const heading = Style { bold: true }
 pub table of_match(kind: Match) -> Style {
   :exact => exact
   :loose => loose
+}
+
+pub fn count_label(count: Int, style: Style, width: ui.Length = :auto) {
+  ui.label(count.with_commas(), if count == 0 { muted } else { style }, :right, width)
 }

@@ -24,10 +24,6 @@ pub fn decade_name(text: Document) -> Text { "{corpus.decade_of(text)}s" }
 
 fn citation(text: Document) -> Text { "{text.date} · {text.writer else "unsigned"} · {text.title}" }
 
-pub fn count_label(count: Int, style: Style, width: ui.Length = :auto) {
-  ui.label(count.with_commas(), if count == 0 { look.muted } else { style }, :right, width)
-}
-
 fn count_table(edit state: App) {
   parts = state.parts().parts_in(state.view())
   is_decades = state.level is :collection
@@ -42,8 +38,8 @@ fn count_table(edit state: App) {
     text = state.texts.document_at(span.start)
     match column {
       0 => ui.label(if is_decades { decade_name(text) } else { citation(text) })
-      1 => count_label(Tally.of(state.found.hits_in(span)).exact, look.exact)
-      else => count_label(Tally.of(state.found.hits_in(span)).loose, look.loose)
+      1 => look.count_label(Tally.of(state.found.hits_in(span)).exact, look.exact)
+      else => look.count_label(Tally.of(state.found.hits_in(span)).loose, look.loose)
     }
   })
 

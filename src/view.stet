@@ -3,11 +3,12 @@ import extra/term_ui as ui
 import extra/tui { Key, Run, Style }
 import ./app { App, Direction }
 import ./look
+import ./panel_view
 import ./parts_view
 import ./prose
 import ./strip_view
 
-type Mode = browsing | asking
+type Mode = browsing | asking | helping
 
 pub type Screen {
   state: App,
@@ -22,7 +23,8 @@ pub fn Screen.new(take state: App) -> Screen {
 }
 
 const warning = Style { color: :red, bold: true }
-const key_hints = "/ word  Enter in  Esc out  ←→ move  n N match  v loose  q quit"
+const key_hints = "/ word  Enter in  Esc out  ←→ move  n N match  v loose  ? help  q quit"
+const help_text: Str = embed "help.txt"
 
 pub fn show(edit screen: Screen) {
   ui.intercept_keys(_ => {
@@ -32,9 +34,13 @@ pub fn show(edit screen: Screen) {
 
   title_bar(screen.state)
   spellings_line(screen.state)
-  ui.with_size((_, rows) => {
+  ui.with_size((columns, rows) => {
     strip_view.show(screen.state, lane_rows(rows))
-    parts_view.show(edit screen.state)
+    ui.row(height: :fill, gap: 1, () => {
+      ui.column(width: :fill, () => parts_view.show(edit screen.state))
+      ui.separator()
+      ui.column(width: :fixed(panel_columns(columns)), () => panel_view.show(screen.state))
+    })
   })
 
   if screen.mode is :browsing and not screen.notice.is_empty() {
@@ -46,8 +52,11 @@ pub fn show(edit screen: Screen) {
   match screen.mode {
     :browsing => handle_keys(edit screen)
     :asking => word_dialog(edit screen)
+    :helping => help_dialog(edit screen)
   }
 }
+
+fn panel_columns(columns: Size) -> Size { min(columns * 45 / 100, 44) }
 
 table lane_rows(rows: Size) -> Size {
   0..=27  => 1
@@ -94,6 +103,7 @@ fn handle_keys(edit screen: Screen) {
   if ui.is_pressed(:char('N')) { screen.jump(:earlier) }
   if ui.is_pressed(:char('v')) { screen.state.toggle_loose() }
   if ui.is_pressed(:char('/')) { (screen.mode, screen.typed) = (:asking, "") }
+  if ui.is_pressed(:char('?')) { screen.mode = :helping }
   if ui.is_pressed(:char('q')) { ui.quit() }
 }
 
@@ -120,4 +130,11 @@ fn Screen.submit_word(edit self) {
   } else {
     @notice = "Type one word, with no spaces or hyphens."
   }
+}
+
+fn help_dialog(edit screen: Screen) {
+  ui.dialog("help", "Help (Esc closes it)", width: :fixed(78), () => {
+    ui.text(help_text.trim_end())
+    if is_any_pressed([:escape, :enter, :char('?'), :char('q')]) { screen.mode = :browsing }
+  })
 }

@@ -56,6 +56,44 @@ test "a reprint keeps its own spelling, and names its source" {
   expect shown.contains("Tēnā te kōrero pai.") and shown.contains("first printed in 1860")
 }
 
+// Returns the panel's rows, with single spaces between their cells.
+fn panel_rows(screen: Str) -> List<Text> {
+  screen.lines().filter_map(line => (try line.cut_text("│").1).words().list().join(" "))
+}
+
+test "the panel keeps exact and loose matches apart, and counts a reprint once" {
+  expect panel_rows(after_lookup(""))[..13] == [
+    "In view exact loose both",
+    "found 3 1 4",
+    "without reprints 2 1 3",
+    "texts, of 2 1 1 2",
+    "writers, of 2 1 1 2",
+    "decades, of 2 1 1 2",
+    "evenness 58% 42% 92%",
+    "exact too few uses to judge",
+    "loose too few uses to judge",
+    "both too few uses to judge",
+    "Neighbors exact loose",
+    "he 2 0",
+    "pai 1 1",
+  ]
+}
+
+test "the panel follows the view" {
+  expect panel_rows(after_lookup("\r"))[1] == "found 0 1 1"
+  expect panel_rows(after_lookup("\rn"))[2] == "without reprints 3 0 3"
+}
+
+test "v leaves out the neighbors of loose matches" {
+  expect panel_rows(after_lookup("")).has("ae 0 1")
+  expect panel_rows(after_lookup("v"))[11..] == ["he 2", "kāo 1", "roa 1", "pai 1", ""]
+}
+
+test "the help fits the screen, and closes" {
+  for line in help_text.lines() { expect after_lookup("?").contains(line) }
+  expect after_lookup("?\x1b") == after_lookup("")
+}
+
 const some_keys = [
   "\r", "-", "n", "N", "v", "/", "?", "te", "\t", "\x1b[A", "\x1b[B", "\x1b[C", "\x1b[D", "\x1b[F",
 ]
