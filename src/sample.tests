@@ -1,0 +1,33 @@
+// Checks what README.md says that the sample collection shows.
+import ./app { App }
+import ./corpus { Corpus }
+import ./document { Document }
+import ./reprints
+import ./variants { Variants }
+
+const files = embed "../sample/texts/"
+const table_rows: Str = embed "../sample/variants.csv"
+
+fn looking_for(word: Str) -> App {
+  documents =
+    files.map(((name, bytes)) => Document.parse(name, bytes.utf8() else panic("not UTF-8")))
+  var state = App(Corpus(documents), Variants.parse(table_rows), reprints.usual_passage_length)
+  state.look_up(word)
+  state
+}
+
+test "kōrero is widespread, and one of its uses is printed three times" {
+  both = looking_for("kōrero").summary.both
+  expect both.verdict is :widespread and both.found == 21 and both.counted == 19
+}
+
+test "otirā is one writer's favorite" {
+  state = looking_for("otirā")
+  expect state.summary.both.verdict is :favorite_of(writer)
+    and state.texts.writers[writer] == "Wiremu Tai"
+}
+
+test "kēkē is kept apart from keke" {
+  expect looking_for("kēkē").summary.spellings.map(each => "{each.kind.name} {each.text}")
+    == ["exact keekee", "exact kēkē", "loose keke"]
+}
