@@ -41,9 +41,16 @@ fn count_near(texts: Corpus, view: Span, hits: [Hit]) -> Map<Size, Int> {
 // `near` says how often it stands by an exact match, and by a loose one.
 pub data Neighbor { word: Text, near: Tally }
 
-// Ranks the neighbors of `counted`, which are hits in the view, in order. It uses the Dice
-// coefficient, so that particles such as "te", which are near everything, don't top every list.
-// Words that were seen just once come last, since that may be chance.
+// This is local mutual information. It's near 0 for a particle such as "te", which is no commoner
+// beside the word than anywhere else.
+fn attraction(together: Int, all_near: Int, in_view: Size, all_in_view: Size) -> F64 {
+  // A spelling that only a reprint has isn't in the census, but it's there at least once.
+  expected = F64(all_near) * F64(max(in_view, 1)) / F64(all_in_view)
+  F64(together) * (F64(together) / expected).ln()
+}
+
+// Ranks the neighbors of `counted`, which are hits in the view, in order. Words that were seen just
+// once come last, since that may be chance.
 pub fn ranked(
   texts: Corpus,
   view: Span,
@@ -59,10 +66,10 @@ pub fn ranked(
   }
 
   var entries = tallies.entry_list()
+  all_near = entries.sum(entry => entry.value.total())
   entries.sort_by(entry => {
     together = entry.value.total()
-    dice = F64(2 * together) / F64(counted.size + totals.by_spelling[entry.key])
-    (together == 1, -dice)
+    (together == 1, -attraction(together, all_near, totals.by_spelling[entry.key], totals.words))
   })
 
   entries.map(entry => Neighbor { word: texts.spellings[entry.key].text, near: entry.value })

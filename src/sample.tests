@@ -31,3 +31,7 @@ test "kēkē is kept apart from keke" {
   expect looking_for("kēkē").summary.spellings.map(each => "{each.kind.name} {each.text}")
     == ["exact keekee", "exact kēkē", "loose keke"]
 }
+
+test "particles don't head the neighbors of a common word" {
+  expect looking_for("kōrero").summary.neighbors[0].word == "tawhito"
+}
