@@ -26,6 +26,8 @@ pub type Corpus {
 
 pub fn decade_of(text: Document) -> Int { text.date.year / 10 * 10 }
 
+pub fn decade_name(text: Document) -> Text { "{decade_of(text)}s" }
+
 // Names are spelled as variously as words are, so Hēmi and Hemi are one writer.
 fn number_writers(documents: [Document]) -> (List<Text>, List<Size>) {
   var names: List<Text> = ["(unsigned)"], numbers = List<Size>(), known = Map<Text, Size>()

@@ -8,27 +8,36 @@ import ./look
 import ./prose
 import ./search { Tally }
 import ./spans { Span }
+import ./strip { Scale }
+import ./strip_view
 
 pub fn show(edit state: App) {
   // The component's name makes each view start with its own scroll position.
   ui.component("{state.level.name} {state.view().start}", () => {
     match state.level {
-      :collection | :decade => count_table(edit state)
+      :collection | :decade => ui.with_size((width, _) => count_table(edit state, width))
       :document => sentence_list(edit state)
       :sentence => ui.scroll("sentence", () => sentence_page(state))
     }
   })
 }
 
-pub fn decade_name(text: Document) -> Text { "{corpus.decade_of(text)}s" }
-
 fn citation(text: Document) -> Text { "{text.date} · {text.writer else "unsigned"} · {text.title}" }
 
-fn count_table(edit state: App) {
+// The width that a text's row needs for its citation and counts. Its strip gets half of the rest.
+const text_row_columns = 48
+
+fn count_table(edit state: App, width: Size) {
   parts = state.parts().parts_in(state.view())
   is_decades = state.level is :collection
+  spare_columns = max(width - text_row_columns, 0)
   columns = [
-    ui.TableColumn { title: if is_decades { "Decade" } else { "Text" } },
+    if is_decades {
+      ui.TableColumn { title: "Decade", width: :fit }
+    } else {
+      ui.TableColumn { title: "Text" }
+    },
+    ui.TableColumn { title: "", width: if is_decades { :fill } else { :fixed(spare_columns / 2) } },
     ui.TableColumn { title: "exact", width: :fit, align: :right },
     ui.TableColumn { title: "loose", width: :fit, align: :right },
   ]
@@ -37,13 +46,22 @@ fn count_table(edit state: App) {
     span = state.parts().span(parts.start + row)
     text = state.texts.document_at(span.start)
     match column {
-      0 => ui.label(if is_decades { decade_name(text) } else { citation(text) })
-      1 => look.count_label(Tally.of(state.found.hits_in(span)).exact, look.exact)
+      0 => ui.label(if is_decades { corpus.decade_name(text) } else { citation(text) })
+      1 => row_strip(state, span)
+      2 => look.count_label(Tally.of(state.found.hits_in(span)).exact, look.exact)
       else => look.count_label(Tally.of(state.found.hits_in(span)).loose, look.loose)
     }
   })
 
   if after != before { state.select(parts.start + after) }
+}
+
+fn row_strip(state: App, span: Span) {
+  ui.canvas(height: :fixed(1), (edit frame) => {
+    if frame.columns > 0 {
+      frame.put_frame(0, 0, strip_view.overview(state, Scale { span, columns: frame.columns }))
+    }
+  })
 }
 
 // Returns the sentence as its file has it, with the matches picked out.

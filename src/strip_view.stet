@@ -3,8 +3,8 @@
 import extra/term_ui as ui
 import extra/tui { Frame, Style }
 import ./app { App }
+import ./corpus
 import ./look
-import ./parts_view
 import ./spans { Span }
 import ./strip { Scale }
 
@@ -25,8 +25,10 @@ fn draw(edit frame: Frame, state: App, lane_rows: Size) {
   exact = tallies.map(tally => tally.exact)
   loose = tallies.map(tally => tally.loose)
   tallest = (exact + loose).max() else panic("a scale has columns")
+  lit = if state.level is :collection { none } else { some(state.view()) }
 
-  draw_overview(edit frame, state, Scale { ..scale, span: state.texts.whole() })
+  frame.put(0, 0, "all", look.muted)
+  frame.put_frame(gutter, 0, overview(state, Scale { ..scale, span: state.texts.whole() }, lit))
   frame.put_frame(0, 1, lane("exact", exact, tallest, lane_rows, look.exact))
   frame.put_frame(0, 1 + lane_rows, lane("loose", loose, tallest, lane_rows, look.loose))
   draw_ruler(edit frame, 1 + 2 * lane_rows, state, scale)
@@ -40,13 +42,16 @@ table overview_mark(has_exact: Bool, has_loose: Bool) -> (Str, Style) {
   false | false => ("·", look.muted)
 }
 
-fn draw_overview(edit frame: Frame, state: App, scale: Scale) {
-  frame.put(0, 0, "all", look.muted)
+// Returns a strip of one row, in which the columns that show `lit` are highlighted.
+pub fn overview(state: App, scale: Scale, lit: Span? = none) -> Frame {
+  var frame = Frame((scale.columns, 1))
   for column, tally in scale.tallies(state.found.value) {
     (mark, style) = overview_mark(tally.exact > 0, tally.loose > 0)
-    is_in_view = state.level is not :collection and scale.words_under(column).overlaps(state.view())
-    frame.put(gutter + column, 0, mark, Style { ..style, reverse: is_in_view })
+    is_lit = lit is some(span) and scale.words_under(column).overlaps(span)
+    frame.put(column, 0, mark, Style { ..style, reverse: is_lit })
   }
+
+  frame
 }
 
 fn lane(name: Str, counts: [Size], tallest: Size, rows: Size, style: Style) -> Frame {
@@ -86,7 +91,9 @@ fn draw_ruler(edit frame: Frame, row: Size, state: App, scale: Scale) {
   selection = state.parts().span_at(state.cursor)
   for column in 0..scale.columns {
     under = scale.words_under(column)
-    is_selected = under.overlaps(selection)
+
+    // A column that two parts share goes to the one that starts there.
+    is_selected = selection.has(under.end - 1) or under.has(selection.start)
     starts_part = part_start(state, scale.words_in(column)) is not none
     mark = ruler_mark(starts_part, is_mostly_reprinted(state, under), is_selected)
     frame.put(gutter + column, row, mark, if is_selected { look.heading } else { look.muted })
@@ -96,7 +103,7 @@ fn draw_ruler(edit frame: Frame, row: Size, state: App, scale: Scale) {
 fn part_label(state: App, start: Size) -> Text {
   text = state.texts.document_at(start)
   match state.level {
-    :collection => parts_view.decade_name(text)
+    :collection => corpus.decade_name(text)
     :decade => "{text.date.year}"
     :document | :sentence => {
       first = state.parts().part_at(state.texts.division(:document).span_at(start).start)

@@ -2,6 +2,7 @@
 import extra/term_ui as ui
 import extra/tui { Key, Run, Style }
 import ./app { App, Direction }
+import ./corpus
 import ./look
 import ./panel_view
 import ./parts_view
@@ -66,7 +67,7 @@ table lane_rows(rows: Size) -> Size {
 
 fn title_bar(state: App) {
   text = state.texts.document_at(state.cursor)
-  trail: List<Text> = ["All texts", parts_view.decade_name(text), text.title, "sentence"]
+  trail: List<Text> = ["All texts", corpus.decade_name(text), text.title, "sentence"]
   ui.row(gap: 2, padding: (1, 0), style: Style { reverse: true }, () => {
     ui.label(state.word, look.heading)
     ui.label(trail[..Int(state.level) + 1].join(" › "), width: :fill)

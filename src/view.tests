@@ -41,6 +41,10 @@ test "Enter zooms from decades to documents to sentences, and Esc zooms back" {
   expect after_lookup("\r\r\r\x7f-\x1b") == after_lookup("")
 }
 
+test "each decade's row has a strip of its own" {
+  expect after_lookup("").contains("1860s  ············○········     0     1")
+}
+
 test "the arrows and n move to another decade" {
   expect after_lookup(each("\x1b[B\r", "\x1b[C\r", "n\r", "\rn")).contains("All texts › 1990s")
 }
