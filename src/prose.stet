@@ -10,25 +10,24 @@ fn is_word_part(char: Char) -> Bool {
   is_word_start(char) or unicode.category(char) is :nonspacing_mark
 }
 
-// These belong to a word only between letters: an apostrophe, as in w'enua, and a soft hyphen.
-fn is_joiner(char: Char) -> Bool { char is '\'' | '’' | '\u{ad}' }
+// These don't end a word if they're all that lies between two letters: an apostrophe, as in w'enua,
+// a soft hyphen, and the hyphen with which a printer broke the word at the end of a line.
+fn is_joiner(gap: Str) -> Bool {
+  gap is "'" | "’" | "\u{ad}" | "-\n" | "-\r\n" | "\u{ad}\n" | "\u{ad}\r\n"
+}
 
 pub fn words(text: Str) -> List<Span> {
-  var found = List<Span>(), word: Span? = none
+  var found = List<Span>()
   for (at, char) in unicode.char_indices(text) {
+    if not is_word_part(char) { continue }
     end = at + char.utf8_size()
-    match word {
-      none => if is_word_start(char) { word = Span { start: at, end } }
-      some(open) if is_word_part(char) => word = Span { start: open.start, end }
-      some(open) if is_joiner(char) and at == open.end => {}
-      some(open) => {
-        found.push(open)
-        word = none
-      }
+    if found.last() is some(last) and (last.end == at or is_joiner(text[last.end..at])) {
+      found[found.size - 1].end = end
+    } else if is_word_start(char) {
+      found.push(Span { start: at, end })
     }
   }
 
-  if word is some(last) { found.push(last) }
   found
 }
 

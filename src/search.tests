@@ -11,3 +11,11 @@ test "whole words are found, with exact and loose matches kept apart" {
     == ["kēkē exact 2", "keekee exact 1", "keke loose 1"]
   expect Search(texts, Variants.empty(), each("", "kē")).hits.is_empty()
 }
+
+test "a word that's broken at the end of a line is found whole, and its halves aren't" {
+  line_break = each("-\n", "-\r\n", "\u{ad}\n")
+  body = "He kore{line_break}ro pai."
+  texts = corpus_of([("1860", "", body)])
+  expect Search(texts, Variants.empty(), "korero").hits == [Hit { position: 1, kind: :exact }]
+  expect Search(texts, Variants.empty(), "kore").hits.is_empty()
+}

@@ -21,8 +21,17 @@ fn is_length_mark(char: Char) -> Bool {
   char is '\u{304}' | '\u{308}' | '\u{302}' | '\u{301}' | '\u{300}'
 }
 
+fn without_breaks(word: Str) -> Text {
+  var joined = ""
+  for char in word.chars {
+    if not (char is '-' | '\u{ad}' | '\r' | '\n') { joined.push_char(char) }
+  }
+
+  joined
+}
+
 pub fn Spelling.of(word: Str) -> Spelling {
-  text = unicode.nfc(unicode.lower(word).replace("\u{ad}", "").replace("’", "'"))
+  text = unicode.nfc(unicode.lower(without_breaks(word)).replace("’", "'"))
   var plain = "", vowel_beats = List<Int>(), open_vowel: Char? = none
   for char in unicode.nfd(text).chars {
     if open_vowel is some(vowel) and (char == vowel or is_length_mark(char)) {
