@@ -84,3 +84,11 @@ test "a phrase is refused as the word" {
   Env.arguments = ["texts", "te reo"]
   expect main() == 2
 }
+
+test "--reprint-words sets how long a reprint has to be" {
+  run_as_written()
+  (length, is_reprint) = each(("4", true), ("5", false))
+  Env.arguments = ["texts", "korero", "--reprint-words", length]
+  Stdin.after(1s, "q")
+  expect main() == 0 and Stdout.out.contains("░") == is_reprint
+}

@@ -83,6 +83,16 @@ test "the panel keeps exact and loose matches apart, and counts a reprint once" 
   ]
 }
 
+test "the panel names a favorite's writer, but doesn't take unsigned texts for a person" {
+  (writer, verdict) = each(("Mere", "favorite of Mere"), ("", "mostly in unsigned texts"))
+  texts = corpus_of([("1850", "Hone", "h k m n p"), ("1860", writer, "kā kā kā kā kā")])
+  var screen = Screen(App(texts, Variants.empty(), 10)), session = ui.Session.new((80, 24))
+  session.send_keys("kā\r")
+  frame = session.render((edit provider) => with ui.View = edit provider { show(edit screen) })
+  expect panel_rows(frame.text())[7..10]
+    == ["exact {verdict}", "loose no uses to count", "both {verdict}"]
+}
+
 test "the panel follows the view" {
   expect panel_rows(after_lookup("\r"))[1] == "found 0 1 1"
   expect panel_rows(after_lookup("\rn"))[2] == "without reprints 3 0 3"

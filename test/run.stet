@@ -2,6 +2,7 @@
 import exec
 import io
 import net
+import random
 import settings
 import tasks
 import extra/tui
@@ -9,8 +10,23 @@ import extra/tui
 // Plays the program's output on `screen`, which is a terminal emulator, until that shows `text`.
 fn wait_for(terminal: net.Conn, edit screen: tui.Pane, text: Str) {
   while not screen.frame(0).text().contains(text) {
-    output = tasks.limit_waits(10s, () => terminal.next()) catch _ { none }
+    output = tasks.limit_waits(60s, () => terminal.next()) catch _ { none }
     _ = screen.push(output else panic("it didn't show {text}, but {screen.frame(0).text()}"))
+  }
+}
+
+// Writes two million words. Each text has korero once, and every tenth reprints the one before.
+fn write_texts() {
+  io.make_folders("texts")
+  var rng = random.new(1), body = ""
+  for number in 0..2000 {
+    if number % 10 != 9 {
+      filler = List.filled_by(1000, _ => "kupu{rng.below(20_000)}")
+      body = "He korero tenei. " + filler.chunks(20).map(sentence => sentence.join(" ")).join(". ")
+    }
+
+    header = "date: {1820 + number / 10}\nwriter: {number % 37}"
+    io.save("texts/{number.zero_pad(4)}.txt", "{header}\n\n{body}", durable: false)
   }
 }
 
@@ -24,12 +40,16 @@ fn main() {
     input_permit: exec.any_input(),
   }
 
-  io.make_folders("texts")
-  io.save("texts/a.txt", "date: 1863\n\nHe korero.")
+  write_texts()
   :started(child) = exec.start("{program} texts korero", options) else panic("it didn't start")
   terminal = Exec.stream(child, :input) else panic("it has no terminal")
   var screen = tui.Pane.new(80, 24, 0)
-  wait_for(terminal, edit screen, "186")
+  for text in ["korero 2,000", "texts, of 1,800", "widespread"] {
+    wait_for(terminal, edit screen, text)
+  }
+
+  terminal.add("\r\r".bytes)
+  wait_for(terminal, edit screen, "He korero tenei.")
   terminal.add("q".bytes)
 
   // Read to the end, since it can't end while the terminal's buffer is full.
