@@ -41,12 +41,14 @@ fn count_near(texts: Corpus, view: Span, hits: [Hit]) -> Map<Size, Int> {
 // `near` says how often it stands by an exact match, and by a loose one.
 pub data Neighbor { word: Text, near: Tally }
 
-// This is local mutual information. It's near 0 for a particle such as "te", which is no commoner
-// beside the word than anywhere else.
+// This is the log-likelihood ratio, made negative for words that avoid each other. It's near 0 for
+// a particle such as "te", which is no commoner beside the word than anywhere else.
 fn attraction(together: Int, all_near: Int, in_view: Size, all_in_view: Size) -> F64 {
   // A spelling that only a reprint has isn't in the census, but it's there at least once.
   expected = F64(all_near) * F64(max(in_view, 1)) / F64(all_in_view)
-  F64(together) * (F64(together) / expected).ln()
+  observed = F64(together)
+  surprise = observed * (observed / expected).ln() - (observed - expected)
+  if observed < expected { -surprise } else { surprise }
 }
 
 // Ranks the neighbors of `counted`, which are hits in the view, in order. Words that were seen just

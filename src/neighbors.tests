@@ -36,3 +36,10 @@ test "a true companion ranks above a particle that's everywhere" {
   expect neighbors_in(["te ahi kā te", "te ahi kā", "te h te k te m te n te p te r"])
     == "ahi 2+0, te 3+0"
 }
+
+test "in a large collection, a particle's chance excess doesn't outrank a true companion" {
+  particle = attraction(100_300, 1_000_000, 1_000_000, 10_000_000)
+  companion = attraction(20, 1_000_000, 20, 10_000_000)
+  avoided = attraction(2, 1_000_000, 10_000, 10_000_000)
+  expect avoided < particle < companion
+}
