@@ -8,6 +8,19 @@ import ./spread { Spread, Verdict }
 
 data Column { name: Str, spread: Spread, style: Style }
 
+const name_columns = 18
+
+fn cell_columns(state: App) -> Size {
+  max(state.summary.both.found.with_commas().size, "exact".size) + 1
+}
+
+// The panel grows to fit large counts, but leaves the list a third of the screen.
+pub fn width(state: App, screen_columns: Size) -> Size {
+  needed = name_columns + 3 * cell_columns(state)
+  comfortable = min(screen_columns * 2 / 5, 44)
+  min(max(needed, comfortable), screen_columns * 2 / 3)
+}
+
 pub fn show(state: App) {
   shown = state.summary.value
   columns = [
@@ -15,7 +28,7 @@ pub fn show(state: App) {
     Column { name: "loose", spread: shown.loose, style: look.loose },
     Column { name: "both", spread: shown.both, style: Style {} },
   ]
-  cell = ui.Length.fixed(max(shown.both.found.with_commas().size, "exact".size) + 1)
+  cell = ui.Length.fixed(cell_columns(state))
 
   table_row("In view", columns, cell, column => column.name, look.heading)
   count_row("found", columns, cell, each => each.found)

@@ -112,14 +112,15 @@ fn part_label(state: App, start: Size) -> Text {
   }
 }
 
-// A label is left out if it would run into the one before, or off the screen.
+// A label is left out if it would repeat or run into the one before, or run off the screen.
 fn draw_labels(edit frame: Frame, row: Size, state: App, scale: Scale) {
-  var free_column = 0
+  var free_column = 0, previous = ""
   for column in 0..scale.columns {
     start = part_start(state, scale.words_in(column)) else continue
     label = part_label(state, start)
-    if column < free_column or column + label.size > scale.columns { continue }
+    if label == previous or column < free_column or column + label.size > scale.columns { continue }
     frame.put(gutter + column, row, label, look.muted)
     free_column = column + label.size + 1
+    previous = label
   }
 }

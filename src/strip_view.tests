@@ -43,3 +43,8 @@ test "a column is marked just when it has a match" (drafts: Drafts, width: u8) {
 
   expect marked == expected
 }
+
+test "a year is labeled once" {
+  texts = corpus_of([("1860", "", "h"), ("1860", "", "k"), ("1861", "", "m")])
+  expect strip_lines(texts, 18, zooms: 1)[4] == "      1860        1861"
+}

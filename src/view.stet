@@ -37,10 +37,11 @@ pub fn show(edit screen: Screen) {
   spellings_line(screen.state)
   ui.with_size((columns, rows) => {
     strip_view.show(screen.state, lane_rows(rows))
+    panel_width = panel_view.width(screen.state, columns)
     ui.row(height: :fill, gap: 1, () => {
       ui.column(width: :fill, () => parts_view.show(edit screen.state))
       ui.separator()
-      ui.column(width: :fixed(panel_columns(columns)), () => panel_view.show(screen.state))
+      ui.column(width: :fixed(panel_width), () => panel_view.show(screen.state))
     })
   })
 
@@ -56,8 +57,6 @@ pub fn show(edit screen: Screen) {
     :helping => help_dialog(edit screen)
   }
 }
-
-fn panel_columns(columns: Size) -> Size { min(columns * 45 / 100, 44) }
 
 table lane_rows(rows: Size) -> Size {
   0..=27  => 1

@@ -83,14 +83,23 @@ test "the panel keeps exact and loose matches apart, and counts a reprint once" 
   ]
 }
 
-test "the panel names a favorite's writer, but doesn't take unsigned texts for a person" {
-  (writer, verdict) = each(("Mere", "favorite of Mere"), ("", "mostly in unsigned texts"))
-  texts = corpus_of([("1850", "Hone", "h k m n p"), ("1860", writer, "kā kā kā kā kā")])
+fn panel_for_ka(take texts: corpus.Corpus) -> List<Text> {
   var screen = Screen(App(texts, Variants.empty(), 10)), session = ui.Session.new((80, 24))
   session.send_keys("kā\r")
   frame = session.render((edit provider) => with ui.View = edit provider { show(edit screen) })
-  expect panel_rows(frame.text())[7..10]
+  panel_rows(frame.text())
+}
+
+test "the panel names a favorite's writer, but doesn't take unsigned texts for a person" {
+  (writer, verdict) = each(("Mere", "favorite of Mere"), ("", "mostly in unsigned texts"))
+  texts = corpus_of([("1850", "Hone", "h k m n p"), ("1860", writer, "kā kā kā kā kā")])
+  expect panel_for_ka(texts)[7..10]
     == ["exact {verdict}", "loose no uses to count", "both {verdict}"]
+}
+
+test "large counts don't crowd out the panel's row names" {
+  texts = corpus_of([("1860", "", "kā. ".repeat(10_000))])
+  expect panel_for_ka(texts)[1..3] == ["found 10,000 0 10,000", "without reprints 1 0 1"]
 }
 
 test "the panel follows the view" {
