@@ -17,3 +17,25 @@
 5. Every occurrence in view is marked on the strip, however far out I zoom.
 6. The panel describes what's in view now, and nothing else.
 7. No text is left out of the collection without my being told.
+
+## Other rules
+- One faulty text stops the load, and every faulty text is named. So is a link in the folder. Hidden
+  files, and files that don't end in .txt, aren't texts.
+- A text that's dated by its year alone comes before that year's others. Ties go by file name.
+- Writers' names that differ only in capitals or vowel length are one writer.
+- Capitals never tell words apart. A macron, diaeresis, circumflex, acute or grave marks a long vowel.
+- A doubled vowel or another mark is only a loose match for a macron until the table equates them.
+- The table's rows are joined if they start with the same word. Two words that merely share a
+  spelling don't match each other.
+- A hyphen separates words, except at the end of a line, where the halves are one word. An
+  apostrophe between letters is part of the word. A lookup, or a cell of the table, is one word.
+- A sentence ends at a blank line, or at . ! or ? before a space, but not after an initial.
+- Line breaks and runs of spaces are shown as one space. The panel and the list of spellings show
+  words in lower case, and never merge two spellings.
+- A passage that's repeated within one text is a reprint too. So is a text that's too short to be a
+  passage, if it's the whole of another.
+- If a reprint changes a word's vowel lengths, the first printing in view decides whether it counts
+  as exact or loose. A text that's all reprinted from within the view isn't among its totals.
+- Neighbors may come from the next sentence, but not from outside the view. A reprinted match adds
+  none, and a word between two matches of one kind counts once.
+- There's no verdict on fewer than five uses, or with only one writer in view.
