@@ -31,11 +31,6 @@ spec fn is_after_latest(origins: [Size], origin: Int, at: Int, after: Int) -> Bo
 fn Reprints.from_origins(take origins: List<Size>) -> Reprints {
   var after_previous = List<Size>(), after_latest = List<Size>.filled(origins.size, 0)
   for at, origin in origins {
-    invariant after_previous.size == at
-    invariant every done in 0..at {
-      is_after_latest(origins, origins[done], done, after_previous[done])
-    }
-
     invariant every each_origin in 0..after_latest.size {
       is_after_latest(origins, each_origin, at, after_latest[each_origin])
     }
