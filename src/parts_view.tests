@@ -20,3 +20,10 @@ test "the sentences that are shown add up to the original text" (choices: List<u
 
   expect unicode.words(shown) == unicode.words(body)
 }
+
+test "both halves of a broken word are marked" {
+  var state = App(corpus_of([("1860", "Hēmi", "He pai te kore- \nro nei.")]), Variants.empty(), 10)
+  state.look_up("korero")
+  expect reflowed(marked_sentence(state, 0)).map(run => (run.text, run.style.underline))
+    == [("He pai te ", false), ("kore- ro", true), (" nei.", false)]
+}

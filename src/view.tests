@@ -83,12 +83,13 @@ test "the panel keeps exact and loose matches apart, and counts a reprint once" 
   ]
 }
 
-fn panel_for_ka(take texts: corpus.Corpus) -> List<Text> {
-  var screen = Screen(App(texts, Variants.empty(), 10)), session = ui.Session.new((80, 24))
-  session.send_keys("kā\r")
-  frame = session.render((edit provider) => with ui.View = edit provider { show(edit screen) })
-  panel_rows(frame.text())
+fn screen_for(take texts: corpus.Corpus, keys: Str, table: Str = "") -> Text {
+  var screen = Screen(App(texts, Variants.parse(table), 10)), session = ui.Session.new((80, 24))
+  session.send_keys(keys)
+  session.render((edit provider) => with ui.View = edit provider { show(edit screen) }).text()
 }
+
+fn panel_for_ka(take texts: corpus.Corpus) -> List<Text> { panel_rows(screen_for(texts, "kā\r")) }
 
 test "the panel names a favorite's writer, but doesn't take unsigned texts for a person" {
   (writer, verdict) = each(("Mere", "favorite of Mere"), ("", "mostly in unsigned texts"))
@@ -110,6 +111,54 @@ test "the panel follows the view" {
 test "v leaves out the neighbors of loose matches" {
   expect panel_rows(after_lookup("")).has("ae 0 1")
   expect panel_rows(after_lookup("v"))[11..] == ["he 2", "kāo 1", "roa 1", "pai 1", ""]
+}
+
+fn one_text(body: Str) -> corpus.Corpus { corpus_of([("1860", "Hēmi", body)]) }
+
+fn two_texts(first: Str, second: Str) -> corpus.Corpus {
+  corpus_of([("1860", "Hēmi", first), ("1885", "Mere", second)])
+}
+
+fn neighbor_rows(screen: Str) -> List<Text> {
+  panel_rows(screen)[11..].filter(row => not row.is_empty())
+}
+
+test "a word that's broken at a line's end is whole, even with spaces by the break" {
+  gap = each("-\n", "- \n", "-\n    ", "-\t\r\n\t", "\u{ad} \n")
+  texts = one_text("He pai te kore{gap}ro nei.")
+  shown = screen_for(texts, "korero\r")
+  expect shown.lines()[1].trim() == "exact: korero 1"
+  expect neighbor_rows(shown) == ["he 1 0", "pai 1 0", "te 1 0", "nei 1 0"]
+  expect screen_for(texts, "kore\r").contains("“kore” isn't in the collection.")
+}
+
+test "a broken word is shown whole among the spellings and neighbors, but not in its sentence" {
+  texts = one_text("Te kō- \nrero, te ko-\n  orero, te kore- \n ro.")
+  expect screen_for(texts, "kōrero\r", "ō,oo").lines()[1].trim()
+    == "exact: kōrero 1 · koorero 1   loose: korero 1"
+  expect neighbor_rows(screen_for(one_text("Te kau- \n  matua nei."), "nei\r"))
+    == ["te 1 0", "kaumatua 1 0"]
+  expect screen_for(one_text("He pai te kore- \nro nei."), "korero\r\r\r\r")
+    .contains("He pai te kore- ro nei.")
+}
+
+test "a broken word doesn't hide a reprint" {
+  first = "Ka tu te kaumatua ki te korero mo te whenua o nga tupuna."
+  texts = two_texts(first, first.replace("kaumatua", "kau- \nmatua"))
+  expect panel_rows(screen_for(texts, "korero\r"))[1..5]
+    == ["found 2 0 2", "without reprints 1 0 1", "texts, of 1 1 0 1", "writers, of 1 1 0 1"]
+}
+
+test "a blank line parts the halves, as does a hyphen in mid-line or after a space" {
+  gap = each("- \n \n", "- ", " -\n").replace("-", each("-", "\u{ad}"))
+  texts = one_text("He pai te kore{gap}ro nei.")
+  expect screen_for(texts, "kore\r").lines()[1].trim() == "exact: kore 1"
+  expect screen_for(texts, "korero\r").contains("“korero” isn't in the collection.")
+}
+
+test "a word doesn't run on into the next text" {
+  expect screen_for(two_texts("He pai te kore- \n", "ro nei."), "korero\r")
+    .contains("“korero” isn't in the collection.")
 }
 
 test "the help fits the screen, and closes" {
