@@ -25,3 +25,87 @@ test "a writer is one person, however the name's vowels are written" {
   expect texts.writers == ["(unsigned)", "Hēmi"]
   expect texts.writer_at(1) == 1 and texts.writer_at(2) == unsigned
 }
+
+test "the spaces in a name tell writers apart" {
+  texts = corpus_of([("1860", "Hēmi Ika", "a"), ("1861", "Hemika", "a")])
+  expect texts.writers == ["(unsigned)", "Hēmi Ika", "Hemika"]
+}
+
+table Margin | blanks: Str {
+  flush      | ""
+  space      | " "
+  tab        | "\t"
+  mixed      | "  \t "
+}
+
+data LineBreak { trailing: Margin, is_windows: Bool, indent: Margin }
+
+fn LineBreak.printed(self) -> Text {
+  "{@trailing.blanks}{if @is_windows { "\r\n" } else { "\n" }}{@indent.blanks}"
+}
+
+table Hyphen | mark: Str {
+  hard       | "-"
+  soft       | "\u{ad}"
+}
+
+// What a printer may put between two syllables. Only `broken_word` leaves them in one word.
+type Gap =
+  | broken_word(Hyphen, LineBreak)
+  | new_line(LineBreak)
+  | hyphen_and_blank_line(Hyphen, LineBreak, LineBreak)
+  | hyphen_after_space(Hyphen, LineBreak)
+  | hyphen_in_mid_line(Margin)
+
+fn Gap.printed(self) -> Text {
+  match self {
+    :broken_word(hyphen, end) => "{hyphen.mark}{end.printed()}"
+    :new_line(end) => end.printed()
+    :hyphen_and_blank_line(hyphen, end, blank) => "{hyphen.mark}{end.printed()}{blank.printed()}"
+    :hyphen_after_space(hyphen, end) => " {hyphen.mark}{end.printed()}"
+    :hyphen_in_mid_line(after) => "-{after.blanks}"
+  }
+}
+
+const syllables = ["kō", "re", "ro", "a"]
+
+test "the collection has the words that were written, however they were set in lines" (
+  rest: List<(Gap, u8)>,
+) {
+  var written = "te", printed = "te"
+  for (gap, choice) in rest {
+    syllable = syllables[choice % syllables.size]
+    written.add(if gap is :broken_word(_, _) { "{syllable}" } else { " {syllable}" })
+    printed.add("{gap.printed()}{syllable}")
+  }
+
+  texts = corpus_of([("1860", "", printed)])
+  expect texts.words.map(word => texts.spellings[word].text)
+    == written.words().map(word => copy word)
+}
+
+const line_starts = ["", "ro", "H", "\u{304}", "-", "’", "“Ae", ". te", "\u{a0}"]
+const line_ends = ["", "kō-", "kō\u{ad}", "kō -", "kō--", "kō", "-", ".", "!”", "’"]
+
+// How one line ends, and how the next one starts.
+data Seam { end: u8, trailing: Margin, indent: Margin, start: u8 }
+
+// Every count, verdict and neighbor is worked out from the parts that are compared here.
+test "spaces and tabs around a file's lines change nothing that's counted" (seams: List<Seam>) {
+  // A tool that doesn't know Windows line endings adds its spaces between the CR and the LF.
+  (before, after) = each(("", "\n"), ("", "\r\n"), ("\r", "\n"))
+  var clean = "date: 1860\nwriter: Te Rangi\n\nTe "
+  var padded = " date: 1860\t\n\twriter: Te Rangi \n \t\n Te "
+  for seam in seams {
+    (end, start) =
+      (line_ends[seam.end % line_ends.size], line_starts[seam.start % line_starts.size])
+    clean.add("{end}{before}{after}{start}")
+    padded.add("{end}{before}{seam.trailing.blanks}{after}{seam.indent.blanks}{start}")
+  }
+
+  expected = Corpus([Document.parse("a", clean)])
+  texts = Corpus([Document.parse("a", padded)])
+  expect texts.spellings == expected.spellings and texts.words == expected.words
+  expect texts.divisions.map(parts => parts.bounds) == expected.divisions.map(parts => parts.bounds)
+  expect texts.writers == expected.writers
+}
