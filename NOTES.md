@@ -17,6 +17,8 @@
 5. Every occurrence in view is marked on the strip, however far out I zoom.
 6. The panel describes what's in view now, and nothing else.
 7. No text is left out of the collection without my being told.
+8. Adding or removing spaces and tabs at the start or end of a text's lines never changes a count,
+   a verdict or a neighbor.
 
 ## Other rules
 - One faulty text stops the load, and every faulty text is named. So is a link in the folder. Hidden
@@ -27,8 +29,13 @@
 - A doubled vowel or another mark is only a loose match for a macron until the table equates them.
 - The table's rows are joined if they start with the same word. Two words that merely share a
   spelling don't match each other.
-- A hyphen separates words, except at the end of a line, where the halves are one word. An
-  apostrophe between letters is part of the word. A lookup, or a cell of the table, is one word.
+- A hyphen separates words, except at the end of a line, where the halves are one word, whatever
+  spaces and tabs are around the line break. That goes for a soft hyphen and for Windows line
+  endings too. A blank line parts the halves, even one with spaces on it, and so does a space
+  before the hyphen.
+- The panel and the list of spellings show a broken word whole. Its sentence keeps the hyphen, with
+  both halves marked.
+- An apostrophe between letters is part of the word. A lookup, or a cell of the table, is one word.
 - A sentence ends at a blank line, or at . ! or ? before a space, but not after an initial.
 - Line breaks and runs of spaces are shown as one space. The panel and the list of spellings show
   words in lower case, and never merge two spellings.

@@ -65,5 +65,7 @@ Proved, for every call that returns:
 - Each word in view falls in exactly one column of the strip, and a bar for one match or more is
   never of height zero. Drawing them is only tested.
 
-Only tested: that texts are shown in their original spelling, that the panel follows the view, and
-that a faulty file is reported. Indexes and arithmetic are checked at run time.
+Only tested: that texts are shown in their original spelling, that a word broken at a line's end is
+read whole, that spaces and tabs around a text's lines change no count, verdict or neighbor, that
+the panel follows the view, and that a faulty file is reported. Indexes and arithmetic are checked
+at run time.

@@ -10,11 +10,17 @@ fn is_word_part(char: Char) -> Bool {
   is_word_start(char) or unicode.category(char) is :nonspacing_mark
 }
 
+const blanks = ascii_set(" \t")
+
+// A hyphen and then one line break. Scans often have spaces or tabs on either side of the break.
+fn is_line_end_hyphen(gap: Str) -> Bool {
+  rest = gap.strip_prefix("-") else gap.strip_prefix("\u{ad}") else return false
+  rest.trim_start_chars(blanks).trim_prefix("\r").trim_chars(blanks) == "\n"
+}
+
 // These don't end a word if they're all that lies between two letters: an apostrophe, as in w'enua,
 // a soft hyphen, and the hyphen with which a printer broke the word at the end of a line.
-fn is_joiner(gap: Str) -> Bool {
-  gap is "'" | "’" | "\u{ad}" | "-\n" | "-\r\n" | "\u{ad}\n" | "\u{ad}\r\n"
-}
+fn is_joiner(gap: Str) -> Bool { gap is "'" | "’" | "\u{ad}" or is_line_end_hyphen(gap) }
 
 pub fn words(text: Str) -> List<Span> {
   var found = List<Span>()

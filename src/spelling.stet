@@ -21,10 +21,13 @@ fn is_length_mark(char: Char) -> Bool {
   char is '\u{304}' | '\u{308}' | '\u{302}' | '\u{301}' | '\u{300}'
 }
 
+// Only the white space around a line break is dropped, so a writer's name keeps its spaces.
 fn without_breaks(word: Str) -> Text {
   var joined = ""
-  for char in word.chars {
-    if not (char is '-' | '\u{ad}' | '\r' | '\n') { joined.push_char(char) }
+  for line in word.split('\n') {
+    for char in line.trim().chars {
+      if not (char is '-' | '\u{ad}') { joined.push_char(char) }
+    }
   }
 
   joined
