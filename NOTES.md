@@ -1,14 +1,5 @@
 # Notes
 
-## Open questions
-- **Can the table make a plain spelling exact?** Today it can't. If a row lists `kēkē,keke`, then
-  keke is still a loose match, since it may be the other word. The panel's "both" column gives the
-  spread for an editor who knows that there's no other word.
-- **How long is a reprinted passage?** Today it's 10 words in a row, so that greetings and set
-  phrases still count each time. `--reprint-words` changes that.
-- **Who wrote the unsigned texts?** Today they count as one writer between them, so that they can't
-  make one person's word look widespread.
-
 ## Rules that always hold
 1. I see every text in its original spelling.
 2. A match that depends on ignoring vowel length is never counted as exact.
@@ -25,8 +16,12 @@
   files, and files that don't end in .txt, aren't texts.
 - A text that's dated by its year alone comes before that year's others. Ties go by file name.
 - Writers' names that differ only in capitals or vowel length are one writer.
+- Unsigned texts count as one writer between them, so they can't make one person's word look
+  widespread.
 - Capitals never tell words apart. A macron, diaeresis, circumflex, acute or grave marks a long vowel.
 - A doubled vowel or another mark is only a loose match for a macron until the table equates them.
+- A plain spelling stays a loose match even if the table lists it, as in `kēkē,keke`, since it may
+  be another word.
 - The table's rows are joined if they start with the same word. Two words that merely share a
   spelling don't match each other.
 - A hyphen separates words, except at the end of a line, where the halves are one word, whatever
@@ -39,6 +34,8 @@
 - A sentence ends at a blank line, or at . ! or ? before a space, but not after an initial.
 - Line breaks and runs of spaces are shown as one space. The panel and the list of spellings show
   words in lower case, and never merge two spellings.
+- A reprint is 10 words in a row, unless `--reprint-words` changes that, so greetings and set
+  phrases count each time.
 - A passage that's repeated within one text is a reprint too. So is a text that's too short to be a
   passage, if it's the whole of another.
 - If a reprint changes a word's vowel lengths, the first printing in view decides whether it counts
