@@ -42,4 +42,3 @@
   as exact or loose. A text that's all reprinted from within the view isn't among its totals.
 - Neighbors may come from the next sentence, but not from outside the view. A reprinted match adds
   none, and a word between two matches of one kind counts once.
-- There's no verdict on fewer than five uses, or with only one writer in view.

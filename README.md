@@ -46,6 +46,13 @@ word. A row for a vowel alone applies to that vowel in every word.
   spellings or punctuation. `--reprint-words N` changes the number. A passage counts once, at its
   first printing in view, and for the writer who first published it.
 - **Evenness** is 100% if every writer in view uses the word at the same rate (1 minus Gries's DP).
+- A word is a writer's **favorite** if they have over half of its uses, at 3 times the other
+  writers' rate or more. The others are allowed one more use between them, since they may have
+  written too little to need the word. So among three writers with as many words each, uses of 5, 1
+  and 1 make a favorite, but 4, 1 and 1 are widespread.
+- Any other word is **widespread** if 3 or more writers use it, and either its evenness shows as 50%
+  or more, or none of them has over a third of its uses. Otherwise it's **patchy**. There's no
+  verdict on fewer than five uses, or with only one writer in view.
 - **Neighbors** stand within three words of a match. Those that chance explains least come first.
 
 Ten million words load in about 4 seconds, and take about 750 MB.

@@ -17,4 +17,6 @@ it to its first writer. Unsigned texts count as one writer in all.
 
 evenness    100% if every writer in view uses the word at the same rate
 favorite    one writer has most of the uses, at 3 times the others' rate
+            or more, even if the others had one more use between them
 widespread  3 or more writers, and 50% even or none has over a third
+patchy      neither of those. A word that fits both is a favorite.

@@ -34,6 +34,52 @@ test "writing most of the collection doesn't make every word your favorite" {
   expect verdict(shares_of([(5, 990), (0, 10)])) == :patchy
 }
 
+fn verdict_on(pairs: [(Size, Size)]) -> Verdict { verdict(shares_of(pairs)) }
+
+test "a verdict takes five uses and two writers" {
+  expect verdict_on([(0, 100), (0, 100)]) == :absent
+  expect verdict_on([(1, 100), (0, 100)]) == :too_rare
+  expect verdict_on([(4, 100), (0, 100)]) == :too_rare
+  expect verdict_on([(5, 100), (0, 100)]) == :favorite_of(0)
+  expect verdict_on([(4, 100), (0, 0)]) == :too_rare
+  expect verdict_on([(5, 100), (0, 0)]) == :lone_writer
+  expect verdict_on([(5, 100), (0, 1)]) == :patchy
+}
+
+test "the test for a favorite allows the other writers one more use between them" {
+  expect verdict_on([(4, 100), (1, 100), (1, 100)]) == :widespread
+  expect verdict_on([(5, 100), (1, 100), (1, 100)]) == :favorite_of(0)
+}
+
+test "a favorite takes 3 times the others' rate, and not a word less" {
+  // With their extra use, the others have 2 in 100 words.
+  expect verdict_on([(6, 100), (1, 100)]) == :favorite_of(0)
+  expect verdict_on([(6, 101), (1, 100)]) == :patchy
+  expect verdict_on([(6, 100), (1, 99)]) == :patchy
+}
+
+test "a favorite takes over half of the uses" {
+  expect verdict_on([(5, 1000), (6, 10)]) == :favorite_of(1)
+  expect verdict_on([(5, 10), (5, 1000)]) == :patchy
+}
+
+test "widespread takes three writers who use the word" {
+  expect verdict_on([(3, 100), (3, 100), (1, 1)]) == :widespread
+  expect verdict_on([(3, 100), (3, 100), (0, 1)]) == :patchy
+}
+
+test "widespread takes an evenness that shows as 50%" {
+  (words, percent, expected) =
+    each((100, 50, Verdict.widespread), (95, 50, Verdict.widespread), (94, 49, Verdict.patchy))
+  shares = shares_of([(2, 200), (2, 200), (1, words), (0, 600 - words)])
+  expect evenness_percent(shares) == percent and verdict(shares) == expected
+}
+
+test "an uneven word is widespread until one writer has over a third of its uses" {
+  expect verdict_on([(33, 100), (33, 100), (33, 100), (0, 9000)]) == :widespread
+  expect verdict_on([(33, 100), (34, 100), (33, 100), (0, 9000)]) == :patchy
+}
+
 fn spread_in(texts: Corpus, view: Span) -> Spread {
   copies = Reprints.find(texts, Variants.empty(), 3)
   found = Search(texts, Variants.empty(), "kā")

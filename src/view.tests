@@ -98,6 +98,22 @@ test "the panel names a favorite's writer, but doesn't take unsigned texts for a
     == ["exact {verdict}", "loose no uses to count", "both {verdict}"]
 }
 
+// Each writer has one text of ten words, and uses kā this many times in it.
+fn texts_with_uses(uses: [Int]) -> corpus.Corpus {
+  writers = ["Hone", "Mere", "Pita"]
+  bodies =
+    List.filled_by(uses.size, at => "kā ".repeat(uses[at]) + "{writers[at]} ".repeat(10 - uses[at]))
+  corpus_of(List.filled_by(uses.size, at => ("1860", writers[at], bodies[at][..])))
+}
+
+test "the panel words each verdict" {
+  expect panel_for_ka(texts_with_uses([2, 1, 1]))[7] == "exact too few uses to judge"
+  expect panel_for_ka(texts_with_uses([5]))[7] == "exact only one writer in view"
+  expect panel_for_ka(texts_with_uses([3, 3, 0]))[7] == "exact patchy"
+  expect panel_for_ka(texts_with_uses([4, 1, 1]))[7] == "exact widespread"
+  expect panel_for_ka(texts_with_uses([1, 1, 5]))[7] == "exact favorite of Pita"
+}
+
 test "large counts don't crowd out the panel's row names" {
   texts = corpus_of([("1860", "", "kā. ".repeat(10_000))])
   expect panel_for_ka(texts)[1..3] == ["found 10,000 0 10,000", "without reprints 1 0 1"]
@@ -164,6 +180,10 @@ test "a word doesn't run on into the next text" {
 test "the help fits the screen, and closes" {
   for line in help_text.lines() { expect after_lookup("?").contains(line) }
   expect after_lookup("?\x1b") == after_lookup("")
+}
+
+test "the help says that a favorite allows the other writers one more use" {
+  expect after_lookup("?").contains("even if the others had one more use")
 }
 
 const some_keys = [
