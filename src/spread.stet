@@ -21,14 +21,44 @@ pub data Spread {
 // How often one writer uses the word, and how many words they have in all.
 data Share { uses: Size, words: Size }
 
+spec fn total_uses(shares: [Share]) -> Int { shares.sum(share => share.uses) }
+
+spec fn total_words(shares: [Share]) -> Int { shares.sum(share => share.words) }
+
+spec fn writers_in_view(shares: [Share]) -> Int { shares.count(share => share.words > 0) }
+
+// Adds up how far each writer's part of the uses is from their part of the words. It's multiplied
+// by `uses * words`, to be a whole number.
+spec fn scaled_gap(shares: [Share], uses: Int, words: Int) -> Int {
+  shares.sum(share => (share.uses * words - share.words * uses).abs())
+}
+
+proof fn gap_is_what_overlap_leaves(shares: [Share], uses: Int, words: Int) {
+  spec overlap = shares.sum(share => min(share.uses * words, share.words * uses))
+  claim scaled_gap(shares, uses, words) + 2 * overlap
+    == total_uses(shares) * words + total_words(shares) * uses
+
+  if shares.size > 0 {
+    gap_is_what_overlap_leaves(shares[..shares.size - 1], uses, words)
+  }
+}
+
 // This is 1 minus Gries's DP: the part of the word's uses that fall where they would if all writers
 // used it at one rate. It's none if there's nothing to compare.
 fn evenness_percent(shares: [Share]) -> Int? {
+  claim (result is none) == (total_uses(shares) == 0 or writers_in_view(shares) < 2)
+
+  // DP is gap / (2 * scale), and the result is within half a percent of 1 minus that.
+  spec scale = total_uses(shares) * total_words(shares)
+  spec gap = scaled_gap(shares, total_uses(shares), total_words(shares))
+  claim if result is some(percent) { (2 * scale * (100 - percent) - 100 * gap).abs() <= scale }
+
   all_uses = shares.sum(share => share.uses)
   all_words = shares.sum(share => share.words)
   if all_uses == 0 or shares.count(share => share.words > 0) < 2 { return none }
 
   overlap = shares.sum(share => min(share.uses * all_words, share.words * all_uses))
+  proof gap_is_what_overlap_leaves(shares, all_uses, all_words)
   overlap.mul_div(100, all_uses * all_words, :half_even) else panic("it's at most 100")
 }
 
@@ -39,7 +69,31 @@ const min_percent_if_even = 50
 // A favorite is used at this many times the other writers' rate, or more.
 const favorite_rate_factor = 3
 
+// This writer has over half of the uses, and at least 3 times the rate that the others would have
+// with one more use between them.
+spec fn is_favorite(shares: [Share], own: Share) -> Bool {
+  other_uses = total_uses(shares) - own.uses
+  other_words = total_words(shares) - own.words
+  own.uses > other_uses and own.uses * other_words >= 3 * (other_uses + 1) * own.words
+}
+
 fn verdict(shares: [Share]) -> Verdict {
+  spec uses = total_uses(shares)
+  spec is_judged = uses >= 5 and writers_in_view(shares) >= 2
+  claim (result is :absent) == (uses == 0)
+  claim (result is :too_rare) == (0 < uses < 5)
+  claim (result is :lone_writer) == (uses >= 5 and not is_judged)
+  claim every writer, share in shares {
+    (result == :favorite_of(writer)) == (is_judged and is_favorite(shares, share))
+  }
+
+  claim (result is :widespread)
+    == (is_judged
+      and result is not :favorite_of(_)
+      and shares.count(share => share.uses > 0) >= 3
+      and ((evenness_percent(shares) is some(percent) and percent >= 50)
+        or every share in shares { 3 * share.uses <= uses }))
+
   // A word that only one or two writers use is never called widespread, however often they do.
   claim if result is :widespread { shares.count(share => share.uses > 0) >= 3 }
   claim if result is :favorite_of(writer) {
