@@ -23,6 +23,12 @@ pub type Corpus {
   // Where each sentence is in its document's body.
   sentence_bytes: List<Span>,
 }
+  // A document's boundaries are where its text's words begin and end.
+  claim @divisions[Int(Level.document)].bounds.size == @documents.size + 1
+  claim every number, text in @documents {
+    @divisions[Int(Level.document)].span(number).size() == prose.words(text.body).size
+  }
+  claim every parts in @divisions { parts.end() == @words.size }
 
 pub fn decade_of(text: Document) -> Int { text.date.year / 10 * 10 }
 
@@ -67,18 +73,27 @@ pub fn Corpus.new(take documents: List<Document>) -> Corpus {
   documents.sort_by(text => text.date)
   var lexicon = Lexicon {}, words = List<Size>(), sentence_bytes = List<Span>()
   var whole = Division(), decades = Division(), texts = Division(), sentences = Division()
-  for decade in documents.chunks_by(decade_of) {
-    for text in decade {
-      for sentence in prose.sentences(text.body) {
-        for word in sentence.words { words.push(lexicon.number(text.body[word.start..word.end])) }
-        sentence_bytes.push(sentence.bytes)
-        sentences.cut_at(words.size)
-      }
-
-      texts.cut_at(words.size)
+  for number, text in documents {
+    invariant texts.bounds.size == number + 1 and texts.end() == words.size
+    invariant sentences.end() == words.size
+    invariant number < documents.size or decades.end() == words.size
+    invariant every done in 0..number {
+      texts.bounds[done + 1] - texts.bounds[done] == prose.words(documents[done].body).size
     }
 
-    decades.cut_at(words.size)
+    own_sentences = prose.sentences(text.body)
+    for at, sentence in own_sentences {
+      invariant words.size == texts.end() + own_sentences[..at].flat_map(each => each.words).size
+      invariant sentences.end() == words.size
+
+      for word in sentence.words { words.push(lexicon.number(text.body[word.start..word.end])) }
+      sentence_bytes.push(sentence.bytes)
+      sentences.cut_at(words.size)
+    }
+
+    texts.cut_at(words.size)
+    decade_goes_on = documents.get(number + 1) is some(next) and decade_of(next) == decade_of(text)
+    if not decade_goes_on { decades.cut_at(words.size) }
   }
 
   whole.cut_at(words.size)

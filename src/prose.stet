@@ -65,8 +65,13 @@ pub data Sentence { bytes: Span, words: List<Span> }
 
 // Each sentence has at least one word. If the text has any words, its sentences cover all of it.
 pub fn sentences(text: Str) -> List<Sentence> {
+  // No word is lost, repeated or moved.
+  claim result.flat_map(sentence => sentence.words) == words(text)
+
   var found = List<Sentence>(), start: Size = 0, pending = List<Span>()
-  for word in words(text) {
+  for at, word in words(text) {
+    invariant found.flat_map(sentence => sentence.words) + pending == words(text)[..at]
+
     if pending.last() is some(last)
         and sentence_break(text[last.start..last.end], text[last.end..word.start]) is some(offset) {
       end = last.end + offset
