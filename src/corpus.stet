@@ -23,12 +23,24 @@ pub type Corpus {
   // Where each sentence is in its document's body.
   sentence_bytes: List<Span>,
 }
+  // The collection has each text's words, in order, and no others.
+  claim spelled_out(@spellings, @words) == @documents.flat_map(text => words_of(text.body))
   // A document's boundaries are where its text's words begin and end.
   claim @divisions[Int(Level.document)].bounds.size == @documents.size + 1
   claim every number, text in @documents {
     @divisions[Int(Level.document)].span(number).size() == prose.words(text.body).size
   }
   claim every parts in @divisions { parts.end() == @words.size }
+
+spec fn spelling_at(body: Str, word: Span) -> Text? {
+  Spelling.of(try body.slice(word.start, word.end)).text
+}
+
+spec fn words_of(body: Str) -> [Text?] { prose.words(body).map(word => spelling_at(body, word)) }
+
+spec fn spelled_out(spellings: [Spelling], words: [Size]) -> [Text?] {
+  words.map(word => spellings.get(word)?.text)
+}
 
 pub fn decade_of(text: Document) -> Int { text.date.year / 10 * 10 }
 
@@ -56,14 +68,44 @@ type Lexicon {
   by_print: Map<Text, Size> = Map(),
   by_spelling: Map<Text, Size> = Map(),
 }
+  claim every printed, number in @by_print {
+    number < @spellings.size and @spellings[number].text == Spelling.of(printed).text
+  }
+  claim every text, number in @by_spelling {
+    number < @spellings.size and @spellings[number].text == text
+  }
 
 fn Lexicon.number(edit self, printed: Str) -> Size {
+  claim result < @spellings.size and @spellings[result].text == Spelling.of(printed).text
+  claim (old @spellings).is_prefix_of(@spellings)
+
   if @by_print.get(printed) is some(known) { return known }
   word = Spelling.of(printed)
   number = @by_spelling.get_or_insert(word.text, @spellings.size)
   if number == @spellings.size { @spellings.push(word) }
   @by_print[printed] = number
   number
+}
+
+// Adds the number of each of these words of `body` to `words`.
+fn Lexicon.number_all(edit self, edit words: List<Size>, body: Str, found: [Span]) {
+  proved require every word in words { word < @spellings.size }
+  claim every word in words { word < @spellings.size }
+  claim words.size == old words.size + found.size
+  claim spelled_out(@spellings, words)
+    == spelled_out(old @spellings, old words) + found.map(word => spelling_at(body, word))
+
+  for at, word in found {
+    invariant every each in words { each < @spellings.size }
+    invariant words.size == old words.size + at
+    invariant spelled_out(@spellings, words)
+      == spelled_out(old @spellings, old words) + found[..at].map(each => spelling_at(body, each))
+
+    spec before = @spellings
+    number = @number(body[word.start..word.end])
+    prove spelled_out(@spellings, words) == spelled_out(before, words)
+    words.push(number)
+  }
 }
 
 // Each document needs at least one word. Those with the same date keep their order.
@@ -76,17 +118,26 @@ pub fn Corpus.new(take documents: List<Document>) -> Corpus {
   for number, text in documents {
     invariant texts.bounds.size == number + 1 and texts.end() == words.size
     invariant sentences.end() == words.size
+    invariant every word in words { word < lexicon.spellings.size }
+    invariant spelled_out(lexicon.spellings, words)
+      == documents[..number].flat_map(done => words_of(done.body))
     invariant number < documents.size or decades.end() == words.size
     invariant every done in 0..number {
       texts.bounds[done + 1] - texts.bounds[done] == prose.words(documents[done].body).size
     }
 
+    spec earlier = spelled_out(lexicon.spellings, words)
     own_sentences = prose.sentences(text.body)
     for at, sentence in own_sentences {
       invariant words.size == texts.end() + own_sentences[..at].flat_map(each => each.words).size
       invariant sentences.end() == words.size
+      invariant every word in words { word < lexicon.spellings.size }
+      invariant spelled_out(lexicon.spellings, words)
+        == earlier + own_sentences[..at]
+          .flat_map(each => each.words)
+          .map(word => spelling_at(text.body, word))
 
-      for word in sentence.words { words.push(lexicon.number(text.body[word.start..word.end])) }
+      lexicon.number_all(edit words, text.body, sentence.words)
       sentence_bytes.push(sentence.bytes)
       sentences.cut_at(words.size)
     }
