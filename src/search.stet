@@ -27,15 +27,53 @@ pub fn Tally.of(hits: [Hit]) -> Tally {
 pub type Search {
   // How each of the collection's spellings matches the word, if it does.
   pub readonly matches: List<Match?>,
-  // In order of position.
   pub readonly hits: List<Hit>,
+}
+  // So no word is both an exact match and a loose one.
+  claim are_in_order(@hits)
+
+pub spec fn are_in_order(hits: [Hit]) -> Bool {
+  every later in 0..hits.size {
+    every earlier in 0..later { hits[earlier].position < hits[later].position }
+  }
 }
 
 pub fn Search.new(texts: Corpus, table: Variants, word: Str) -> Search {
+  // An exact match has the word's own vowel lengths.
+  claim every hit in result.hits {
+    hit.kind is :loose
+      or texts.spellings[texts.words[hit.position]].long_vowels == Spelling.of(word).long_vowels
+  }
+
+  // Every use of the word is found, however its vowels are written, and its own spelling is exact.
+  claim every position, number in texts.words {
+    if texts.spellings[number].plain == Spelling.of(word).plain {
+      any hit in result.hits { hit.position == position }
+    }
+  }
+
+  claim every position, number in texts.words {
+    if texts.spellings[number] == Spelling.of(word) {
+      result.hits.has(Hit { position, kind: :exact })
+    }
+  }
+
   query = table.query(Spelling.of(word))
   matches = texts.spellings.map(found => table.compare(query, found))
   var hits = List<Hit>()
   for position, found in texts.words {
+    invariant are_in_order(hits)
+    invariant every hit in hits {
+      hit.position < position
+        and texts.words[hit.position] < matches.size
+        and matches[texts.words[hit.position]] == hit.kind
+    }
+
+    invariant every done in 0..position {
+      texts.words[done] < matches.size
+        and if matches[texts.words[done]] is some(kind) { hits.has(Hit { position: done, kind }) }
+    }
+
     if matches[found] is some(kind) { hits.push(Hit { position, kind }) }
   }
 
@@ -43,8 +81,15 @@ pub fn Search.new(texts: Corpus, table: Variants, word: Str) -> Search {
 }
 
 pub fn Search.hits_in(self, span: Span) -> [Hit] {
+  claim result == @hits.filter(hit => span.has(hit.position))
+  claim are_in_order(result)
+
   first = @hits.partition_point(hit => hit.position < span.start)
   end = @hits.partition_point(hit => hit.position < span.end)
+  proof filter_none(@hits[..first], hit => span.has(hit.position))
+  proof filter_all(@hits[first..end], hit => span.has(hit.position))
+  proof filter_none(@hits[end..], hit => span.has(hit.position))
+  prove @hits == @hits[..first] + @hits[first..end] + @hits[end..]
   @hits[first..end]
 }
 
@@ -52,13 +97,28 @@ pub data SpellingCount { text: Text, kind: Match, count: Int }
 
 // Lists the spellings that were found in the view: the exact ones first, and then the commonest.
 pub fn Search.spellings_in(self, texts: Corpus, view: Span) -> List<SpellingCount> {
-  var counts = Map<(Size, Match), Int>()
-  for hit in @hits_in(view) { counts.increment((texts.words[hit.position], hit.kind)) }
-
-  var found = List<SpellingCount>()
-  for (word, kind), count in counts {
-    found.push(SpellingCount { text: texts.spellings[word].text, kind, count })
+  // Those of each kind add up to the matches of that kind in the view.
+  claim every kind: Match {
+    result.sum(each => if each.kind == kind { each.count } else { 0 })
+      == @hits_in(view).count(hit => hit.kind == kind)
   }
+
+  var counts = Map<(Size, Match), Int>()
+  hits = @hits_in(view)
+  for at, hit in hits {
+    invariant every _, count in counts { count <= at }
+    invariant every kind: Match {
+      counts.entry_list().sum(entry => if entry.key.1 == kind { entry.value } else { 0 })
+        == hits[..at].count(each => each.kind == kind)
+    }
+
+    counts.increment((texts.words[hit.position], hit.kind))
+  }
+
+  var found = counts.entry_list().map(entry => {
+    (word, kind) = entry.key
+    SpellingCount { text: texts.spellings[word].text, kind, count: entry.value }
+  })
 
   found.sort_by(each => (each.kind is :loose, -each.count))
   found
