@@ -168,7 +168,19 @@ pub fn Corpus.document_at(self, position: Size) -> read Document {
   @documents[@division(:document).part_at(position)]
 }
 
+pub spec fn Corpus.is_in(self, position: Int, document: Int) -> Bool {
+  @divisions[Int(Level.document)].holds(document, position)
+}
+
+pub spec fn Corpus.is_by(self, position: Int, writer: Int) -> Bool {
+  any document, own_writer in @document_writers {
+    own_writer == writer and @is_in(position, document)
+  }
+}
+
 pub fn Corpus.writer_at(self, position: Size) -> Size {
+  claim every writer: Int { @is_by(position, writer) == (writer == result) }
+
   @document_writers[@division(:document).part_at(position)]
 }
 

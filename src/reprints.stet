@@ -47,10 +47,16 @@ fn Reprints.from_origins(take origins: List<Size>) -> Reprints {
   Reprints { origins, after_previous, reprinted }
 }
 
+// Says that no other printing of this word comes before it in the view.
+pub spec fn Reprints.is_first_in(self, position: Int, view: Span) -> Bool {
+  view.start <= position < min(view.end, @origins.size)
+    and every earlier in view.start..position { @origins[earlier] != @origins[position] }
+}
+
 // A word counts in its first printing within the view, even if the original is out of view.
 pub fn Reprints.counts(self, position: Size, view: Span) -> Bool {
   require view.has(position), position < @origins.size
-  claim result == every earlier in view.start..position { @origins[earlier] != @origins[position] }
+  claim result == @is_first_in(position, view)
 
   @after_previous[position] <= view.start
 }

@@ -34,6 +34,10 @@ pub fn Division.span(self, part: Size) -> Span {
   Span { start: @bounds[part], end: @bounds[part + 1] }
 }
 
+pub spec fn Division.holds(self, part: Int, position: Int) -> Bool {
+  0 <= part < @bounds.size - 1 and @bounds[part] <= position < @bounds[part + 1]
+}
+
 pub fn Division.part_at(self, position: Size) -> Size {
   require position < @end()
   claim result < @count() and @span(result).has(position)
