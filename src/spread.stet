@@ -124,6 +124,28 @@ fn count_parts(texts: Corpus, level: Level, hits: [Hit]) -> Size {
   hits.chunks_by(hit => texts.division(level).part_at(hit.position)).size
 }
 
+fn writer_shares(texts: Corpus, copies: Reprints, totals: Census, counted: [Hit]) -> List<Share> {
+  claim result.size == totals.by_writer.size
+  claim every writer, share in result {
+    share.words == totals.by_writer[writer]
+      and share.uses
+        == counted.count(hit => census.is_first_by(texts, copies, hit.position, writer))
+  }
+
+  var shares = totals.by_writer.map(words => Share { uses: 0, words })
+  for at, hit in counted {
+    invariant every writer, share in shares {
+      share.words == totals.by_writer[writer]
+        and share.uses
+          == counted[..at].count(each => census.is_first_by(texts, copies, each.position, writer))
+    }
+
+    shares[census.first_writer(texts, copies, hit.position)].uses += 1
+  }
+
+  shares
+}
+
 // `hits` are in order, and they and `totals` are those of `view`.
 pub fn Spread.of(
   texts: Corpus,
@@ -132,12 +154,15 @@ pub fn Spread.of(
   totals: Census,
   hits: [Hit],
 ) -> Spread {
-  counted = hits.filter(hit => copies.counts(hit.position, view))
-  var shares = totals.by_writer.map(words => Share { uses: 0, words })
-  for hit in counted {
-    shares[census.first_writer(texts, copies, hit.position)].uses += 1
-  }
+  spec firsts = hits.filter(hit => copies.is_first_in(hit.position, view))
+  claim result.found == hits.size and result.counted == firsts.size
+  claim result.writers
+    == writer_shares(texts, copies, totals, firsts).count(share => share.uses > 0)
+  claim result.evenness_percent == evenness_percent(writer_shares(texts, copies, totals, firsts))
+  claim result.verdict == verdict(writer_shares(texts, copies, totals, firsts))
 
+  counted = hits.filter(hit => copies.counts(hit.position, view))
+  shares = writer_shares(texts, copies, totals, counted)
   Spread {
     found: hits.size,
     counted: counted.size,

@@ -3,9 +3,10 @@ import ./census { Census }
 import ./corpus { Corpus }
 import ./neighbors { Neighbor }
 import ./reprints { Reprints }
-import ./search { Search, SpellingCount }
+import ./search { Hit, Search, SpellingCount }
 import ./spans { Span }
 import ./spread { Spread }
+import ./variants { Match }
 
 pub data Summary {
   totals: Census,
@@ -16,6 +17,16 @@ pub data Summary {
   neighbors: List<Neighbor>,
 }
 
+spec fn of_kind(found: Search, view: Span, kind: Match) -> [Hit] {
+  found.hits.filter(hit => view.has(hit.position)).filter(hit => hit.kind == kind)
+}
+
+proof fn kinds_add_up(hits: [Hit], counts: fn(Hit) -> Bool) {
+  claim hits.filter(hit => hit.kind is :exact).filter(counts).size
+      + hits.filter(hit => hit.kind is :loose).filter(counts).size
+    == hits.filter(counts).size
+}
+
 // `with_loose` says whether the neighbors of loose matches are wanted too.
 pub fn Summary.of(
   texts: Corpus,
@@ -24,8 +35,23 @@ pub fn Summary.of(
   view: Span,
   with_loose: Bool,
 ) -> Summary {
+  spec exact = of_kind(found, view, :exact)
+  spec loose = of_kind(found, view, :loose)
+  claim result.totals == Census.of(texts, copies, view)
+  claim result.spellings == found.spellings_in(texts, view)
+
+  // Each column is worked out from the view's matches of its own kind alone.
+  claim result.exact == Spread.of(texts, copies, view, result.totals, exact)
+  claim result.loose == Spread.of(texts, copies, view, result.totals, loose)
+  claim result.both == Spread.of(texts, copies, view, result.totals, found.hits_in(view))
+
+  // No match is counted in two columns, or left out of them.
+  claim result.exact.found + result.loose.found == result.both.found
+  claim result.exact.counted + result.loose.counted == result.both.counted
+
   totals = Census.of(texts, copies, view)
   hits = found.hits_in(view)
+  proof kinds_add_up(hits, hit => copies.is_first_in(hit.position, view))
   counted =
     hits.filter(hit => (with_loose or hit.kind is :exact) and copies.counts(hit.position, view))
   Summary {
