@@ -172,6 +172,11 @@ pub spec fn Corpus.is_in(self, position: Int, document: Int) -> Bool {
   @divisions[Int(Level.document)].holds(document, position)
 }
 
+// Says that no document begins or ends between these positions.
+pub spec fn Corpus.are_in_one_text(self, a: Int, b: Int) -> Bool {
+  every bound in @divisions[Int(Level.document)].bounds { not min(a, b) < bound <= max(a, b) }
+}
+
 pub spec fn Corpus.is_by(self, position: Int, writer: Int) -> Bool {
   any document, own_writer in @document_writers {
     own_writer == writer and @is_in(position, document)

@@ -26,16 +26,106 @@ fn surroundings(documents: Division, view: Span, position: Size) -> Span {
   }
 }
 
+spec fn is_near(texts: Corpus, hits: [Hit], position: Int) -> Bool {
+  any hit in hits {
+    (position - hit.position).abs() <= 3 and texts.are_in_one_text(position, hit.position)
+  }
+}
+
+// Counts the places from `start` to `end` where this spelling stands near one of the hits.
+spec fn times_near(texts: Corpus, hits: [Hit], word: Int, start: Int, end: Int) -> Int {
+  range_list(start, end)
+    .count(at => texts.words.get(at) is some(there) and there == word and is_near(texts, hits, at))
+}
+
 // Counts each spelling near these hits. A word between two hits is counted once.
 fn count_near(texts: Corpus, view: Span, hits: [Hit]) -> Map<Size, Int> {
-  var counts = Map<Size, Int>(), counted_to: Size = 0
-  for hit in hits {
+  proved require search.are_in_order(hits)
+  claim every word: Size {
+    (result.get(word) else 0) == times_near(texts, hits, word, view.start, view.end)
+  }
+
+  var counts = Map<Size, Int>(), counted_to = view.start
+  for done, hit in hits {
+    invariant view.start <= counted_to <= view.end
+    invariant done == 0
+      or (hits[done - 1].position < counted_to <= hits[done - 1].position + 4
+        and texts.are_in_one_text(counted_to - 1, hits[done - 1].position))
+    invariant done > 0 or counted_to == view.start
+    invariant every later in counted_to..view.end { not is_near(texts, hits[..done], later) }
+    invariant every word: Size {
+      (counts.get(word) else 0) == times_near(texts, hits, word, view.start, counted_to)
+    }
+
     near = surroundings(texts.division(:document), view, hit.position)
-    for at in max(near.start, counted_to)..near.end { counts.increment(texts.words[at]) }
+    prove every at in view.start..view.end {
+      near.has(at) == ((at - hit.position).abs() <= 3 and texts.are_in_one_text(at, hit.position))
+    }
+
+    prove near.has(hit.position) and counted_to <= near.end <= view.end
+    prove every skipped in counted_to..near.start { not is_near(texts, hits, skipped) }
+    proof none_near(texts, hits, view.start, counted_to, max(near.start, counted_to))
+    for at in max(near.start, counted_to)..near.end {
+      invariant every word: Size {
+        (counts.get(word) else 0) == times_near(texts, hits, word, view.start, at)
+      }
+
+      prove is_near(texts, hits, at)
+      counts.increment(texts.words[at])
+    }
+
     counted_to = near.end
   }
 
+  proof none_near(texts, hits, view.start, counted_to, view.end)
   counts
+}
+
+// A stretch that's near no hit adds nothing to the counts.
+proof fn none_near(texts: Corpus, hits: [Hit], start: Int, from: Int, to: Int) {
+  require start <= from <= to, every at in from..to { not is_near(texts, hits, at) }
+  claim every word: Size {
+    times_near(texts, hits, word, start, to) == times_near(texts, hits, word, start, from)
+  }
+
+  range_list_join(start, from, to)
+}
+
+// Adds the neighbors of one kind of match to that kind's side of the tallies.
+fn add_near(edit tallies: Map<Size, Tally>, kind: Match, counts: Map<Size, Int>, found: Search) {
+  claim every word, _ in tallies { is_other_word(found, word) or (old tallies).has(word) }
+  claim every word: Size {
+    every side: Match {
+      tallied(tallies, word, side)
+        == tallied(old tallies, word, side)
+          + if side == kind and is_other_word(found, word) { counts.get(word) else 0 } else { 0 }
+    }
+  }
+
+  for word, count in counts {
+    invariant every each: Size {
+      every side: Match {
+        tallied(tallies, each, side)
+          == tallied(old tallies, each, side)
+            + if side == kind and is_other_word(found, each) and not _rest.has(each) {
+              counts.get(each) else 0
+            } else {
+              0
+            }
+      }
+    }
+
+    if found.matches[word] is none { tallies.get_or_insert(word, Tally {}).add(kind, count) }
+  }
+}
+
+spec fn is_other_word(found: Search, word: Int) -> Bool {
+  0 <= word < found.matches.size and found.matches[word] is none
+}
+
+spec fn tallied(tallies: Map<Size, Tally>, word: Size, kind: Match) -> Int {
+  tally = tallies.get(word) else return 0
+  if kind is :exact { tally.exact } else { tally.loose }
 }
 
 // `near` says how often it stands by an exact match, and by a loose one.
@@ -60,11 +150,41 @@ pub fn ranked(
   found: Search,
   counted: [Hit],
 ) -> List<Neighbor> {
-  var tallies = Map<Size, Tally>()
-  for kind in Match.all {
-    for word, count in count_near(texts, view, counted.filter(hit => hit.kind == kind)) {
-      if found.matches[word] is none { tallies.get_or_insert(word, Tally {}).add(kind, count) }
+  proved require search.are_in_order(counted)
+
+  // A neighbor's exact count comes from exact matches alone, and its loose count from loose ones.
+  spec exact = counted.filter(hit => hit.kind is :exact)
+  spec loose = counted.filter(hit => hit.kind is :loose)
+  claim every neighbor in result {
+    any word, spelling in texts.spellings {
+      neighbor.word == spelling.text
+        and is_other_word(found, word)
+        and neighbor.near.exact == times_near(texts, exact, word, view.start, view.end)
+        and neighbor.near.loose == times_near(texts, loose, word, view.start, view.end)
     }
+  }
+
+  var tallies = Map<Size, Tally>()
+  add_near(
+    edit tallies,
+    :exact,
+    count_near(texts, view, counted.filter(hit => hit.kind is :exact)),
+    found,
+  )
+  add_near(
+    edit tallies,
+    :loose,
+    count_near(texts, view, counted.filter(hit => hit.kind is :loose)),
+    found,
+  )
+  prove every word, tally in tallies {
+    tally.exact == tallied(tallies, word, :exact) and tally.loose == tallied(tallies, word, :loose)
+  }
+
+  prove every word, tally in tallies {
+    is_other_word(found, word)
+      and tally.exact == times_near(texts, exact, word, view.start, view.end)
+      and tally.loose == times_near(texts, loose, word, view.start, view.end)
   }
 
   var entries = tallies.entry_list()

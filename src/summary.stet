@@ -45,6 +45,11 @@ pub fn Summary.of(
   claim result.loose == Spread.of(texts, copies, view, result.totals, loose)
   claim result.both == Spread.of(texts, copies, view, result.totals, found.hits_in(view))
 
+  // A reprinted match adds no neighbors, and nor does a loose one unless they're wanted.
+  spec followed = found.hits_in(view)
+    .filter(hit => (with_loose or hit.kind is :exact) and copies.is_first_in(hit.position, view))
+  claim result.neighbors == neighbors.ranked(texts, view, result.totals, found, followed)
+
   // No match is counted in two columns, or left out of them.
   claim result.exact.found + result.loose.found == result.both.found
   claim result.exact.counted + result.loose.counted == result.both.counted
@@ -54,6 +59,7 @@ pub fn Summary.of(
   proof kinds_add_up(hits, hit => copies.is_first_in(hit.position, view))
   counted =
     hits.filter(hit => (with_loose or hit.kind is :exact) and copies.counts(hit.position, view))
+  prove counted == followed
   Summary {
     spellings: found.spellings_in(texts, view),
     exact: Spread.of(texts, copies, view, totals, hits.filter(hit => hit.kind is :exact)),
