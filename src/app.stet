@@ -23,6 +23,16 @@ pub type App {
   pub readonly follows_loose: Bool = true,
   pub readonly summary: Frozen<Summary>,
 }
+  // The matches and the summary are never left over from an earlier word or view.
+  claim @found.value == Search(@texts.value, @table.value, @word)
+  claim @cursor < @texts.words.size
+    and @summary.value == Summary.of(
+      @texts.value,
+      @copies.value,
+      @found.value,
+      @texts.division(@level).span_at(@cursor),
+      @follows_loose,
+    )
 
 pub fn App.new(take texts: Corpus, take table: Variants, reprint_length: PassageLength) -> App {
   copies = Reprints.find(texts, table, reprint_length)
@@ -55,9 +65,14 @@ pub fn App.parts(self) -> read Division { @texts.division(finer(@level)) }
 
 pub fn App.selected(self) -> Size { @parts().part_at(@cursor) }
 
-fn App.summarize(edit self) {
-  @summary =
-    Frozen.of(Summary.of(@texts.value, @copies.value, @found.value, @view(), @follows_loose))
+fn App.summarize(self, found: Search, view: Span, with_loose: Bool) -> Frozen<Summary> {
+  Frozen.of(Summary.of(@texts.value, @copies.value, found, view, with_loose))
+}
+
+fn App.go_to(edit self, level: Level, cursor: Size) {
+  view = @texts.division(level).span_at(cursor)
+  if view != @view() { @summary = @summarize(@found.value, view, @follows_loose) }
+  (@level, @cursor) = (level, cursor)
 }
 
 fn App.follows(self, hit: Hit) -> Bool { @follows_loose or hit.kind is :exact }
@@ -65,9 +80,7 @@ fn App.follows(self, hit: Hit) -> Bool { @follows_loose or hit.kind is :exact }
 // The cursor goes to the part's first match, so that zooming in leads to the word.
 pub fn App.select(edit self, part: Size) {
   span = @parts().span(part)
-  old_view = @view()
-  @cursor = @found.hits_in(span).first_where(hit => @follows(hit))?.position else span.start
-  if @view() != old_view { @summarize() }
+  @go_to(@level, @found.hits_in(span).first_where(hit => @follows(hit))?.position else span.start)
 }
 
 // At the edge of the view, this goes on into the next decade or document.
@@ -90,25 +103,20 @@ pub fn App.jump(edit self, direction: Direction) -> Bool {
   true
 }
 
-pub fn App.zoom_in(edit self) {
-  @level = finer(@level)
-  @summarize()
-}
+pub fn App.zoom_in(edit self) { @go_to(finer(@level), @cursor) }
 
-pub fn App.zoom_out(edit self) {
-  @level = coarser(@level)
-  @summarize()
-}
+pub fn App.zoom_out(edit self) { @go_to(coarser(@level), @cursor) }
 
 pub fn App.look_up(edit self, word: Str) {
+  found = Search(@texts.value, @table.value, word)
+  @summary = @summarize(found, @view(), @follows_loose)
   @word = word
-  @found = Frozen.of(Search(@texts.value, @table.value, word))
+  @found = Frozen.of(found)
   @select(@selected())
-  @summarize()
 }
 
 pub fn App.toggle_loose(edit self) {
+  @summary = @summarize(@found.value, @view(), not @follows_loose)
   @follows_loose = not @follows_loose
   @select(@selected())
-  @summarize()
 }

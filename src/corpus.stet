@@ -31,6 +31,7 @@ pub type Corpus {
     @divisions[Int(Level.document)].span(number).size() == prose.words(text.body).size
   }
   claim every parts in @divisions { parts.end() == @words.size }
+  claim @divisions[Int(Level.collection)].count() == 1
 
 spec fn spelling_at(body: Str, word: Span) -> Text? {
   Spelling.of(try body.slice(word.start, word.end)).text
