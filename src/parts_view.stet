@@ -66,11 +66,15 @@ fn row_strip(state: App, span: Span) {
 
 // Returns the sentence as its file has it, with the matches picked out.
 fn marked_sentence(state: App, sentence: Size) -> List<Run> {
+  claim result.flat_map(run => run.text.bytes) == state.texts.sentence_text(sentence).bytes
+
   text = state.texts.sentence_text(sentence)
   span = state.texts.division(:sentence).span(sentence)
   words = prose.words(text)
   var runs = List<Run>(), done: Size = 0
   for hit in state.found.hits_in(span) {
+    invariant done <= text.size and runs.flat_map(run => run.text.bytes) == text.bytes[..done]
+
     word = words[hit.position - span.start]
     style = Style { ..look.of_match(hit.kind), underline: true }
     runs.push(Run { text: text[done..word.start] })

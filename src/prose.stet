@@ -63,14 +63,24 @@ fn sentence_break(word: Str, gap: Str) -> Size? {
 
 pub data Sentence { bytes: Span, words: List<Span> }
 
+spec fn lie_end_to_end(found: [Sentence]) -> Bool {
+  every at, sentence in found {
+    sentence.bytes.start == if at == 0 { 0 } else { found[at - 1].bytes.end }
+  }
+}
+
 // Each sentence has at least one word. If the text has any words, its sentences cover all of it.
 pub fn sentences(text: Str) -> List<Sentence> {
   // No word is lost, repeated or moved.
   claim result.flat_map(sentence => sentence.words) == words(text)
+  claim if result.last() is some(last) { last.bytes.end == text.size }
+  claim lie_end_to_end(result)
 
   var found = List<Sentence>(), start: Size = 0, pending = List<Span>()
   for at, word in words(text) {
     invariant found.flat_map(sentence => sentence.words) + pending == words(text)[..at]
+    invariant lie_end_to_end(found) and start == (found.last()?.bytes.end else 0)
+    invariant found.is_empty() or not pending.is_empty()
 
     if pending.last() is some(last)
         and sentence_break(text[last.start..last.end], text[last.end..word.start]) is some(offset) {

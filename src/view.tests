@@ -1,19 +1,14 @@
 import ./fixtures { corpus_of }
+import ./screens { drawn_after, list_rows, panel_rows }
 import ./variants { Variants }
 
-fn new_screen() -> Screen {
+fn screen_after(keys: Str, size: (Int, Int) = (80, 24)) -> Text {
   texts = corpus_of([
     ("1990", "Hone", "Kāo. He kōrero pai. He koorero roa."),
     ("1860", "Mere", "Ae. Tena te korero pai."),
     ("1995", "", "Tēnā te kōrero pai."),
   ])
-  Screen(App(texts, Variants.parse("ō,oo"), 4))
-}
-
-fn screen_after(keys: Str, size: (Int, Int) = (80, 24)) -> Text {
-  var screen = new_screen(), session = ui.Session.new(size)
-  session.send_keys(keys, uses_alt: false)
-  session.render((edit provider) => with ui.View = edit provider { show(edit screen) }).text()
+  drawn_after(App(texts, Variants.parse("ō,oo"), 4), keys, size)
 }
 
 fn after_lookup(keys: Str) -> Text { screen_after("kōrero\r{keys}") }
@@ -60,11 +55,6 @@ test "a reprint keeps its own spelling, and names its source" {
   expect shown.contains("Tēnā te kōrero pai.") and shown.contains("first printed in 1860")
 }
 
-// Returns the panel's rows, with single spaces between their cells.
-fn panel_rows(screen: Str) -> List<Text> {
-  screen.lines().filter_map(line => (try line.cut_text("│").1).words().list().join(" "))
-}
-
 test "the panel keeps exact and loose matches apart, and counts a reprint once" {
   expect panel_rows(after_lookup(""))[..13] == [
     "In view exact loose both",
@@ -84,9 +74,7 @@ test "the panel keeps exact and loose matches apart, and counts a reprint once" 
 }
 
 fn screen_for(take texts: corpus.Corpus, keys: Str, table: Str = "") -> Text {
-  var screen = Screen(App(texts, Variants.parse(table), 10)), session = ui.Session.new((80, 24))
-  session.send_keys(keys)
-  session.render((edit provider) => with ui.View = edit provider { show(edit screen) }).text()
+  drawn_after(App(texts, Variants.parse(table), 10), keys)
 }
 
 fn panel_for_ka(take texts: corpus.Corpus) -> List<Text> { panel_rows(screen_for(texts, "kā\r")) }
@@ -175,6 +163,65 @@ test "a blank line parts the halves, as does a hyphen in mid-line or after a spa
 test "a word doesn't run on into the next text" {
   expect screen_for(two_texts("He pai te kore- \n", "ro nei."), "korero\r")
     .contains("“korero” isn't in the collection.")
+}
+
+const vowel_rows = "ā,aa,ä\nē,ee,ë\nī,ii,ï\nō,oo,ö\nū,uu,ü\nwhenua,wenua"
+
+const printed_forms = [
+  "koorero",
+  "kōrero",
+  "korero",
+  "KÖRERO",
+  "ko\u{304}rero",
+  "wenua",
+  "w’enua",
+  "w'enua",
+  "Whenua.",
+  "maakeekiikookuu",
+  "MĀKĒKĪKŌKŪ",
+  "mäkëkïkökü",
+  "mâkékìkôku!",
+  "“Ae,”",
+  "ā-iwi",
+  "£1½;",
+  "ko\u{ad}rero",
+]
+
+// Checks the list of a text's sentences, and then the page of each sentence.
+fn expect_shown_as_printed(words: [Str]) {
+  body = words.join(" ")
+  state = App(one_text(body), Variants.parse(vowel_rows), 100)
+  to_text = each("\x1b\r\r", "kōrero\r\r\r")
+  expect list_rows(drawn_after(state, to_text, (80, 40)))[1..].join(" ") == body
+
+  var rows = List<Text>()
+  for sentence in 0..state.texts.division(:sentence).count() {
+    keys = "{to_text}\x1b[H{"\x1b[B".repeat(sentence)}\r"
+    rows.extend(list_rows(drawn_after(state, keys, (80, 40)))[1..])
+  }
+
+  expect rows.join(" ") == body
+}
+
+test "each way of writing a vowel reaches the screen as it was printed" {
+  expect_shown_as_printed(printed_forms)
+}
+
+type Choices = List<u8> where 1 <= it.size <= 20
+
+test "any text reaches the screen in its original spelling" (choices: Choices) {
+  expect_shown_as_printed(choices.map(choice => printed_forms[choice % printed_forms.size]))
+}
+
+test "each text keeps its own spelling of its writer's name" {
+  texts = corpus_of([("1860", "Hōne", "Ae."), ("1861", "Hoone", "Kāo.")])
+  expect screen_for(texts, "kāo\r" + each("\r", "\r\r", "\r\r\r"), vowel_rows)
+    .contains("1861 · Hoone")
+}
+
+test "neighbors keep their spellings apart, even those that the table equates" {
+  expect neighbor_rows(screen_for(one_text("koorero kōrero te korero wenua"), "te\r", vowel_rows))
+    == ["koorero 1 0", "kōrero 1 0", "korero 1 0", "wenua 1 0"]
 }
 
 test "the help fits the screen, and closes" {

@@ -1,0 +1,25 @@
+// Draws the whole screen for the tests, and reads its parts back.
+import extra/term_ui as ui
+import ./app { App }
+import ./view { Screen }
+
+pub fn drawn_after(take state: App, keys: Str, size: (Int, Int) = (80, 24)) -> Text {
+  var screen = Screen(state), session = ui.Session.new(size)
+  session.send_keys(keys, uses_alt: false)
+  session.render((edit provider) => with ui.View = edit provider { view.show(edit screen) }).text()
+}
+
+pub fn single_spaced(line: Str) -> Text { line.words().list().join(" ") }
+
+// Returns the panel's rows, with single spaces between their cells.
+pub fn panel_rows(screen: Str) -> List<Text> {
+  screen.lines().filter_map(line => single_spaced(try line.cut_text("│").1))
+}
+
+// Returns the rows to the left of the panel, without the blank ones.
+pub fn list_rows(screen: Str) -> List<Text> {
+  screen.lines()
+    .filter(line => line.contains("│"))
+    .map(line => single_spaced(line.cut_text("│").0))
+    .filter(row => not row.is_empty())
+}
