@@ -1,0 +1,302 @@
+// Compares the drawn screen with a slow, plain model of README.md and NOTES.md, after any keys. The
+// model reads the texts as they were written. All that it takes from the program is which words are
+// reprints of which, and reprints.tests checks that.
+import random
+import ./app { App }
+import ./fixtures { corpus_of }
+import ./screens { drawn_after, list_rows, panel_rows }
+import ./variants { Variants }
+
+data Source { year: Int, writer: Text, body: Text }
+
+const vocabulary = ["kā", "kaa", "ka", "te", "reo", "kōrero", "koorero", "hoa"]
+const writers = ["", "Mere", "Hone", "Pita", "Ana"]
+const years = [1859, 1860, 1860, 1869, 1870, 1995]
+
+// Some texts start by quoting another, and some lean on kā, so that every verdict comes up.
+fn random_sources(edit rng: random.Rng) -> List<Source> {
+  var sources = List<Source>()
+  for _ in 0..1 + rng.below(8) {
+    var words = List<Text>()
+    if rng.below(3) == 0 and rng.choice(sources) is some(quoted) {
+      words = quoted.body.words().list().first_items(3 + rng.below(12)).map(word => copy word)
+    }
+
+    leans_on_ka = rng.below(5) == 0
+    for _ in 0..Int(words.is_empty()) + rng.below(3) * rng.below(12) {
+      word = if leans_on_ka and rng.below(2) == 0 {
+        "kā"
+      } else {
+        vocabulary[rng.below(vocabulary.size)]
+      }
+
+      words.push(if rng.below(5) == 0 { "{word}." } else { "{word}" })
+    }
+
+    sources.push(Source {
+      year: years[rng.below(years.size)],
+      writer: writers[rng.below(writers.size)],
+      body: words.join(" "),
+    })
+  }
+
+  sources
+}
+
+// `parts` has the collection, the decade, the text and the sentence that the word is in.
+data Word { at: Int, text: Text, parts: [Int; 4], origin: Int, first_writer: Text }
+
+const decade_depth = 1
+const text_depth = 2
+const sentence_depth = 3
+
+fn words_of(sources: [Source], origins: [Size]) -> List<Word> {
+  var words = List<Word>(), sentence = 0
+  for number, source in sources.sorted_by(each => each.year) {
+    sentence += 1
+    for printed in source.body.words() {
+      origin = origins[words.size]
+      words.push(Word {
+        at: words.size,
+        text: printed.trim_suffix("."),
+        parts: [0, source.year / 10, number, sentence],
+        origin,
+        first_writer: words.get(origin)?.first_writer else source.writer,
+      })
+
+      if printed.ends_with(".") { sentence += 1 }
+    }
+  }
+
+  words
+}
+
+table Press  | keys: Str {
+  zoom_in    | "\r"
+  zoom_out   | "-"
+  left       | "\x1b[D"
+  right      | "\x1b[C"
+  up         | "\x1b[A"
+  down       | "\x1b[B"
+  next       | "n"
+  previous   | "N"
+  toggle     | "v"
+  find_long  | "/kā\r"
+  find_short | "/ka\r"
+}
+
+data Model {
+  words: List<Word>,
+  wants_long: Bool = true,
+  follows_loose: Bool = true,
+  depth: Int = 0,
+  cursor: Int = 0,
+}
+
+fn Model.is_exact(self, word: Word) -> Bool {
+  if @wants_long { word.text is "kā" | "kaa" } else { word.text == "ka" }
+}
+
+fn is_match(word: Word) -> Bool { word.text is "kā" | "kaa" | "ka" }
+
+fn Model.is_followed(self, word: Word) -> Bool {
+  @is_exact(word) or (@follows_loose and is_match(word))
+}
+
+// Returns the exact matches, the loose ones and both.
+fn Model.columns(self, words: [Word]) -> [List<Word>; 3] {
+  both = words.filter(is_match)
+  [both.filter(word => @is_exact(word)), both.filter(word => not @is_exact(word)), both]
+}
+
+fn Model.part(self, depth: Int, at: Int) -> List<Word> {
+  @words.filter(word => word.parts[depth] == @words[at].parts[depth])
+}
+
+fn Model.view(self) -> List<Word> { @part(@depth, @cursor) }
+
+fn Model.row(self, at: Int) -> List<Word> { @part(min(@depth + 1, sentence_depth), at) }
+
+fn Model.choose(edit self, at: Int?) {
+  row = @row(at else return)
+  @cursor = row.first_where(word => @is_followed(word))?.at else row[0].at
+}
+
+fn Model.press(edit self, key: Press) {
+  row = @row(@cursor)
+  (start, end) = (row[0].at, row[0].at + row.size)
+  match key {
+    :zoom_in => @depth = min(@depth + 1, sentence_depth)
+    :zoom_out => @depth = max(@depth - 1, 0)
+    :left => @choose(@words.get(start - 1)?.at)
+    :right => @choose(@words.get(end)?.at)
+    :up => @choose(@view().last_where(word => word.at < start)?.at)
+    :down => @choose(@view().first_where(word => word.at >= end)?.at)
+    :next => @choose(@words[end..].first_where(word => @is_followed(word))?.at)
+    :previous => @choose(@words[..start].last_where(word => @is_followed(word))?.at)
+    :toggle => {
+      @follows_loose = not @follows_loose
+      @choose(start)
+    }
+    :find_long | :find_short => {
+      @wants_long = key is :find_long
+      @choose(start)
+    }
+  }
+}
+
+fn without_reprints(view: [Word]) -> List<Word> {
+  view.filter(word => not view.any(other => other.at < word.at and other.origin == word.origin))
+}
+
+fn part_count(words: [Word], depth: Int) -> Int {
+  Set.of(words.map(word => word.parts[depth])).size
+}
+
+fn by_writer(words: [Word]) -> List<Int> {
+  writers.map(writer => words.count(word => word.first_writer == writer))
+}
+
+fn writer_count(words: [Word]) -> Int { by_writer(words).count(count => count > 0) }
+
+fn evenness(uses: [Word], all: [Word]) -> Int? {
+  if uses.is_empty() or writer_count(all) < 2 { return none }
+  var gap = 0
+  for writer, words in by_writer(all) {
+    gap += (by_writer(uses)[writer] * all.size - words * uses.size).abs()
+  }
+
+  100 - try gap.mul_div(50, uses.size * all.size, :half_even)
+}
+
+fn verdict(uses: [Word], all: [Word]) -> Text {
+  if uses.is_empty() { return "no uses to count" }
+  if uses.size < 5 { return "too few uses to judge" }
+  percent = evenness(uses, all) else return "only one writer in view"
+  for writer, name in writers {
+    (own, words) = (by_writer(uses)[writer], by_writer(all)[writer])
+    if 2 * own > uses.size and own * (all.size - words) >= 3 * (uses.size - own + 1) * words {
+      return if name == "" { "mostly in unsigned texts" } else { "favorite of {name}" }
+    }
+  }
+
+  is_shared = percent >= 50 or by_writer(uses).all(own => 3 * own <= uses.size)
+  if is_shared and writer_count(uses) >= 3 { "widespread" } else { "patchy" }
+}
+
+fn cells(columns: [List<Word>], count: fn([Word]) -> Int) -> Text {
+  columns.map(words => "{count(words)}").join(" ")
+}
+
+fn Model.spread_rows(self) -> List<Text> {
+  all = without_reprints(@view())
+  uses = @columns(all)
+  percents = uses.map(words => evenness(words, all).map(percent => "{percent}%") else "–")
+  [
+    "In view exact loose both",
+    "found {cells(@columns(@view()), words => words.size)}",
+    "without reprints {cells(uses, words => words.size)}",
+    "texts, of {part_count(all, text_depth)} "
+      + cells(uses, words => part_count(words, text_depth)),
+    "writers, of {writer_count(all)} {cells(uses, writer_count)}",
+    "decades, of {part_count(all, decade_depth)} "
+      + cells(uses, words => part_count(words, decade_depth)),
+    "evenness {percents.join(" ")}",
+    "exact {verdict(uses[0], all)}",
+    "loose {verdict(uses[1], all)}",
+    "both {verdict(uses[2], all)}",
+  ]
+}
+
+fn is_near(word: Word, uses: [Word]) -> Bool {
+  uses.any(use => (use.at - word.at).abs() <= 3 and use.parts[text_depth] == word.parts[text_depth])
+}
+
+fn Model.neighbor_rows(self) -> List<Text> {
+  uses = @columns(without_reprints(@view()))
+  shown = uses[..if @follows_loose { 2 } else { 1 }]
+  var rows = List<Text>()
+  for text in vocabulary {
+    places = @view().filter(word => word.text == text and not is_match(word))
+    counts = cells(shown, column => places.count(word => is_near(word, column)))
+    if counts is not "0" | "0 0" { rows.push("{text} {counts}") }
+  }
+
+  rows.sorted()
+}
+
+// Spellings that tie are listed in the order in which they first appear.
+fn Model.spellings_line(self) -> Text {
+  var groups = List<Text>()
+  for column, kind in ["exact", "loose"] {
+    var counts = Map<Text, Int>()
+    for word in @columns(@view())[column] { counts.increment(word.text) }
+    listed =
+      counts.entry_list().sorted_by(entry => -entry.value).map(entry => "{entry.key} {entry.value}")
+    if not listed.is_empty() { groups.push("{kind}: {listed.join(" · ")}") }
+  }
+
+  groups.join("   ")
+}
+
+// Returns the exact and the loose count of each decade or text that's listed.
+fn Model.row_counts(self) -> List<Text> {
+  @view()
+    .chunks_by(word => word.parts[@depth + 1])
+    .map(row => cells(@columns(row)[..2], words => words.size))
+}
+
+fn Model.expect_shown(self, screen: Str) {
+  panel = panel_rows(screen)
+  expect panel[..10] == @spread_rows()
+  expect panel[11..].filter(row => not row.is_empty()).sorted() == @neighbor_rows()
+  if @view().any(is_match) {
+    expect screen.lines()[1].trim() == @spellings_line()
+  } else {
+    expect screen.lines()[1].ends_with(
+      if @words.any(is_match) { "isn't in this view." } else { "isn't in the collection." }
+    )
+  }
+
+  if @depth < text_depth {
+    expect list_rows(screen)[1..].map(row => row.words().list().last_items(2).join(" "))
+      == @row_counts()
+  }
+}
+
+// Returns the screen, once it has been found to agree with the model.
+fn checked_screen(seed: u64, presses: [Press]) -> Text {
+  var rng = random.new(seed)
+  sources = random_sources(edit rng)
+  dates = sources.map(source => "{source.year}")
+  texts = corpus_of(
+    List.filled_by(
+      sources.size,
+      at => (dates[at][..], sources[at].writer[..], sources[at].body[..]),
+    )
+  )
+  state = App(texts, Variants.parse("ā,aa"), 5)
+  var model = Model { words: words_of(sources, state.copies.origins) }
+  model.press(:find_long)
+  for key in presses { model.press(key) }
+
+  screen = drawn_after(state, "kā\r" + presses.map(key => key.keys).join(""), (100, 27))
+  model.expect_shown(screen)
+  screen
+}
+
+type Presses = List<Press> where it.size <= 20
+
+test "every figure on the screen is the model's, after any keys" (seed: u64, presses: Presses) {
+  _ = checked_screen(seed, List.filled(each(0..4), Press.zoom_in) + presses)
+}
+
+test "the model's collections reach every verdict" {
+  var verdicts = Set<Text>()
+  for seed in 0..200 {
+    verdicts.add(panel_rows(checked_screen(u64(seed), []))[7].words().list()[1])
+  }
+
+  expect verdicts.keys().sorted()
+    == ["favorite", "mostly", "no", "only", "patchy", "too", "widespread"]
+}
