@@ -23,7 +23,8 @@
 - A plain spelling stays a loose match even if the table lists it, as in `kēkē,keke`, since it may
   be another word.
 - The table's rows are joined if they start with the same word. Two words that merely share a
-  spelling don't match each other.
+  spelling don't match each other. But rows for a vowel are joined if they share a way of writing it
+  long, as `ā,aa` and `ä,aa` do. `ā,a` and `aa,a` aren't.
 - A hyphen separates words, except at the end of a line, where the halves are one word, whatever
   spaces and tabs are around the line break. That goes for a soft hyphen and for Windows line
   endings too. A blank line parts the halves, even one with spaces on it, and so does a space

@@ -22,19 +22,25 @@ fn is_lone_vowel(word: Spelling) -> Bool {
   word.plain.char_list() is [char] and spelling.is_vowel(char)
 }
 
+// Adds `ways` as a group, which takes in each group that shares one of them.
+fn link(edit groups: List<List<Text>>, ways: [Text]) {
+  linked = groups.filter(group => group.any(way => ways.has(way))).flat_map(group => group)
+  groups.retain(group => not linked.has(group[0]))
+  groups.push(Set.of(linked + ways).keys())
+}
+
 // A row such as "ā,aa,ä" is about that vowel in every word.
 fn vowel_forms(entries: [List<Spelling>]) -> Map<Char, Text> {
-  var ways_by_vowel = Map<(Text, Int), List<Text>>(), forms = Map<Char, Text>()
+  var groups = List<List<Text>>(), forms = Map<Char, Text>()
   for entry in entries {
     if not entry.all(word => is_lone_vowel(word) and word.plain == entry[0].plain) { continue }
-    for word in entry {
-      if word.long_vowels is [vowel] {
-        ways_by_vowel.get_or_insert((word.plain, vowel.beats), []).push(word.text)
-      }
+    long = entry.filter(word => not word.long_vowels.is_empty())
+    for _, equally_long in long.group_by(word => word.long_vowels[0].beats) {
+      link(edit groups, equally_long.map(word => word.text))
     }
   }
 
-  for _, ways in ways_by_vowel {
+  for ways in groups {
     // Doubling is preferred, since aā and āa are both doubled to aaa, which can't be undone.
     form = ways.first_where(way => way.char_count() > 1) else ways[0]
     for way in ways {

@@ -22,6 +22,17 @@ test "a row for a vowel applies to every word" {
   expect compared(rows, "kēkē", "keekee") == :loose
 }
 
+test "ways of writing a long vowel stay loose unless their rows are linked" {
+  rows = each("ā,ä\naa,â", "ā,a\naa,a", "ā\naa")
+  expect compared(rows, "kā", "kaa") == :loose and compared(rows, "kaa", "kā") == :loose
+}
+
+test "rows for a vowel are linked if they share a way of writing it long" {
+  expect compared("ā,ä\naa,â", "kā", "kä") == :exact
+  expect compared("ā,ä\naa,â", "kaa", "kâ") == :exact
+  expect compared(each("ā,aa\nä,aa", "ā,á\nä,â\nâ,á"), "kā", "kä") == :exact
+}
+
 test "a listed spelling with other vowel lengths stays loose" {
   expect compared("kēkē,keke", "kēkē", "keke") == :loose
   expect compared("whānau,wanau", "whānau", "wanau") == :loose
