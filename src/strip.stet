@@ -32,6 +32,13 @@ pub fn Scale.words_under(self, column: Size) -> Span {
 }
 
 pub fn Scale.tallies(self, found: Search) -> List<Tally> {
+  claim result.size == @columns
+  claim every column, tally in result {
+    hits = found.hits_in(@words_in(column))
+    tally.exact == hits.count(hit => hit.kind is :exact)
+      and tally.loose == hits.count(hit => hit.kind is :loose)
+  }
+
   List.filled_by(@columns, column => Tally.of(found.hits_in(@words_in(column))))
 }
 

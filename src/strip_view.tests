@@ -2,11 +2,21 @@ import ./fixtures { Drafts, corpus_of, corpus_of_drafts }
 import ./corpus { Corpus }
 import ./variants { Variants }
 
-fn strip_lines(take texts: Corpus, columns: Size, zooms: Int = 0) -> List<Text> {
-  var state = App(texts, Variants.empty(), 3), frame = Frame((gutter + columns, 5))
+fn zoomed(take texts: Corpus, zooms: Int) -> App {
+  var state = App(texts, Variants.empty(), 3)
   state.look_up("kā")
   for _ in 0..zooms { state.zoom_in() }
-  draw(edit frame, state, 1)
+  state
+}
+
+fn strip_lines(
+  take texts: Corpus,
+  columns: Size,
+  zooms: Int = 0,
+  lane_rows: Size = 1,
+) -> List<Text> {
+  var frame = Frame((gutter + columns, 2 * lane_rows + 3))
+  draw(edit frame, zoomed(texts, zooms), lane_rows)
   frame.text().lines().map(line => copy line)
 }
 
@@ -28,20 +38,47 @@ test "one occurrence shows beside a thousand" {
   expect strip_lines(texts, 2)[1] == "exact █▁"
 }
 
-test "a column is marked just when it has a match" (drafts: Drafts, width: u8) {
+// Returns the columns that this word falls in, if the strip shows `span`.
+fn columns_with(texts: Corpus, word: Str, span: Span, columns: Size) -> Set<Int> {
+  var found = Set<Int>()
+  for at, number in texts.words[span.start..span.end] {
+    if texts.spellings[number].text == word { found.add(at * columns / span.size()) }
+  }
+
+  found
+}
+
+fn columns_marked(line: Str, marks: Str) -> Set<Int> {
+  var marked = Set<Int>()
+  for column, char in line.char_list() {
+    if marks.char_list().has(char) { marked.add(column - gutter) }
+  }
+
+  marked
+}
+
+test "a column is marked just when it has a match, at every zoom" (
+  drafts: Drafts,
+  width: u8,
+  height: u8,
+) {
   texts = corpus_of_drafts(drafts)
-  columns = Int(width) + 1
-  (word, row) = each(("kā", 1), ("ka", 2))
-  var expected = Set<Int>(), marked = Set<Int>()
-  for at, number in texts.words {
-    if texts.spellings[number].text == word { expected.add(at * columns / texts.words.size) }
+  (columns, lane_rows, zooms) = (Int(width) + 1, Int(height) % 3 + 1, each(0..4))
+  lines = strip_lines(texts, columns, zooms, lane_rows)
+  view = zoomed(texts, zooms).view()
+  for (word, marks, lane_foot) in [("kā", "●◉", lane_rows), ("ka", "○◉", 2 * lane_rows)] {
+    expect columns_marked(lines[0], marks) == columns_with(texts, word, texts.whole(), columns)
+    expect columns_marked(lines[lane_foot], "▁▂▃▄▅▆▇█") == columns_with(texts, word, view, columns)
   }
+}
 
-  for column, char in strip_lines(texts, columns)[row].char_list() {
-    if column >= gutter and char != ' ' { marked.add(column - gutter) }
-  }
-
-  expect marked == expected
+test "the strip follows the view into a later decade, which is lit in the overview" {
+  var state = zoomed(corpus_of([("1860", "", "ka h"), ("1990", "", "m kā")]), 1)
+  state.step(:later)
+  var frame = Frame((gutter + 4, 5))
+  draw(edit frame, state, 1)
+  expect frame.text().lines()[..3] == ["all   ○··●", "exact   █", "loose"]
+  expect frame.runs()[0].filter(run => run.style.reverse).map(run => run.text).join("") == "·●"
 }
 
 test "a year is labeled once" {
