@@ -112,6 +112,7 @@ fn Lexicon.number_all(edit self, edit words: List<Size>, body: Str, found: [Span
 // Each document needs at least one word. Those with the same date keep their order.
 pub fn Corpus.new(take documents: List<Document>) -> Corpus {
   require not documents.is_empty()
+  claim is_permutation(result.documents, old documents)
 
   documents.sort_by(text => text.date)
   var lexicon = Lexicon {}, words = List<Size>(), sentence_bytes = List<Span>()

@@ -12,11 +12,15 @@ fn is_hidden(path: Str) -> Bool { path.starts_with(".") or path.contains("/.") }
 // Reads each .txt file in the folder and below it. If any is faulty, none is loaded, since a
 // missing text would skew every count.
 pub fn documents(folder: Path) -> List<Document> {
-  entries = io.walk(folder, below => not is_hidden(below)) catch e {
+  var loaded = List<Document>(), problems = List<Text>()
+  entries = io.walk(
+    folder,
+    below => not is_hidden(below),
+    on_failure: (_, reason) => problems.push("{reason}"),
+  ) catch e {
     fail LoadError { problems: ["{e}"] }
   }
 
-  var loaded = List<Document>(), problems = List<Text>()
   for entry in entries {
     if is_hidden(entry.name) or entry.stat.kind is :folder { continue }
     if entry.stat.kind is not :file {
