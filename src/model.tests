@@ -225,6 +225,19 @@ fn Model.neighbor_rows(self) -> List<Text> {
   rows.sorted()
 }
 
+// Returns a key for each of these rows of neighbors. Words that were seen once come last, and
+// otherwise those that chance explains least come first.
+fn Model.ranks(self, rows: [Text]) -> List<(Bool, F64)> {
+  all = without_reprints(@view())
+  seen = rows.map(row => row.words().filter_map(cell => cell.to_int()).sum())
+  List.filled_by(rows.size, at => {
+    in_view = max(all.count(word => word.text == rows[at].cut(' ').0), 1)
+    (observed, by_chance) = (F64(seen[at]), F64(seen.sum() * in_view) / F64(all.size))
+    surprise = observed * (observed / by_chance).ln() - (observed - by_chance)
+    (seen[at] == 1, if observed < by_chance { surprise } else { -surprise })
+  })
+}
+
 // Spellings that tie are listed in the order in which they first appear.
 fn Model.spellings_line(self) -> Text {
   var groups = List<Text>()
@@ -249,7 +262,9 @@ fn Model.row_counts(self) -> List<Text> {
 fn Model.expect_shown(self, screen: Str) {
   panel = panel_rows(screen)
   expect panel[..10] == @spread_rows()
-  expect panel[11..].filter(row => not row.is_empty()).sorted() == @neighbor_rows()
+  neighbors = panel[11..].filter(row => not row.is_empty())
+  expect neighbors.sorted() == @neighbor_rows()
+  expect @ranks(neighbors) == @ranks(neighbors).sorted_by(rank => rank)
   if @view().any(is_match) {
     expect screen.lines()[1].trim() == @spellings_line()
   } else {
