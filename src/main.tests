@@ -92,3 +92,12 @@ test "--reprint-words sets how long a reprint has to be" {
   Stdin.after(1s, "q")
   expect main() == 0 and Stdout.out.contains("░") == is_reprint
 }
+
+test "a reprint takes ten words, unless that's changed" {
+  run_as_written()
+  (passage, is_reprint) = each(("h k m n p r t w ng", false), ("h k m n p r t w ng wh", true))
+  Fs.files["texts/c.txt"] = "date: 1870\n\nAe {passage}".into_bytes()
+  Fs.files["texts/d.txt"] = "date: 1871\n\nKāo {passage}".into_bytes()
+  Stdin.after(1s, "q")
+  expect main() == 0 and Stdout.out.contains("░") == is_reprint
+}

@@ -19,6 +19,10 @@ test "initials and decimal points don't end a sentence" {
   expect sentence_texts("Nā H. M. Kara te 2.5 eka. Ae") == ["Nā H. M. Kara te 2.5 eka. ", "Ae"]
 }
 
+test "no other punctuation ends a sentence" {
+  expect sentences("Ae, kāo; he aha: koia — (nei) “rā” anō").size == 1
+}
+
 const pieces = ["a", "Ā", "\u{304}", " ", "\u{a0}", ".", "!", "\n", "’", "-", "“", "7"]
 
 test "the sentences add up to the text, and each has the same words when it's read alone" (

@@ -13,7 +13,7 @@ test "it matters which vowel is long, and how long" {
 test "marked and doubled vowels are equally long, and plain ones are short" (
   syllables: List<(u8, Bool)>,
 ) {
-  mark = each("\u{304}", "\u{308}", "\u{302}")
+  mark = each("\u{304}", "\u{308}", "\u{302}", "\u{301}", "\u{300}")
   var marked = "", doubled = "", plain = ""
   for (choice, is_long) in syllables {
     vowel = ["a", "e", "i", "o", "u"][choice % 5]

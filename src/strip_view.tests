@@ -85,3 +85,11 @@ test "a year is labeled once" {
   texts = corpus_of([("1860", "", "h"), ("1860", "", "k"), ("1861", "", "m")])
   expect strip_lines(texts, 18, zooms: 1)[4] == "      1860        1861"
 }
+
+test "a column shows as a reprint if most of its words are" {
+  (body, mark) = each(("h k m w ng wh", "─"), ("h k m n ng wh", "░"))
+  expect strip_lines(
+    corpus_of([("1860", "", "h k m n p r"), ("1990", "", "a e i o u t {body}")]),
+    3,
+  )[3] == "      ┣├{mark}"
+}

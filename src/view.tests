@@ -1,3 +1,4 @@
+import ./document { Document }
 import ./fixtures { corpus_of }
 import ./screens { drawn_after, list_rows, panel_rows }
 import ./variants { Variants }
@@ -38,6 +39,7 @@ test "Enter zooms from decades to documents to sentences, and Esc zooms back" {
 
 test "each decade's row has a strip of its own" {
   expect after_lookup("").contains("1860s  ············○········     0     1")
+  expect list_rows(after_lookup(""))[2] == "1990s ···●·····●·······●··· 3 0"
 }
 
 test "the arrows and n move to another decade" {
@@ -213,10 +215,31 @@ test "any text reaches the screen in its original spelling" (choices: Choices) {
   expect_shown_as_printed(choices.map(choice => printed_forms[choice % printed_forms.size]))
 }
 
-test "each text keeps its own spelling of its writer's name" {
-  texts = corpus_of([("1860", "Hōne", "Ae."), ("1861", "Hoone", "Kāo.")])
-  expect screen_for(texts, "kāo\r" + each("\r", "\r\r", "\r\r\r"), vowel_rows)
-    .contains("1861 · Hoone")
+test "each text keeps its own spelling of its title and its writer's name" {
+  title = "Aakeekiikookuu ākēkīkōkū"
+  texts = corpus.Corpus([
+    Document.parse("a", "date: 1860\nwriter: Hōne\n\nAe."),
+    Document.parse("b", "date: 1861\nwriter: Hoone\ntitle: {title}\n\nKāo."),
+  ])
+  zooms = each(1..=3)
+  shown =
+    drawn_after(App(texts, Variants.parse(vowel_rows), 10), "kāo\r" + "\r".repeat(zooms), (160, 24))
+  expect shown.contains("1861 · Hoone · {title}")
+  expect shown.lines()[0].contains(title) == (zooms > 1)
+}
+
+test "the line of spellings and the neighbors change nothing but capitals" {
+  word = each("aakeekiikookuu", "ākēkīkōkū", "äkëkïkökü", "akekikoku")
+  texts = one_text("M{word} n{word}")
+  shown = screen_for(texts, "mākēkīkōkū\r", vowel_rows)
+  expect shown.lines()[1].trim().ends_with(": m{word} 1")
+  expect neighbor_rows(shown)[0].starts_with("n{word} ")
+}
+
+test "a sentence that's longer than the screen can be read to its end" {
+  texts = one_text("Tīmata " + "te kupu ".repeat(200) + "mutunga.")
+  expect not screen_for(texts, "\x1b\r\r\r").contains("mutunga.")
+  expect screen_for(texts, "\x1b\r\r\r\x1b[F").contains("mutunga.")
 }
 
 test "neighbors keep their spellings apart, even those that the table equates" {
