@@ -36,6 +36,10 @@ pub fn Census.of(texts: Corpus, copies: Reprints, view: Span) -> Census {
     words == words_by(texts, copies, view, view.end, writer)
   }
 
+  claim every spelling, words in result.by_spelling {
+    words == words_spelled(texts, copies, view, view.end, spelling)
+  }
+
   var census = Census {
     by_writer: List.filled(texts.writers.size, 0),
     by_spelling: List.filled(texts.spellings.size, 0),
@@ -61,6 +65,10 @@ pub fn Census.of(texts: Corpus, copies: Reprints, view: Span) -> Census {
       words == words_by(texts, copies, view, done, each)
     }
 
+    invariant every each, words in census.by_spelling {
+      words == words_spelled(texts, copies, view, done, each)
+    }
+
     span = texts.division(:document).span(document)
     own_writer = texts.writer_at(span.start)
     words_before = census.words
@@ -70,6 +78,10 @@ pub fn Census.of(texts: Corpus, copies: Reprints, view: Span) -> Census {
         == any seen in max(span.start, view.start)..at { copies.is_first_in(seen, view) }
       invariant every each, words in census.by_writer {
         words == words_by(texts, copies, view, at, each)
+      }
+
+      invariant every each, words in census.by_spelling {
+        words == words_spelled(texts, copies, view, at, each)
       }
 
       if not copies.counts(at, view) { continue }
@@ -101,6 +113,11 @@ spec fn words_up_to(copies: Reprints, view: Span, end: Int) -> Int {
 spec fn words_by(texts: Corpus, copies: Reprints, view: Span, end: Int, writer: Int) -> Int {
   range_list(view.start, end)
     .count(at => copies.is_first_in(at, view) and is_first_by(texts, copies, at, writer))
+}
+
+spec fn words_spelled(texts: Corpus, copies: Reprints, view: Span, end: Int, spelling: Int) -> Int {
+  range_list(view.start, end)
+    .count(at => copies.is_first_in(at, view) and texts.has_word(at, spelling))
 }
 
 // A text counts if any of its words does.

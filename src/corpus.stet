@@ -170,6 +170,10 @@ pub fn Corpus.document_at(self, position: Size) -> read Document {
   @documents[@division(:document).part_at(position)]
 }
 
+pub spec fn Corpus.has_word(self, position: Int, spelling: Int) -> Bool {
+  @words.get(position) is some(there) and there == spelling
+}
+
 pub spec fn Corpus.is_in(self, position: Int, document: Int) -> Bool {
   @divisions[Int(Level.document)].holds(document, position)
 }

@@ -34,8 +34,7 @@ spec fn is_near(texts: Corpus, hits: [Hit], position: Int) -> Bool {
 
 // Counts the places from `start` to `end` where this spelling stands near one of the hits.
 spec fn times_near(texts: Corpus, hits: [Hit], word: Int, start: Int, end: Int) -> Int {
-  range_list(start, end)
-    .count(at => texts.words.get(at) is some(there) and there == word and is_near(texts, hits, at))
+  range_list(start, end).count(at => texts.has_word(at, word) and is_near(texts, hits, at))
 }
 
 // Counts each spelling near these hits. A word between two hits is counted once.
@@ -164,6 +163,15 @@ pub fn ranked(
     }
   }
 
+  // No neighbor is left out.
+  claim every word, spelling in texts.spellings {
+    times = times_near(texts, exact, word, view.start, view.end)
+      + times_near(texts, loose, word, view.start, view.end)
+    if times > 0 and is_other_word(found, word) {
+      any neighbor in result { neighbor.word == spelling.text }
+    }
+  }
+
   var tallies = Map<Size, Tally>()
   add_near(
     edit tallies,
@@ -187,12 +195,20 @@ pub fn ranked(
       and tally.loose == times_near(texts, loose, word, view.start, view.end)
   }
 
+  prove every word: Size {
+    tallies.has(word) or tallied(tallies, word, :exact) + tallied(tallies, word, :loose) == 0
+  }
+
   var entries = tallies.entry_list()
   all_near = entries.sum(entry => entry.value.total())
   entries.sort_by(entry => {
     together = entry.value.total()
     (together == 1, -attraction(together, all_near, totals.by_spelling[entry.key], totals.words))
   })
+
+  prove every word, _ in tallies {
+    any entry in entries { entry.key == word }
+  }
 
   entries.map(entry => Neighbor { word: texts.spellings[entry.key].text, near: entry.value })
 }
