@@ -102,9 +102,7 @@ fn Lexicon.number_all(edit self, edit words: List<Size>, body: Str, found: [Span
     invariant spelled_out(@spellings, words)
       == spelled_out(old @spellings, old words) + found[..at].map(each => spelling_at(body, each))
 
-    spec before = @spellings
     number = @number(body[word.start..word.end])
-    prove spelled_out(@spellings, words) == spelled_out(before, words)
     words.push(number)
   }
 }

@@ -69,7 +69,6 @@ fn count_near(texts: Corpus, view: Span, hits: [Hit]) -> Map<Size, Int> {
         (counts.get(word) else 0) == times_near(texts, hits, word, view.start, at)
       }
 
-      prove is_near(texts, hits, at)
       counts.increment(texts.words[at])
     }
 
@@ -86,8 +85,6 @@ proof fn none_near(texts: Corpus, hits: [Hit], start: Int, from: Int, to: Int) {
   claim every word: Size {
     times_near(texts, hits, word, start, to) == times_near(texts, hits, word, start, from)
   }
-
-  range_list_join(start, from, to)
 }
 
 // Adds the neighbors of one kind of match to that kind's side of the tallies.

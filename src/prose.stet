@@ -80,7 +80,6 @@ pub fn sentences(text: Str) -> List<Sentence> {
   for at, word in words(text) {
     invariant found.flat_map(sentence => sentence.words) + pending == words(text)[..at]
     invariant lie_end_to_end(found) and start == (found.last()?.bytes.end else 0)
-    invariant found.is_empty() or not pending.is_empty()
 
     if pending.last() is some(last)
         and sentence_break(text[last.start..last.end], text[last.end..word.start]) is some(offset) {

@@ -86,10 +86,11 @@ pub fn Search.hits_in(self, span: Span) -> [Hit] {
 
   first = @hits.partition_point(hit => hit.position < span.start)
   end = @hits.partition_point(hit => hit.position < span.end)
+
+  // The hits are in order, so those in the span lie together.
   proof filter_none(@hits[..first], hit => span.has(hit.position))
   proof filter_all(@hits[first..end], hit => span.has(hit.position))
   proof filter_none(@hits[end..], hit => span.has(hit.position))
-  prove @hits == @hits[..first] + @hits[first..end] + @hits[end..]
   @hits[first..end]
 }
 

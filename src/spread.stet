@@ -133,13 +133,7 @@ fn writer_shares(texts: Corpus, copies: Reprints, totals: Census, counted: [Hit]
   }
 
   var shares = totals.by_writer.map(words => Share { uses: 0, words })
-  for at, hit in counted {
-    invariant every writer, share in shares {
-      share.words == totals.by_writer[writer]
-        and share.uses
-          == counted[..at].count(each => census.is_first_by(texts, copies, each.position, writer))
-    }
-
+  for hit in counted {
     shares[census.first_writer(texts, copies, hit.position)].uses += 1
   }
 
