@@ -58,6 +58,11 @@ pub fn Search.new(texts: Corpus, table: Variants, word: Str) -> Search {
     }
   }
 
+  // Neighbors go by `matches`, so it has to agree with `hits`.
+  claim every position, number in texts.words {
+    (result.matches[number] is not none) == any hit in result.hits { hit.position == position }
+  }
+
   query = table.query(Spelling.of(word))
   matches = texts.spellings.map(found => table.compare(query, found))
   var hits = List<Hit>()
