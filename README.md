@@ -59,20 +59,38 @@ Ten million words load in about 4 seconds, and take about 750 MB.
 
 ## What's proved, and what's only tested
 Proved, for every call that returns:
-- A match is never exact if its vowel lengths differ from the word's, whatever the table says, and
-  a spelling that differs only in vowel length always matches. Reading the lengths from a spelling,
-  and applying the table, are only tested.
-- Of the printings of a word that were found to be the same, just the first in view counts. Finding
-  the reprints and adding up the counts are only tested, against slow, plain versions.
-- The stretch that neighbors are taken from is the three words on each side, cut at the edges of the
-  document and the view, and it never spans a document boundary. Placing those boundaries, and
-  counting and ranking the neighbors, are only tested.
-- "Widespread" needs at least three writers, and "favorite" needs a writer with most of the uses.
-  Crediting uses to writers, and the rest of each verdict, are only tested.
-- Each word in view falls in exactly one column of the strip, and a bar for one match or more is
-  never of height zero. Drawing them is only tested.
+- **The collection** has each loaded text's words, in order, and no others, and each text's
+  boundaries are where its words begin and end. What makes a word, the order of the texts, where
+  decades and sentences end, and which names are one writer, are only tested.
+- **A match** is never exact if its vowel lengths differ from the word's, whatever the table says.
+  Every use of your own spelling is exact, and every use that differs only in vowel length is found.
+  Reading the lengths from a spelling, and applying the table, are only tested.
+- **Exact and loose stay apart.** Each of those columns of the panel is worked out from the view's
+  matches of its own kind alone. Their uses add up to "both", with reprints and without. The line of
+  spellings adds up to the view's matches of each kind. Each spelling's own count is only tested.
+- **A reprint counts once.** Of the printings of a word that were found to be the same, just the
+  first in view counts, and for its first writer. That holds for the word's uses and writers, for
+  each writer's total of words, and for the N in "texts, of N" and "decades, of N". Finding the
+  reprints, the N in "writers, of N", and how many texts and decades have the word, are only tested.
+- **A neighbor's** exact count is how often it stands within three words of an exact match that
+  counts, in the same text and in view, and likewise its loose count. No such word is left out.
+  Their order is only tested.
+- **Each verdict** is given just when its rule above says so, and evenness is 1 minus Gries's DP, to
+  the nearest percent.
+- **The panel's figures** are always those of the current word and view. Where each key takes the
+  view is only tested.
+- **On the strip,** each word in view falls in exactly one column, a column counts its own exact and
+  loose matches, and a bar for one match or more is never of height zero.
+- **A text's sentences** lie end to end, and marking a sentence's matches changes none of its bytes.
+  Fetching a sentence from its text, and evening out its spaces, are only tested.
 
-Only tested: that texts are shown in their original spelling, that a word broken at a line's end is
-read whole, that spaces and tabs around a text's lines change no count, verdict or neighbor, that
-the panel follows the view, and that a faulty file is reported. Indexes and arithmetic are checked
-at run time.
+No proof reaches the screen, so all drawing is only tested:
+- src/model.tests compares the drawn panel, line of spellings and rows' counts with a slow, plain
+  model, on generated collections and keys.
+- src/view.tests reads texts back from the list of sentences and from each sentence's page, to see
+  that they're in their original spelling.
+- src/strip_view.tests checks that each match is marked, at every zoom.
+
+Also only tested: that a word broken at a line's end is read whole, that spaces and tabs around a
+text's lines change no count, verdict or neighbor, and that each text is either loaded or reported.
+Indexes and arithmetic are checked at run time.
