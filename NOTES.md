@@ -13,7 +13,7 @@
 
 ## Other rules
 - One faulty text stops the load, and every faulty text is named. So is a link in the folder. Hidden
-  files, and files that don't end in .txt, aren't texts.
+  files, and files that don't end in .txt, aren't texts. A text with no letters is faulty.
 - A text that's dated by its year alone comes before that year's others. Ties go by file name.
 - Writers' names that differ only in capitals or vowel length are one writer.
 - Unsigned texts count as one writer between them, so they can't make one person's word look

@@ -11,14 +11,17 @@ import ./spans { Span }
 import ./strip { Scale }
 import ./strip_view
 
+const scroll_bar_columns = 1
+const reprint_mark_columns = 2
+
 pub fn show(edit state: App) {
   // The component's name makes each view start with its own scroll position.
   ui.component("{state.level.name} {state.view().start}", () => {
-    match state.level {
-      :collection | :decade => ui.with_size((width, _) => count_table(edit state, width))
-      :document => sentence_list(edit state)
-      :sentence => ui.scroll("sentence", () => sentence_page(state))
-    }
+    ui.with_size((width, _) => match state.level {
+      :collection | :decade => count_table(edit state, width)
+      :document => sentence_list(edit state, width - scroll_bar_columns)
+      :sentence => ui.scroll("sentence", () => sentence_page(state, width - scroll_bar_columns))
+    })
   })
 }
 
@@ -102,6 +105,25 @@ fn reflowed(runs: [Run]) -> List<Run> {
   flowing
 }
 
+const soft_hyphen = "\u{ad}"
+const no_break_space = "\u{a0}"
+
+// term_ui gives a soft hyphen no room as it wraps, but a column as it draws, which pushes letters
+// off the edge. So such a sentence gets its line breaks here, with a no-break space standing in for
+// each soft hyphen. A reflowed sentence has none of its own.
+fn wrapped_safely(take runs: List<Run>, width: Int) -> List<Run> {
+  if width < 1 or not runs.any(run => run.text.contains(soft_hyphen)) { return runs }
+
+  stand_ins = runs.map(run => Run { ..run, text: run.text.replace(soft_hyphen, no_break_space) })
+  tui.wrap(stand_ins, width)
+    .join([Run { text: "\n" }])
+    .map(run => Run { ..run, text: run.text.replace(no_break_space, soft_hyphen) })
+}
+
+fn shown_sentence(state: App, sentence: Size, width: Int) -> List<Run> {
+  wrapped_safely(reflowed(marked_sentence(state, sentence)), width)
+}
+
 // Returns the documents in which this sentence's reprinted words were first printed.
 fn sources(state: App, span: Span) -> List<Size> {
   var documents = List<Size>()
@@ -114,7 +136,7 @@ fn sources(state: App, span: Span) -> List<Size> {
   documents
 }
 
-fn sentence_list(edit state: App) {
+fn sentence_list(edit state: App, width: Int) {
   parts = state.parts().parts_in(state.view())
   before = state.selected() - parts.start
   ui.label(citation(state.texts.document_at(state.cursor)), look.heading)
@@ -122,18 +144,18 @@ fn sentence_list(edit state: App) {
     sentence = parts.start + row
     is_reprinted = not sources(state, state.parts().span(sentence)).is_empty()
     ui.row(() => {
-      ui.label(if is_reprinted { "↺" } else { "" }, look.muted, width: :fixed(2))
-      ui.styled_text(reflowed(marked_sentence(state, sentence)), width: :fill)
+      ui.label(if is_reprinted { "↺" } else { "" }, look.muted, width: :fixed(reprint_mark_columns))
+      ui.styled_text(shown_sentence(state, sentence, width - reprint_mark_columns), width: :fill)
     })
   })
 
   if after != before { state.select(parts.start + after) }
 }
 
-fn sentence_page(state: App) {
+fn sentence_page(state: App, width: Int) {
   ui.column(gap: 1, () => {
     ui.text(citation(state.texts.document_at(state.cursor)), look.heading)
-    ui.styled_text(reflowed(marked_sentence(state, state.selected())))
+    ui.styled_text(shown_sentence(state, state.selected(), width))
     for source in sources(state, state.view()) {
       ui.text("↺ Has words first printed in {citation(state.texts.documents[source])}", look.muted)
     }

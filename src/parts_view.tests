@@ -21,6 +21,11 @@ test "the sentences that are shown add up to the original text" (choices: List<u
   expect unicode.words(shown) == unicode.words(body)
 }
 
+test "a text's own no-break space isn't taken for a soft hyphen" {
+  state = App(corpus_of([("1860", "", "te\u{a0}ko\u{ad}rero")]), Variants.empty(), 10)
+  expect shown_sentence(state, 0, 40).map(run => run.text).join("") == "te ko\u{ad}rero"
+}
+
 test "both halves of a broken word are marked" {
   var state = App(corpus_of([("1860", "Hēmi", "He pai te kore- \nro nei.")]), Variants.empty(), 10)
   state.look_up("korero")

@@ -185,7 +185,7 @@ const printed_forms = [
   "mâkékìkôku!",
   "“Ae,”",
   "ā-iwi",
-  "£1½;",
+  "te £1½;",
   "ko\u{ad}rero",
 ]
 
@@ -207,6 +207,15 @@ fn expect_shown_as_printed(words: [Str]) {
 
 test "each way of writing a vowel reaches the screen as it was printed" {
   expect_shown_as_printed(printed_forms)
+}
+
+test "a soft hyphen pushes no letter off the end of a line" {
+  expect_shown_as_printed(["koorero koorero koorero koorero ko\u{ad}rero"])
+}
+
+test "a soft hyphen is safe wherever the line ends" {
+  word = each("ko\u{ad}rero", "ko\u{ad} rero", "ko\u{ad}re\u{ad}ro")
+  expect_shown_as_printed(["k".repeat(each(26..38)), word, "a e"])
 }
 
 type Choices = List<u8> where 1 <= it.size <= 20
