@@ -45,6 +45,12 @@ test "rows for vowels and rows for words combine" {
   expect compared(rows, "whanau", "wanau") == :loose
 }
 
+test "a vowel's spellings still apply if another form of that word is listed" {
+  expect compared(each("ō,oo\nō,wō", "ō,oo,õ"), "kōrero", "koorero") == :exact
+  expect compared("ō,oo\nō,wō", "oo", "wō") == :exact
+  expect compared("ō,oo\nō,wō", "ōna", "wōna") is none
+}
+
 test "two words that share a spelling don't match each other" {
   expect compared("whai,wai\nvai,wai", "whai", "vai") is none
 }
