@@ -67,3 +67,34 @@ test "two words match the same way, whichever is looked up" (pairs: List<(u8, u8
   rows = pairs.map(pair => "{some_word(pair.0)},{some_word(pair.1)}").join("\n")
   expect compared(rows, some_word(a), some_word(b)) == compared(rows, some_word(b), some_word(a))
 }
+
+fn table_of(rows: [List<u8>]) -> Text {
+  rows.map(row => row.map(choice => some_word(choice)).join(",")).join("\n")
+}
+
+type Row = List<u8> where it.size <= 4
+type Rows = List<Row> where it.size <= 5
+
+test "listing one more spelling never loses a match, or makes an exact one loose" (rows: Rows) {
+  var listed = List<List<u8>>(), before = Variants.empty()
+  for row in rows {
+    listed.push([])
+    for cell in row {
+      listed[listed.size - 1].push(cell)
+      after = Variants.parse(table_of(listed))
+      expect_matches_kept(before, after)
+      before = after
+    }
+  }
+}
+
+fn expect_matches_kept(before: Variants, after: Variants) {
+  words = some_words[..].map(word => Spelling.of(word))
+  for wanted in words {
+    for found in words {
+      was = before.compare(before.query(wanted), found) else continue
+      expect after.compare(after.query(wanted), found) is some(now)
+        and (now == was or now is :exact)
+    }
+  }
+}
