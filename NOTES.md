@@ -25,6 +25,8 @@
 - The table's rows are joined if they start with the same word. Two words that merely share a
   spelling don't match each other. But rows for a vowel are joined if they share a way of writing it
   long, as `ā,aa` and `ä,aa` do. `ā,a` and `aa,a` aren't.
+- Ways of writing one long vowel that are listed together apply in every word, whatever else is
+  listed with them. With `ō,oo,wō`, koorero is exact for kōrero, and wō is just a form of the word ō.
 - A hyphen separates words, except at the end of a line, where the halves are one word, whatever
   spaces and tabs are around the line break. That goes for a soft hyphen and for Windows line
   endings too. A blank line parts the halves, even one with spaces on it, and so does a space

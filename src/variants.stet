@@ -29,13 +29,13 @@ fn link(edit groups: List<List<Text>>, ways: [Text]) {
   groups.push(Set.of(linked + ways).keys())
 }
 
-// A row such as "ā,aa,ä" is about that vowel in every word.
+// A row such as "ā,aa,ä" is about that vowel in every word. The vowel may be a word too, so its
+// entry may have other forms, such as wā, which are about that word alone.
 fn vowel_forms(entries: [List<Spelling>]) -> Map<Char, Text> {
   var groups = List<List<Text>>(), forms = Map<Char, Text>()
   for entry in entries {
-    if not entry.all(word => is_lone_vowel(word) and word.plain == entry[0].plain) { continue }
-    long = entry.filter(word => not word.long_vowels.is_empty())
-    for _, equally_long in long.group_by(word => word.long_vowels[0].beats) {
+    long = entry.filter(word => is_lone_vowel(word) and not word.long_vowels.is_empty())
+    for _, equally_long in long.group_by(word => (word.plain, word.long_vowels[0].beats)) {
       link(edit groups, equally_long.map(word => word.text))
     }
   }

@@ -51,6 +51,11 @@ test "a vowel's spellings still apply if another form of that word is listed" {
   expect compared("ō,oo\nō,wō", "ōna", "wōna") is none
 }
 
+test "a row with two vowels doesn't equate them in other words" {
+  expect compared("ā,ō", "ā", "ō") == :exact
+  expect compared("ā,ō\ntāku,toku", "tāku", "tōku") == :loose
+}
+
 test "two words that share a spelling don't match each other" {
   expect compared("whai,wai\nvai,wai", "whai", "vai") is none
 }
