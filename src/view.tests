@@ -218,6 +218,12 @@ test "a soft hyphen is safe wherever the line ends" {
   expect_shown_as_printed(["k".repeat(each(26..38)), word, "a e"])
 }
 
+test "a soft hyphen pushes no letter off the end of a title" {
+  title = "{"k".repeat(22)} ko\u{ad}rero nei"
+  texts = corpus.Corpus([Document.parse("a", "date: 1860\nwriter: A\ntitle: {title}\n\nAe.")])
+  expect list_rows(screen_for(texts, "ae\r\r\r\r")).join("").contains("rero")
+}
+
 type Choices = List<u8> where 1 <= it.size <= 20
 
 test "any text reaches the screen in its original spelling" (choices: Choices) {
