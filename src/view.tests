@@ -243,6 +243,20 @@ test "each text keeps its own spelling of its title and its writer's name" {
   expect shown.lines()[0].contains(title) == (zooms > 1)
 }
 
+test "all of a sentence's page can be read, wherever its lines end" {
+  printed = "k".repeat(each(1..=40)) + " ko\u{ad}rero " + printed_forms[..].join(" ")
+  texts = corpus.Corpus(
+    [1860, 1885].map(
+      year => Document.parse(printed, "date: {year}\nwriter: {printed}\n\n{printed}")
+    )
+  )
+  page = drawn_after(App(texts, Variants.empty(), 10), "iwi\rn\r\r\r", (80, 60))
+  sentence = printed.cut('!').1 else panic("the last sentence follows a !")
+  expected = "1885 · {printed} · {printed} {sentence}"
+    + "↺ Has words first printed in 1860 · {printed} · {printed}"
+  expect list_rows(page).join("").replace(" ", "") == expected.replace(" ", "")
+}
+
 test "the line of spellings and the neighbors change nothing but capitals" {
   word = each("aakeekiikookuu", "ākēkīkōkū", "äkëkïkökü", "akekikoku")
   texts = one_text("M{word} n{word}")
