@@ -109,8 +109,8 @@ const soft_hyphen = "\u{ad}"
 const no_break_space = "\u{a0}"
 
 // term_ui gives a soft hyphen no room as it wraps, but a column as it draws, which pushes letters
-// off the edge. So such a sentence gets its line breaks here, with a no-break space standing in for
-// each soft hyphen. A reflowed sentence has none of its own.
+// off the edge. So such text gets its line breaks here, with a no-break space standing in for each
+// soft hyphen. Reflowed text has none of its own.
 fn wrapped_safely(take runs: List<Run>, width: Int) -> List<Run> {
   if width < 1 or not runs.any(run => run.text.contains(soft_hyphen)) { return runs }
 
@@ -152,12 +152,18 @@ fn sentence_list(edit state: App, width: Int) {
   if after != before { state.select(parts.start + after) }
 }
 
+// Use this in place of `ui.text` for anything that comes from the editors' files.
+fn paragraph(text: Str, style: Style, width: Int) {
+  ui.styled_text(wrapped_safely(reflowed([Run { text, style }]), width))
+}
+
 fn sentence_page(state: App, width: Int) {
   ui.column(gap: 1, () => {
-    ui.text(citation(state.texts.document_at(state.cursor)), look.heading)
+    paragraph(citation(state.texts.document_at(state.cursor)), look.heading, width)
     ui.styled_text(shown_sentence(state, state.selected(), width))
     for source in sources(state, state.view()) {
-      ui.text("↺ Has words first printed in {citation(state.texts.documents[source])}", look.muted)
+      original = citation(state.texts.documents[source])
+      paragraph("↺ Has words first printed in {original}", look.muted, width)
     }
   })
 }
