@@ -19,6 +19,10 @@ test "initials and decimal points don't end a sentence" {
   expect sentence_texts("Nā H. M. Kara te 2.5 eka. Ae") == ["Nā H. M. Kara te 2.5 eka. ", "Ae"]
 }
 
+test "an initial doesn't end a sentence before a no-break space" {
+  expect sentences("Nā H.\u{a0}M.\u{a0}Kara").size == 1
+}
+
 test "no other punctuation ends a sentence" {
   expect sentences("Ae, kāo; he aha: koia — (nei) “rā” anō").size == 1
 }

@@ -155,6 +155,14 @@ test "a broken word doesn't hide a reprint" {
     == ["found 2 0 2", "without reprints 1 0 1", "texts, of 1 1 0 1", "writers, of 1 1 0 1"]
 }
 
+test "a broken word is whole with Unicode's own hyphen, or a no-break space by the break" {
+  first = "Ka tu te kaumatua ki te korero mo te whenua o nga tupuna."
+  gap = each("-\u{a0}\n", "-\n\u{a0}\u{a0}", "\u{2010}\n")
+  shown = screen_for(two_texts(first, first.replace("korero", "kore{gap}ro")), "korero\r")
+  expect shown.lines()[1].trim() == "exact: korero 2"
+  expect panel_rows(shown)[2] == "without reprints 1 0 1"
+}
+
 test "a blank line parts the halves, as does a hyphen in mid-line or after a space" {
   gap = each("- \n \n", "- ", " -\n").replace("-", each("-", "\u{ad}"))
   texts = one_text("He pai te kore{gap}ro nei.")
