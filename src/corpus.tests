@@ -36,6 +36,9 @@ table Margin | blanks: Str {
   space      | " "
   tab        | "\t"
   mixed      | "  \t "
+  no_break   | "\u{a0}"
+  typeset    | "\u{2003}\u{2009}\u{202f}\u{3000}"
+  new_page   | "\u{c}"
 }
 
 data LineBreak { trailing: Margin, is_windows: Bool, indent: Margin }
@@ -47,6 +50,8 @@ fn LineBreak.printed(self) -> Text {
 table Hyphen | mark: Str {
   hard       | "-"
   soft       | "\u{ad}"
+  typeset    | "\u{2010}"
+  no_break   | "\u{2011}"
 }
 
 // What a printer may put between two syllables. Only `broken_word` leaves them in one word.
@@ -85,17 +90,23 @@ test "the collection has the words that were written, however they were set in l
 }
 
 const line_starts = ["", "ro", "H", "\u{304}", "-", "’", "“Ae", ". te", "\u{a0}"]
-const line_ends = ["", "kō-", "kō\u{ad}", "kō -", "kō--", "kō", "-", ".", "!”", "’"]
+const line_ends = ["", "kō-", "kō\u{ad}", "kō -", "kō--", "kō", "-", ".", " H.", "!”", "’"]
 
 // How one line ends, and how the next one starts.
 data Seam { end: u8, trailing: Margin, indent: Margin, start: u8 }
 
 // Every count, verdict and neighbor is worked out from the parts that are compared here.
-test "spaces and tabs around a file's lines change nothing that's counted" (seams: List<Seam>) {
+test "spaces and tabs around a file's lines change nothing that's counted" (
+  seams: List<Seam>,
+  margin: Margin,
+) {
   // A tool that doesn't know Windows line endings adds its spaces between the CR and the LF.
   (before, after) = each(("", "\n"), ("", "\r\n"), ("\r", "\n"))
   var clean = "date: 1860\nwriter: Te Rangi\n\nTe "
-  var padded = " date: 1860\t\n\twriter: Te Rangi \n \t\n Te "
+  var padded = " date: 1860\t\n\twriter: Te Rangi \n \t\n Te ".replace(
+    "\n",
+    "{margin.blanks}\n{margin.blanks}",
+  )
   for seam in seams {
     (end, start) =
       (line_ends[seam.end % line_ends.size], line_starts[seam.start % line_starts.size])
