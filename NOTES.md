@@ -31,6 +31,8 @@
   spaces and tabs are around the line break. That goes for a soft hyphen and for Windows line
   endings too. A blank line parts the halves, even one with spaces on it, and so does a space
   before the hyphen.
+- A space is any of Unicode's, such as a no-break space or a form feed. U+2010 and U+2011 are hyphens,
+  but dashes aren't.
 - The panel and the list of spellings show a broken word whole. Its sentence keeps the hyphen, with
   both halves marked.
 - An apostrophe between letters is part of the word. A lookup, or a cell of the table, is one word.

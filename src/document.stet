@@ -65,8 +65,8 @@ fn split_header(contents: Str) -> (Map<Field, Text>, Str) {
     if line.is_blank() { return (fields, rest) }
 
     (name, some(value)) = line.cut(':') else fail Problem.bad_header_line(line_number)
-    field =
-      Field.from_name(name.trim().lower_ascii()) else fail Problem.bad_header_line(line_number)
+    field = Field.from_name(unicode.trim(name).lower_ascii())
+      else fail Problem.bad_header_line(line_number)
     if field is not :note and fields.has(field) { fail Problem.repeated_field(field.name) }
     words = unicode.words(value)
     if not words.is_empty() { fields[field] = words.join(" ") }

@@ -10,12 +10,14 @@ fn is_word_part(char: Char) -> Bool {
   is_word_start(char) or unicode.category(char) is :nonspacing_mark
 }
 
-const blanks = ascii_set(" \t")
+// The keyboard's hyphen, the soft one, and Unicode's plain and no-break ones. A dash isn't a
+// hyphen.
+pub fn is_hyphen(char: Char) -> Bool { char is '-' | '\u{ad}' | '\u{2010}' | '\u{2011}' }
 
 // A hyphen and then one line break. Scans often have spaces or tabs on either side of the break.
 fn is_line_end_hyphen(gap: Str) -> Bool {
-  rest = gap.strip_prefix("-") else gap.strip_prefix("\u{ad}") else return false
-  rest.trim_start_chars(blanks).trim_prefix("\r").trim_chars(blanks) == "\n"
+  (hyphens, rest) = unicode.split_prefix_where(gap, is_hyphen)
+  hyphens.char_count() == 1 and rest.count("\n") == 1 and unicode.trim(rest).is_empty()
 }
 
 // These don't end a word if they're all that lies between two letters: an apostrophe, as in w'enua,
@@ -56,7 +58,7 @@ const stops = ascii_set(".!?")
 fn sentence_break(word: Str, gap: Str) -> Size? {
   if gap.size < 2 { return none }
   (through_space, _) = unicode.split_suffix_where(gap, char => not char.is_space())
-  follows_initial = gap.trim_end() == "." and is_initial(word)
+  follows_initial = gap.starts_with(".") and unicode.trim(gap) == "." and is_initial(word)
   has_stop = through_space.find_in(stops) is not none and not follows_initial
   if has_stop or gap.count("\n") >= 2 { through_space.size } else { none }
 }

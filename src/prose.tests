@@ -10,6 +10,10 @@ test "a word keeps its marks and inner apostrophes, and ends at a hyphen" {
   expect is_one_word("nga\u{304}") and not is_one_word(each("", "te reo", "reo.", "ā-iwi"))
 }
 
+test "a dash at a line's end doesn't join two words" {
+  expect word_texts("kore{each("--", "–", "—")}\nro") == ["kore", "ro"]
+}
+
 test "a sentence ends at a stop or a blank line, and keeps its quotes" {
   expect sentence_texts("“Ae.” “Kāo!” He aha?\nTE RETA\r\n\r\nE hoa,\ntēnā koe")
     == ["“Ae.” ", "“Kāo!” ", "He aha?\n", "TE RETA\r\n\r\n", "E hoa,\ntēnā koe"]

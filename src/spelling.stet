@@ -1,6 +1,7 @@
 // Separates a word's letters from the lengths of its vowels. This is only for comparing words, and
 // the texts are never shown in these forms.
 import unicode
+import ./prose
 
 // `position` counts the word's vowels from 0. A short vowel is one beat, ā and aa are two, and the
 // middle of whakaāhua is three.
@@ -25,8 +26,8 @@ fn is_length_mark(char: Char) -> Bool {
 fn without_breaks(word: Str) -> Text {
   var joined = ""
   for line in word.split('\n') {
-    for char in line.trim().chars {
-      if not (char is '-' | '\u{ad}') { joined.push_char(char) }
+    for char in unicode.trim(line).chars {
+      if not prose.is_hyphen(char) { joined.push_char(char) }
     }
   }
 
