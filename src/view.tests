@@ -175,6 +175,21 @@ test "a word doesn't run on into the next text" {
     .contains("“korero” isn't in the collection.")
 }
 
+test "a word that looks whole is found, though it holds a zero-width space" {
+  shown = screen_for(one_text("He pai te kore\u{200b}ro nei."), "korero\r\r\r")
+  expect shown.contains("He pai te korero nei.")
+  expect shown.lines()[1].trim() == "exact: korero 1"
+}
+
+test "invisible characters in a name don't make one writer's word widespread" {
+  texts = corpus_of([
+    ("1860", "Hēmi", "kā h kā"),
+    ("1861", "Hēmi\u{200b}", "kā k kā"),
+    ("1862", "\u{200e}Hēmi", "kā m kā"),
+  ])
+  expect panel_for_ka(texts)[7] == "exact only one writer in view"
+}
+
 const vowel_rows = "ā,aa,ä\nē,ee,ë\nī,ii,ï\nō,oo,ö\nū,uu,ü\nwhenua,wenua"
 
 const printed_forms = [
