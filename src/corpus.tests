@@ -96,6 +96,12 @@ const line_ends = ["", "kō-", "kō\u{ad}", "kō -", "kō--", "kō", "-", ".", "
 data Seam { end: u8, trailing: Margin, indent: Margin, start: u8 }
 
 // Every count, verdict and neighbor is worked out from the parts that are compared here.
+fn expect_counted_alike(texts: Corpus, expected: Corpus) {
+  expect texts.spellings == expected.spellings and texts.words == expected.words
+  expect texts.divisions.map(parts => parts.bounds) == expected.divisions.map(parts => parts.bounds)
+  expect texts.writers == expected.writers
+}
+
 test "spaces and tabs around a file's lines change nothing that's counted" (
   seams: List<Seam>,
   margin: Margin,
@@ -114,9 +120,40 @@ test "spaces and tabs around a file's lines change nothing that's counted" (
     padded.add("{end}{before}{seam.trailing.blanks}{after}{seam.indent.blanks}{start}")
   }
 
-  expected = Corpus([Document.parse("a", clean)])
-  texts = Corpus([Document.parse("a", padded)])
-  expect texts.spellings == expected.spellings and texts.words == expected.words
-  expect texts.divisions.map(parts => parts.bounds) == expected.divisions.map(parts => parts.bounds)
-  expect texts.writers == expected.writers
+  expect_counted_alike(Corpus([Document.parse("a", padded)]), Corpus([Document.parse("a", clean)]))
+}
+
+const invisibles = [
+  "",
+  "\u{200b}",
+  "\u{200c}",
+  "\u{200d}",
+  "\u{200e}",
+  "\u{202c}",
+  "\u{2060}",
+  "\u{feff}",
+  "\u{34f}",
+  "\u{fe0f}",
+]
+
+const visibles = ["k", "a", "a", "H", "\u{304}", " ", "\n", "-", "\u{ad}", "’", ".", "-\n", ". "]
+
+// What's seen at one place in a text, and what's hidden before it.
+data Spot { hidden: u8, seen: u8 }
+
+test "invisible characters change nothing that's counted" (spots: List<Spot>, last: u8) {
+  var clean = "", littered = ""
+  for spot in spots {
+    seen = visibles[spot.seen % visibles.size]
+    clean.add(seen)
+    littered.add(invisibles[spot.hidden % invisibles.size] + seen)
+  }
+
+  end = invisibles[last % invisibles.size]
+  original = Document.parse("a", "date: 1860\nwriter: {clean.replace("\n", " ")}\n\nTe{clean}")
+  again = Document.parse(
+    "b",
+    "date: 1860{end}\n{end}writer: {littered.replace("\n", " ")}{end}\n{end}\n{end}Te{littered}{end}",
+  )
+  expect_counted_alike(Corpus([original, again]), Corpus([original, original]))
 }

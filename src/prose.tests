@@ -31,7 +31,23 @@ test "no other punctuation ends a sentence" {
   expect sentences("Ae, kāo; he aha: koia — (nei) “rā” anō").size == 1
 }
 
-const pieces = ["a", "Ā", "\u{304}", " ", "\u{a0}", ".", "!", "\n", "’", "-", "“", "7"]
+const pieces = [
+  "a",
+  "Ā",
+  "\u{304}",
+  " ",
+  "\u{a0}",
+  ".",
+  "!",
+  "\n",
+  "’",
+  "-",
+  "“",
+  "7",
+  "\u{ad}",
+  "\u{200b}",
+  "\u{fe0f}",
+]
 
 test "the sentences add up to the text, and each has the same words when it's read alone" (
   choices: List<u8>,

@@ -64,6 +64,12 @@ test "a cell that isn't one word is refused" {
   expect Variants.parse("ā,aa\nkōrero,te reo") fails NotAWord { line: 2, cell: "te reo" }
 }
 
+test "an invisible character in a cell or a lookup is ignored" {
+  word = each("\u{200e}wenua", "we\u{200b}nua", "wenua \u{2060}")
+  expect compared("whenua,{word}", "whenua", "wenua") == :exact
+  expect prose.typed_word(word) == "wenua"
+}
+
 const some_words = ["ā", "aa", "ä", "a", "kā", "kaa", "kä", "ka", "ngā", "nga", "ngaa"]
 
 fn some_word(choice: u8) -> Str { some_words[choice % some_words.size] }
