@@ -33,6 +33,8 @@
   before the hyphen.
 - A space is any of Unicode's, such as a no-break space or a form feed. U+2010 and U+2011 are hyphens,
   but dashes aren't.
+- Invisible characters, such as zero-width spaces and direction marks, are ignored in words, names,
+  the table and lookups. So is a soft hyphen, except at a line's end.
 - The panel and the list of spellings show a broken word whole. Its sentence keeps the hyphen, with
   both halves marked.
 - An apostrophe between letters is part of the word. A lookup, or a cell of the table, is one word.

@@ -1,6 +1,7 @@
 // One dated text, and the file format that it's read from: a header, a blank line and the text.
 import time
 import unicode
+import ./prose
 
 // Old texts are often dated only by their year or month. A part that isn't known is 0.
 pub data Date { year: time.Year, month: Int = 0, day: Int = 0 }
@@ -62,20 +63,20 @@ fn split_header(contents: Str) -> (Map<Field, Text>, Str) {
     (line, after) = rest.cut('\n')
     rest = after else ""
     line_number += 1
-    if line.is_blank() { return (fields, rest) }
+    if prose.trimmed(line).is_empty() { return (fields, rest) }
 
     (name, some(value)) = line.cut(':') else fail Problem.bad_header_line(line_number)
-    field = Field.from_name(unicode.trim(name).lower_ascii())
+    field = Field.from_name(prose.trimmed(name).lower_ascii())
       else fail Problem.bad_header_line(line_number)
     if field is not :note and fields.has(field) { fail Problem.repeated_field(field.name) }
-    words = unicode.words(value)
+    words = unicode.words(prose.trimmed(value)).filter(word => not prose.trimmed(word).is_empty())
     if not words.is_empty() { fields[field] = words.join(" ") }
   }
 }
 
 // The file's name serves as the title if the header has none.
 pub fn Document.parse(file_name: Str, contents: Str) -> Document {
-  (fields, body) = split_header(contents.trim_prefix("\u{feff}"))
+  (fields, body) = split_header(contents)
   date_text = fields.get(:date) else fail Problem.no_date
   date = parse_date(date_text) else fail Problem.bad_date(date_text)
   if not body.chars.any(char => unicode.is_letter(char)) { fail Problem.no_words }

@@ -5,24 +5,45 @@ import ./spans { Span }
 
 fn is_word_start(char: Char) -> Bool { unicode.is_letter(char) or char.is_digit() }
 
-// A macron may be typed as a character of its own, after its vowel.
-fn is_word_part(char: Char) -> Bool {
-  is_word_start(char) or unicode.category(char) is :nonspacing_mark
+// Zero-width spaces, direction marks, soft hyphens and the like, which come with text that's
+// pasted. They never part two words or tell them apart. A few letters are blank too, but stay
+// letters.
+fn is_invisible(char: Char) -> Bool {
+  unicode.is_default_ignorable(char) and not unicode.is_letter(char)
 }
 
-// The keyboard's hyphen, the soft one, and Unicode's plain and no-break ones. A dash isn't a
-// hyphen.
-pub fn is_hyphen(char: Char) -> Bool { char is '-' | '\u{ad}' | '\u{2010}' | '\u{2011}' }
+pub fn without_invisibles(text: Str) -> Text { unicode.split_where(text, is_invisible).join("") }
+
+// Drops the spaces and invisible characters at each end.
+pub fn trimmed(text: Str) -> Str {
+  unicode.trim_where(text, char => char.is_space() or is_invisible(char))
+}
+
+// A macron may be typed as a character of its own, after its vowel.
+fn is_word_part(char: Char) -> Bool {
+  is_word_start(char) or (unicode.category(char) is :nonspacing_mark and not is_invisible(char))
+}
+
+// The keyboard's hyphen, and Unicode's plain and no-break ones. A dash isn't a hyphen.
+pub fn is_hyphen(char: Char) -> Bool { char is '-' | '\u{2010}' | '\u{2011}' }
 
 // A hyphen and then one line break. Scans often have spaces or tabs on either side of the break.
 fn is_line_end_hyphen(gap: Str) -> Bool {
-  (hyphens, rest) = unicode.split_prefix_where(gap, is_hyphen)
-  hyphens.char_count() == 1 and rest.count("\n") == 1 and unicode.trim(rest).is_empty()
+  (ending, rest) = unicode.split_prefix_where(gap, char => not char.is_space())
+  if rest.count("\n") != 1 or not trimmed(rest).is_empty() { return false }
+  match without_invisibles(ending).char_list() {
+    [] => ending.contains("\u{ad}")
+    [char] => is_hyphen(char)
+    else => false
+  }
 }
 
-// These don't end a word if they're all that lies between two letters: an apostrophe, as in w'enua,
-// a soft hyphen, and the hyphen with which a printer broke the word at the end of a line.
-fn is_joiner(gap: Str) -> Bool { gap is "'" | "’" | "\u{ad}" or is_line_end_hyphen(gap) }
+// These don't end a word if they're all that lies between two letters: invisible characters, an
+// apostrophe, as in w'enua, and the hyphen with which a printer broke the word at the end of a
+// line.
+fn is_joiner(gap: Str) -> Bool {
+  unicode.trim_where(gap, is_invisible) is "" | "'" | "’" or is_line_end_hyphen(gap)
+}
 
 pub fn words(text: Str) -> List<Span> {
   var found = List<Span>()
@@ -43,12 +64,13 @@ pub fn is_one_word(text: Str) -> Bool { words(text) == [Span { start: 0, end: te
 
 // Reads the word that a user wants. Not every keyboard has macrons, so an underscore adds one.
 pub fn typed_word(typed: Str) -> Text? {
-  word = unicode.nfc(unicode.trim(typed).replace("_", "\u{304}"))
+  word = unicode.nfc(without_invisibles(trimmed(typed)).replace("_", "\u{304}"))
   if is_one_word(word) { word } else { none }
 }
 
 fn is_initial(word: Str) -> Bool {
-  unicode.grapheme_count(word) == 1 and word.chars.any(char => unicode.is_upper(char))
+  unicode.grapheme_count(without_invisibles(word)) == 1
+    and word.chars.any(char => unicode.is_upper(char))
 }
 
 const stops = ascii_set(".!?")
@@ -58,7 +80,8 @@ const stops = ascii_set(".!?")
 fn sentence_break(word: Str, gap: Str) -> Size? {
   if gap.size < 2 { return none }
   (through_space, _) = unicode.split_suffix_where(gap, char => not char.is_space())
-  follows_initial = gap.starts_with(".") and unicode.trim(gap) == "." and is_initial(word)
+  follows_initial =
+    trimmed(gap) == "." and is_initial(word) and without_invisibles(gap).starts_with(".")
   has_stop = through_space.find_in(stops) is not none and not follows_initial
   if has_stop or gap.count("\n") >= 2 { through_space.size } else { none }
 }

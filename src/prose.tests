@@ -10,6 +10,10 @@ test "a word keeps its marks and inner apostrophes, and ends at a hyphen" {
   expect is_one_word("nga\u{304}") and not is_one_word(each("", "te reo", "reo.", "ā-iwi"))
 }
 
+test "spare soft hyphens don't part a word" {
+  expect is_one_word("kore\u{ad}{each("\u{ad}", "-\n", "\u{ad}\n")}ro")
+}
+
 test "a dash at a line's end doesn't join two words" {
   expect word_texts("kore{each("--", "–", "—")}\nro") == ["kore", "ro"]
 }

@@ -35,7 +35,8 @@ fn without_breaks(word: Str) -> Text {
 }
 
 pub fn Spelling.of(word: Str) -> Spelling {
-  text = unicode.nfc(unicode.lower(without_breaks(word)).replace("’", "'"))
+  text =
+    unicode.nfc(unicode.lower(without_breaks(prose.without_invisibles(word))).replace("’", "'"))
   var plain = "", vowel_beats = List<Int>(), open_vowel: Char? = none
   for char in unicode.nfd(text).chars {
     if open_vowel is some(vowel) and (char == vowel or is_length_mark(char)) {

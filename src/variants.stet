@@ -1,6 +1,5 @@
 // The editors' table of spelling variants, and the rule for when two spellings match.
 import csv
-import unicode
 import ./prose
 import ./spelling { Spelling }
 
@@ -58,7 +57,7 @@ pub fn Variants.parse(text: Str) -> Variants {
   while reader.next() {
     var row = List<Spelling>()
     for cell in reader.row {
-      word = unicode.trim(cell)
+      word = prose.trimmed(cell)
       if word.is_empty() { continue }
       if not prose.is_one_word(word) { fail NotAWord { line: reader.line, cell: word } }
       row.push(Spelling.of(word))
