@@ -64,3 +64,7 @@ test "the sentences add up to the text, and each has the same words when it's re
       == sentence.words.map(word => copy text[word.start..word.end])
   }
 }
+
+test "a long run of marks with no letter under them is read quickly" {
+  expect words("ae-" + " ".repeat(100_000) + "\u{304}".repeat(100_000)).size == 1
+}
