@@ -68,3 +68,8 @@ test "the sentences add up to the text, and each has the same words when it's re
 test "a long run of marks with no letter under them is read quickly" {
   expect words("ae-" + " ".repeat(100_000) + "\u{304}".repeat(100_000)).size == 1
 }
+
+test "a long run of any character is read quickly" {
+  text = each("ae", "ae,", "ae-\n") + pieces[each(0..pieces.size)].repeat(100_000)
+  expect sentence_texts(text) == [text]
+}
