@@ -46,14 +46,18 @@ fn is_joiner(gap: Str) -> Bool {
 }
 
 pub fn words(text: Str) -> List<Span> {
-  var found = List<Span>()
+  // A stray mark closes the word before it, so a run of them doesn't reread the gap for each one.
+  var found = List<Span>(), is_open = false
   for (at, char) in unicode.char_indices(text) {
     if not is_word_part(char) { continue }
     end = at + char.utf8_size()
-    if found.last() is some(last) and (last.end == at or is_joiner(text[last.end..at])) {
+    if is_open
+        and found.last() is some(last)
+        and (last.end == at or is_joiner(text[last.end..at])) {
       found[found.size - 1].end = end
-    } else if is_word_start(char) {
-      found.push(Span { start: at, end })
+    } else {
+      is_open = is_word_start(char)
+      if is_open { found.push(Span { start: at, end }) }
     }
   }
 
