@@ -20,6 +20,11 @@ test "a bare year comes before its months, and a tie keeps its order" {
   expect texts.documents.map(text => text.body) == ["b", "a", "c"]
 }
 
+test "the texts of one month go by their days" {
+  texts = corpus_of([("1860-01-20", "", "c"), ("1860-01-03", "", "b"), ("1860-01", "", "a")])
+  expect texts.documents.map(text => text.body) == ["a", "b", "c"]
+}
+
 test "a writer is one person, however the name's vowels are written" {
   texts = corpus_of([("1860", "Hēmi", "a"), ("1861", "HEMI", "a"), ("1862", "", "a")])
   expect texts.writers == ["(unsigned)", "Hēmi"]

@@ -22,6 +22,11 @@ test "a reprint may change the spelling and the punctuation" {
   expect origins_in(["nga korero wenua", "Ngā koorero. Whenua!"], rows) == [0, 1, 2, 0, 1, 2]
 }
 
+test "a passage with a different word isn't a reprint, even if the table lists both words" {
+  expect origins_in(["h k wenua", "h k tipuna"], "whenua,wenua\ntupuna,tipuna")
+    == [0, 1, 2, 3, 4, 5]
+}
+
 test "a passage may be reprinted within one text" {
   expect origins_in(["h k m n h k m"]) == [0, 1, 2, 3, 0, 1, 2]
 }

@@ -57,6 +57,19 @@ test "a reprint keeps its own spelling, and names its source" {
   expect shown.contains("Tēnā te kōrero pai.") and shown.contains("first printed in 1860")
 }
 
+test "just the reprinted sentence is marked, and its source is its first printing" {
+  texts = corpus_of([
+    ("1850", "Ana", "Ae."),
+    ("1860", "Mere", "Kua kā te ahi."),
+    ("1870", "Hone", "Kua kā te ahi."),
+    ("1880", "Pita", "Titiro. Kua kā te ahi."),
+  ])
+  state = App(texts, Variants.empty(), 4)
+  expect list_rows(drawn_after(state, "titiro\rn\r\r"))[1..] == ["Titiro.", "↺ Kua kā te ahi."]
+  expect list_rows(drawn_after(state, "titiro\rn\r\r\x1b[B\r"))[2..].join(" ")
+    == "↺ Has words first printed in 1860 · Mere · text 2"
+}
+
 test "the panel keeps exact and loose matches apart, and counts a reprint once" {
   expect panel_rows(after_lookup(""))[..13] == [
     "In view exact loose both",
