@@ -53,7 +53,8 @@ word. A row for a vowel alone applies to that vowel in every word.
 - Any other word is **widespread** if 3 or more writers use it, and either its evenness shows as 50%
   or more, or none of them has over a third of its uses. Otherwise it's **patchy**. There's no
   verdict on fewer than five uses, or with only one writer in view.
-- **Neighbors** stand within three words of a match. Those that chance explains least come first.
+- **Neighbors** stand within three words of a match. Those that chance explains least come first, and
+  those seen just once come last. A match, even a loose one, is never listed as a neighbor.
 
 Ten million words load in about 4 seconds, and take about 750 MB.
 
@@ -64,7 +65,8 @@ Proved, for every call that returns:
   decades and sentences end, and which names are one writer, are only tested.
 - **A match** is never exact if its vowel lengths differ from the word's, whatever the table says.
   Every use of your own spelling is exact, and every use that differs only in vowel length is found.
-  Reading the lengths from a spelling, and applying the table, are only tested.
+  No other word is found, unless the table lists it with yours. Reading the lengths from a spelling,
+  reading the table, and which matches the table adds or makes exact, are only tested.
 - **Exact and loose stay apart.** Each of those columns of the panel is worked out from the view's
   matches of its own kind alone. Their uses add up to "both", with reprints and without. The line of
   spellings adds up to the view's matches of each kind. Each spelling's own count is only tested.
@@ -73,8 +75,8 @@ Proved, for every call that returns:
   each writer's total of words, and for the N in "texts, of N" and "decades, of N". Finding the
   reprints, the N in "writers, of N", and how many texts and decades have the word, are only tested.
 - **A neighbor's** exact count is how often it stands within three words of an exact match that
-  counts, in the same text and in view, and likewise its loose count. No such word is left out.
-  Their order is only tested.
+  counts, in the same text and in view, and likewise its loose count. Every such word is listed unless
+  it's a match itself, exact or loose, and no other word is. Their order is only tested.
 - **Each verdict** is given just when its rule above says so, and evenness is 1 minus Gries's DP, to
   the nearest percent.
 - **The panel's figures** are always those of the current word and view. Where each key takes the

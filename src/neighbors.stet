@@ -40,6 +40,7 @@ spec fn times_near(texts: Corpus, hits: [Hit], word: Int, start: Int, end: Int) 
 // Counts each spelling near these hits. A word between two hits is counted once.
 fn count_near(texts: Corpus, view: Span, hits: [Hit]) -> Map<Size, Int> {
   proved require search.are_in_order(hits)
+  claim every _, count in result { count > 0 }
   claim every word: Size {
     (result.get(word) else 0) == times_near(texts, hits, word, view.start, view.end)
   }
@@ -89,6 +90,9 @@ proof fn none_near(texts: Corpus, hits: [Hit], start: Int, from: Int, to: Int) {
 
 // Adds the neighbors of one kind of match to that kind's side of the tallies.
 fn add_near(edit tallies: Map<Size, Tally>, kind: Match, counts: Map<Size, Int>, found: Search) {
+  proved require every _, count in counts { count > 0 }
+  proved require every _, tally in tallies { tally.exact > 0 or tally.loose > 0 }
+  claim every _, tally in tallies { tally.exact > 0 or tally.loose > 0 }
   claim every word, _ in tallies { is_other_word(found, word) or (old tallies).has(word) }
   claim every word: Size {
     every side: Match {
@@ -159,6 +163,9 @@ pub fn ranked(
         and neighbor.near.loose == times_near(texts, loose, word, view.start, view.end)
     }
   }
+
+  // So no word is listed that stands only in another text, or out of view.
+  claim every neighbor in result { neighbor.near.exact > 0 or neighbor.near.loose > 0 }
 
   // No neighbor is left out.
   claim every word, spelling in texts.spellings {

@@ -58,6 +58,12 @@ pub fn Search.new(texts: Corpus, table: Variants, word: Str) -> Search {
     }
   }
 
+  // No other word is found, unless the table lists it with this one.
+  claim every hit in result.hits {
+    plain = texts.spellings[texts.words[hit.position]].plain
+    plain == Spelling.of(word).plain or table.lists_together(Spelling.of(word).plain, plain)
+  }
+
   // Neighbors go by `matches`, so it has to agree with `hits`.
   claim every position, number in texts.words {
     (result.matches[number] is not none) == any hit in result.hits { hit.position == position }

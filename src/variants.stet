@@ -104,12 +104,20 @@ pub type Query {
   // The spellings that the table calls this very word.
   vouched: List<Text>,
   // The plain spellings from each entry that has this word, if vowel length is ignored.
-  listed_plain: List<Text>,
+  pub readonly listed_plain: List<Text>,
+}
+
+// Says that one entry has spellings with both of these plain forms.
+pub spec fn Variants.lists_together(self, a: Str, b: Str) -> Bool {
+  any entry in @entries {
+    entry.any(word => word.plain == a) and entry.any(word => word.plain == b)
+  }
 }
 
 // Entries aren't chained, so two words that share a spelling don't become the same word.
 pub fn Variants.query(self, word: Spelling) -> Query {
   claim result.word == word
+  claim every plain in result.listed_plain { @lists_together(word.plain, plain) }
 
   written = @with_common_vowels(word)
   var vouched: List<Text> = [written], listed_plain = List<Text>()
@@ -130,6 +138,7 @@ pub fn Variants.compare(self, query: Query, found: Spelling) -> Match? {
 
   // No way of writing the vowels' lengths hides a word.
   claim if found.plain == query.word.plain { result is not none }
+  claim result is none or found.plain == query.word.plain or query.listed_plain.has(found.plain)
 
   if found == query.word { return :exact }
   if found.plain != query.word.plain and not query.listed_plain.has(found.plain) { return none }
