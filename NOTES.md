@@ -1,5 +1,20 @@
 # Notes
 
+## Open questions
+1. Should a loose match be listed as an exact one's neighbor? Today it isn't, even after `v`, so "Ka
+   kā te ahi" doesn't give kā the neighbor ka, though they're different words.
+2. Should a reprint be followed across one changed word? Today the words on each side have to make a
+   passage by themselves, or they count again. A misprint does that, and so does a line that ends at
+   a compound's own hyphen, since whare-nui is then read as the one word wharenui.
+3. Should words that merely share a spelling tell passages apart? Today they don't. With `whai,wai`
+   and `vai,wai`, a passage with whai reprints an earlier one with vai, so that whai is found but
+   isn't counted. Telling them apart would miss some reprints that respell wai.
+4. Should a chant be a reprint of itself? Today a passage may overlap its earlier printing, so "hei
+   ha" five times over has five uses of hei, but six times over has one.
+5. Should other habits of scans be read? Today ‘ parts a word as a quote does, ʼ is a letter of its
+   own, ¬ isn't a hyphen, only LF or CR LF ends a line, and a footnote's digit makes kōrero1 another
+   word.
+
 ## Rules that always hold
 1. I see every text in its original spelling.
 2. A match that depends on ignoring vowel length is never counted as exact.
@@ -15,7 +30,7 @@
 - One faulty text stops the load, and every faulty text is named. So is a link in the folder. Hidden
   files, and files that don't end in .txt, aren't texts. A text with no letters is faulty.
 - A text that's dated by its year alone comes before that year's others. Ties go by file name.
-- Writers' names that differ only in capitals or vowel length are one writer.
+- Writers' names that differ only in capitals, hyphens or vowel length are one writer.
 - Unsigned texts count as one writer between them, so they can't make one person's word look
   widespread.
 - Capitals never tell words apart. A macron, diaeresis, circumflex, acute or grave marks a long vowel.
@@ -27,6 +42,7 @@
   long, as `ā,aa` and `ä,aa` do. `ā,a` and `aa,a` aren't.
 - Ways of writing one long vowel that are listed together apply in every word, whatever else is
   listed with them. With `ō,oo,wō`, koorero is exact for kōrero, and wō is just a form of the word ō.
+  A row of longer runs, such as `aā,aaa`, doesn't apply inside words, but `ā,aa` covers those.
 - A hyphen separates words, except at the end of a line, where the halves are one word, whatever
   spaces and tabs are around the line break. That goes for a soft hyphen and for Windows line
   endings too. A blank line parts the halves, even one with spaces on it, and so does a space

@@ -93,6 +93,6 @@ No proof reaches the screen, so all drawing is only tested:
   that they're in their original spelling.
 - src/strip_view.tests checks that each match is marked, at every zoom.
 
-Also only tested: that a word broken at a line's end is read whole, that spaces and tabs around a
-text's lines change no count, verdict or neighbor, and that each text is either loaded or reported.
-Indexes and arithmetic are checked at run time.
+Also only tested: that a word broken at a line's end is read whole, that invisible characters, and
+spaces and tabs around a text's lines, change no count, verdict or neighbor, and that each text is
+either loaded or reported. Indexes and arithmetic are checked at run time.
