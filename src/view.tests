@@ -203,6 +203,72 @@ test "invisible characters in a name don't make one writer's word widespread" {
   expect panel_for_ka(texts)[7] == "exact only one writer in view"
 }
 
+const speech = "Ka tu te kaumatua ki runga i te marae o te iwi ki te korero mo te whenua."
+
+// Returns the exact uses that are found, and those that are counted.
+fn found_and_counted(take texts: corpus.Corpus, word: Str) -> (Text, Text) {
+  rows = panel_rows(screen_for(texts, "{word}\r"))
+  (rows[1].words().list()[1], rows[2].words().list()[2])
+}
+
+test "the words after a misprint count once, and the misprint counts for its own writer" {
+  texts = two_texts(speech, speech.replace("iwi", "hapu"))
+  expect panel_rows(screen_for(texts, "korero\r"))[1..5]
+    == ["found 2 0 2", "without reprints 1 0 1", "texts, of 2 1 0 1", "writers, of 2 1 0 1"]
+  expect neighbor_rows(screen_for(texts, "korero\r")).sorted()
+    == ["iwi 1 0", "ki 1 0", "mo 1 0", "te 2 0", "whenua 1 0"]
+  expect found_and_counted(texts, each("iwi", "hapu")) == ("1", "1")
+
+  zoomed = screen_for(texts, "korero\rn\r")
+  expect zoomed.contains("All texts › 1880s")
+  expect panel_rows(zoomed)[1..3] == ["found 1 0 1", "without reprints 1 0 1"]
+}
+
+test "a reprint may drop a word, or add two, but not three" {
+  (printed, counted, in_all) = each(("", 1, 1), ("iwi nui rawa", 1, 2), ("iwi nui rawa atu", 2, 2))
+  texts = two_texts(speech, speech.replace("iwi", printed))
+  expect panel_rows(screen_for(texts, "korero\r"))[1..5] == [
+    "found 2 0 2",
+    "without reprints {counted} 0 {counted}",
+    "texts, of {in_all} {counted} 0 {counted}",
+    "writers, of {in_all} {counted} 0 {counted}",
+  ]
+}
+
+test "a reprint is followed backward, if three words agree before the slip" {
+  again = speech.replace("kaumatua", "kuia")
+  expect found_and_counted(two_texts(speech, again), "tu") == ("2", "1")
+  expect found_and_counted(two_texts(speech, again.replace("Ka", "I")), "tu") == ("2", "2")
+}
+
+test "a reprint is followed across several slips, and may change vowel lengths after them" {
+  first = speech.replace("whenua", "whenua o nga tupuna")
+  again = first.replace("tupuna", "tūpuna").replace("iwi", "hapu").replace(" mo ", " i ")
+  expect panel_rows(screen_for(two_texts(first, again), "tūpuna\r"))[1..3]
+    == ["found 1 1 2", "without reprints 0 1 1"]
+}
+
+test "a line that breaks at a compound's hyphen is a slip, but one run has to be unbroken" {
+  (replaced, counted) = each(("iwi", "1"), ("marae", "2"))
+  texts = two_texts(speech.replace(replaced, "whare-nui"), speech.replace(replaced, "whare-\nnui"))
+  expect found_and_counted(texts, "korero") == ("2", counted)
+}
+
+test "a reprint isn't followed into the next text" {
+  texts = corpus_of([
+    ("1860", "Hēmi", speech),
+    ("1885", "Mere", "Ka tu te kaumatua ki runga i te marae o te hapu ki te"),
+    ("1890", "Ana", "korero mo te whenua."),
+  ])
+  expect panel_rows(screen_for(texts, "korero\r"))[1..5]
+    == ["found 2 0 2", "without reprints 2 0 2", "texts, of 3 2 0 2", "writers, of 3 2 0 2"]
+}
+
+test "a sentence past a slip is marked as a reprint, and one that's all slip isn't" {
+  texts = two_texts("{speech} Ae. Kua ka ahi.", "{speech} Aue. Kua kā ahi.")
+  expect list_rows(screen_for(texts, "aue\rn\r\r")).last_items(2) == ["Aue.", "↺ Kua kā ahi."]
+}
+
 const vowel_rows = "ā,aa,ä\nē,ee,ë\nī,ii,ï\nō,oo,ö\nū,uu,ü\nwhenua,wenua"
 
 const printed_forms = [
