@@ -1,3 +1,4 @@
+import random
 import ./fixtures { Drafts, corpus_of, corpus_of_drafts }
 
 fn origins_in(bodies: [Str], rows: Str = "") -> List<Size> {
@@ -38,7 +39,41 @@ test "the first reprint in view counts when the original is out of view" {
   expect not reprints.counts(2, Span { start: 1, end: 3 })
 }
 
-// Compares every passage with every other, and passes the earliest position on until none changes.
+// Takes the positions that lie ahead in two printings, nearest first, and pairs those that agree.
+fn slow_follow(plain: [Text], first: [Int], later: [Int]) -> List<(Int, Int)> {
+  var pairs = List<(Int, Int)>(), a = 0, b = 0
+  while a < first.size and b < later.size {
+    if plain[first[a]] == plain[later[b]] {
+      pairs.push((first[a], later[b]))
+      (a, b) = (a + 1, b + 1)
+      continue
+    }
+
+    var ways = List<(Int, Int)>()
+    for x in a..=min(a + 2, first.size - 3) {
+      for y in b..=min(b + 2, later.size - 3) {
+        if [0, 1, 2].all(at => plain[first[x + at]] == plain[later[y + at]]) { ways.push((x, y)) }
+      }
+    }
+
+    (a, b) = ways.min_by(((x, y)) => (x + y, y)) else break
+  }
+
+  pairs
+}
+
+fn positions_after(texts: Corpus, passage: Span) -> List<Int> {
+  text = texts.division(:document).span_at(passage.start)
+  List.filled_by(text.end - passage.end, at => passage.end + at)
+}
+
+fn positions_before(texts: Corpus, passage: Span) -> List<Int> {
+  text = texts.division(:document).span_at(passage.start)
+  List.filled_by(passage.start - text.start, at => passage.start - 1 - at)
+}
+
+// Compares every passage with every other, follows each reprint both ways as far as it goes, and
+// passes the earliest position on until none changes.
 fn slow_origins(texts: Corpus, length: Int) -> List<Size> {
   plain = texts.words.map(word => texts.spellings[word].plain)
   var passages = List<Span>()
@@ -51,16 +86,25 @@ fn slow_origins(texts: Corpus, length: Int) -> List<Size> {
     }
   }
 
+  var pairs = Set<(Int, Int)>()
+  for later in passages {
+    same = passages.filter(other => plain[other.start..other.end] == plain[later.start..later.end])
+    for other in same {
+      for offset in 0..later.size() { pairs.add((other.start + offset, later.start + offset)) }
+    }
+
+    first = same[0]
+    if first == later { continue }
+    pairs.extend(slow_follow(plain, positions_after(texts, first), positions_after(texts, later)))
+    pairs.extend(slow_follow(plain, positions_before(texts, first), positions_before(texts, later)))
+  }
+
   var origins: List<Size> = List.filled_by(plain.size, at => at)
   loop {
     before = copy origins
-    for a in passages {
-      for b in passages {
-        if plain[a.start..a.end] != plain[b.start..b.end] { continue }
-        for offset in 0..a.size() {
-          origins[a.start + offset] = min(origins[a.start + offset], origins[b.start + offset])
-        }
-      }
+    for (a, b) in pairs {
+      origins[a] = min(origins[a], origins[b])
+      origins[b] = origins[a]
     }
 
     if origins == before { return origins }
@@ -71,4 +115,77 @@ test "finds what comparing every pair of passages finds" (drafts: Drafts) {
   texts = corpus_of_drafts(drafts)
   length = each(3, 5)
   expect Reprints.find(texts, Variants.empty(), length).origins == slow_origins(texts, length)
+}
+
+// Puts up to three drawn words in the place of up to three others, here and there.
+fn misprinted(words: [Int], vocabulary: Int, edit rng: random.Rng) -> List<Int> {
+  var printed = copy words
+  for _ in 0..rng.below(4) {
+    at = rng.below(printed.size + 1)
+    added = List.filled_by(rng.below(4), _ => Int(rng.below(vocabulary)))
+    printed = printed[..at] + added + printed[min(at + rng.below(4), printed.size)..]
+  }
+
+  printed
+}
+
+// Each text is made of new words, chants, and copies of any text so far, its own included.
+fn copied_texts(edit rng: random.Rng) -> Corpus {
+  vocabulary = [2, 3, 5, 30][rng.below(4)]
+  var texts = List<List<Int>>()
+  for number in 0..1 + rng.below(4) {
+    texts.push([rng.below(vocabulary)])
+    for _ in 0..1 + rng.below(2) {
+      fresh = List.filled_by(25, _ => Int(rng.below(vocabulary)))
+      period = 1 + rng.below(4)
+      piece = match rng.below(if number == 0 { 3 } else { 8 }) {
+        0 => fresh
+        1 => List.filled_by(25, at => fresh[at % period])
+        else => copy texts[rng.below(texts.size)].last_items(20 + rng.below(20))
+      }
+
+      texts[number].append(misprinted(piece, vocabulary, edit rng))
+    }
+  }
+
+  bodies = texts.map(words => words.map(word => "k{word}").join(" "))
+  corpus_of(bodies.map(body => ("1900", "", body[..])))
+}
+
+test "finds what following every reprint to its end finds, in copies of copies" (seed: u64) {
+  var rng = random.new(seed)
+  texts = copied_texts(edit rng)
+  length = each(2, 4, 6, 10)
+  expect Reprints.find(texts, Variants.empty(), length).origins == slow_origins(texts, length)
+}
+
+// A scan drops and adds up to two words, and then gets three or more right.
+data Misreading { dropped: u8, added: u8, right: u8 }
+type Misreadings = List<Misreading> where it.size <= 8
+data Scan { before: Misreadings, after: Misreadings }
+type Scans = List<Scan> where it.size <= 3
+
+test "however an article is misread, each of its words counts once, and so does each misprint" (
+  scans: Scans,
+) {
+  article = List.filled_by(210, at => "kupu{at}")
+  var bodies: List<Text> = [article.join(" ")]
+  for number, scan in scans {
+    unbroken = Misreading { dropped: 0, added: 0, right: usual_passage_length - 3 }
+    var words = List<Text>(), done = 0
+    for slip in scan.before + [unbroken] + scan.after {
+      for _ in 0..slip.added % 3 { words.push("hapa{number}x{words.size}") }
+      start = done + slip.dropped % 3
+      done = start + 3 + slip.right % 8
+      words.extend(article[start..done])
+    }
+
+    bodies.push(words.join(" "))
+  }
+
+  // No two words of the article are alike, and nor are any two misprints.
+  texts = corpus_of(bodies.map(body => ("1900", "", body[..])))
+  for at, origin in Reprints.find(texts, Variants.empty(), usual_passage_length).origins {
+    expect texts.words.find(texts.words[at]) == origin
+  }
 }
