@@ -3,15 +3,12 @@
 ## Open questions
 1. Should a loose match be listed as an exact one's neighbor? Today it isn't, even after `v`, so "Ka
    kā te ahi" doesn't give kā the neighbor ka, though they're different words.
-2. Should a reprint be followed across one changed word? Today the words on each side have to make a
-   passage by themselves, or they count again. A misprint does that, and so does a line that ends at
-   a compound's own hyphen, since whare-nui is then read as the one word wharenui.
-3. Should words that merely share a spelling tell passages apart? Today they don't. With `whai,wai`
+2. Should words that merely share a spelling tell passages apart? Today they don't. With `whai,wai`
    and `vai,wai`, a passage with whai reprints an earlier one with vai, so that whai is found but
    isn't counted. Telling them apart would miss some reprints that respell wai.
-4. Should a chant be a reprint of itself? Today a passage may overlap its earlier printing, so "hei
+3. Should a chant be a reprint of itself? Today a passage may overlap its earlier printing, so "hei
    ha" five times over has five uses of hei, but six times over has one.
-5. Should other habits of scans be read? Today ‘ parts a word as a quote does, ʼ is a letter of its
+4. Should other habits of scans be read? Today ‘ parts a word as a quote does, ʼ is a letter of its
    own, ¬ isn't a hyphen, only LF or CR LF ends a line, and a footnote's digit makes kōrero1 another
    word.
 
@@ -25,6 +22,8 @@
 7. No text is left out of the collection without my being told.
 8. Adding or removing spaces and tabs at the start or end of a text's lines never changes a count,
    a verdict or a neighbor.
+9. A word is never taken for a printing of a word that it doesn't agree with, and no reprint is
+   followed from one text into the next.
 
 ## Other rules
 - One faulty text stops the load, and every faulty text is named. So is a link in the folder. Hidden

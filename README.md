@@ -45,6 +45,13 @@ word. A row for a vowel alone applies to that vowel in every word.
 - A **reprint** is 10 or more words in a row that came earlier, even with other vowel lengths, listed
   spellings or punctuation. `--reprint-words N` changes the number. A passage counts once, at its
   first printing in view, and for the writer who first published it.
+- A reprint is followed across **slips**, such as words that were changed, added, dropped, split or
+  joined. From each run of 10, it's compared forward and backward with the first printing of those
+  words. Where the two stop agreeing, up to two words are skipped in each, if the next three then
+  agree. The fewest words in all are skipped, and then the fewest in the later printing. That goes on
+  until no skip works or either text ends, and the words that agree are reprinted like any others.
+  **The limit:** a passage still needs one unbroken run, and a slip's own words count for the later
+  writer, unless they're a reprint in their own right.
 - **Evenness** is 100% if every writer in view uses the word at the same rate (1 minus Gries's DP).
 - A word is a writer's **favorite** if they have over half of its uses, at 3 times the other
   writers' rate or more. The others are allowed one more use between them, since they may have

@@ -1,6 +1,7 @@
 // Finds reprinted passages, and decides which printing of each word counts.
 import ./corpus { Corpus }
-import ./spans { Span }
+import ./slips { Direction, Pair, Reading }
+import ./spans { Division, Span }
 import ./variants { Variants }
 
 // How many words in a row have to be the same for a passage to be a reprint.
@@ -100,19 +101,65 @@ fn respelling_keys(texts: Corpus, table: Variants) -> List<Size> {
 
 // Wherever `length` words in a row come again, each is another printing of the same word. A text
 // that's shorter than that is a reprint if it's the whole of another.
-pub fn Reprints.find(texts: Corpus, table: Variants, length: PassageLength) -> Reprints {
-  keys = respelling_keys(texts, table)
-  var printings = Printings { links: List.filled_by(keys.size, at => at) }
-  var first_seen = Map<[Size], Size>()
-  for document in 0..texts.documents.size {
-    span = texts.division(:document).span(document)
+//
+// Returns the *anchors*, from which the reprints are followed. Each pairs the start of a passage
+// with that of its first printing. A passage that just carries on from the last one needs none.
+fn Printings.join_passages(
+  edit self,
+  keys: [Size],
+  documents: Division,
+  length: PassageLength,
+) -> List<Pair> {
+  var first_seen = Map<[Size], Size>(), anchors = List<Pair>()
+  for document in 0..documents.count() {
+    span = documents.span(document)
     size = min(length, span.size())
-    for start in span.start..=span.end - size {
-      first = first_seen.get_or_insert(keys[start..start + size], start)
-      if first == start { continue }
-      for offset in 0..size { printings.join(first + offset, start + offset) }
+    var carried_on: Pair? = none
+    for later in span.start..=span.end - size {
+      first = first_seen.get_or_insert(keys[later..later + size], later)
+      if first == later { continue }
+      for offset in 0..size { @join(first + offset, later + offset) }
+      start = Pair { first, later }
+      if carried_on != start { anchors.push(start) }
+      carried_on = Pair { first: first + 1, later: later + 1 }
     }
   }
+
+  anchors
+}
+
+// Joins the words that agree as each reprint is followed. It stops at another anchor, which takes
+// over from there, or else a book with slips would be read again from each of them.
+fn Printings.follow(
+  edit self,
+  keys: [Size],
+  documents: Division,
+  anchors: [Pair],
+  direction: Direction,
+) {
+  var anchored_to: List<Int> = List.filled_by(keys.size, at => at)
+  for anchor in anchors { anchored_to[anchor.later] = anchor.first }
+
+  for anchor in anchors {
+    (first_text, later_text) = (documents.span_at(anchor.first), documents.span_at(anchor.later))
+    reading = Reading { keys, first_text, later_text, direction }
+    var at = anchor
+    loop {
+      at = reading.after(at) else break
+
+      // In a chant, a skip can bring both printings to one place, which leaves nothing to compare.
+      if at.first == anchored_to[at.later] or at.first == at.later { break }
+      @join(at.first, at.later)
+    }
+  }
+}
+
+pub fn Reprints.find(texts: Corpus, table: Variants, length: PassageLength) -> Reprints {
+  keys = respelling_keys(texts, table)
+  documents = texts.division(:document)
+  var printings = Printings { links: List.filled_by(keys.size, at => at) }
+  anchors = printings.join_passages(keys, documents, length)
+  for direction in Direction.all { printings.follow(keys, documents, anchors, direction) }
 
   Reprints.from_origins(List.filled_by(keys.size, at => printings.first(at)))
 }
