@@ -1,5 +1,6 @@
 // Finds reprinted passages, and decides which printing of each word counts.
 import ./corpus { Corpus }
+import ./shortcuts { Shortcuts }
 import ./slips { Direction, Pair, Reading }
 import ./spans { Division, Span }
 import ./variants { Variants }
@@ -87,6 +88,8 @@ fn Printings.join(edit self, a: Size, b: Size) {
   @links[max(first_a, first_b)] = min(first_a, first_b)
 }
 
+fn Printings.origins(edit self) -> List<Size> { List.filled_by(@links.size, at => @first(at)) }
+
 // Numbers the words so that they stay equal when a reprint modernizes their spelling.
 fn respelling_keys(texts: Corpus, table: Variants) -> List<Size> {
   headwords = table.plain_headwords()
@@ -99,58 +102,53 @@ fn respelling_keys(texts: Corpus, table: Variants) -> List<Size> {
   texts.words.map(word => keys[word])
 }
 
+// The words from `start` through `last` are a reprint with no slips, beside its first printing.
+data Run { start: Pair, last: Pair }
+
 // Wherever `length` words in a row come again, each is another printing of the same word. A text
 // that's shorter than that is a reprint if it's the whole of another.
-//
-// Returns the *anchors*, from which the reprints are followed. Each pairs the start of a passage
-// with that of its first printing. A passage that just carries on from the last one needs none.
-fn Printings.join_passages(
+fn Printings.join_runs(
   edit self,
   keys: [Size],
   documents: Division,
   length: PassageLength,
-) -> List<Pair> {
-  var first_seen = Map<[Size], Size>(), anchors = List<Pair>()
+) -> List<Run> {
+  var first_seen = Map<[Size], Size>(), runs = List<Run>()
   for document in 0..documents.count() {
     span = documents.span(document)
     size = min(length, span.size())
-    var carried_on: Pair? = none
     for later in span.start..=span.end - size {
       first = first_seen.get_or_insert(keys[later..later + size], later)
       if first == later { continue }
       for offset in 0..size { @join(first + offset, later + offset) }
+
       start = Pair { first, later }
-      if carried_on != start { anchors.push(start) }
-      carried_on = Pair { first: first + 1, later: later + 1 }
+      last = start.moved(size - 1)
+      if later > span.start and runs.last()?.last == last.moved(-1) {
+        runs[runs.size - 1].last = last
+      } else {
+        runs.push(Run { start, last })
+      }
     }
   }
 
-  anchors
+  runs
 }
 
-// Joins the words that agree as each reprint is followed. It stops at another anchor, which takes
-// over from there, or else a book with slips would be read again from each of them.
-fn Printings.follow(
-  edit self,
-  keys: [Size],
-  documents: Division,
-  anchors: [Pair],
-  direction: Direction,
-) {
-  var anchored_to: List<Int> = List.filled_by(keys.size, at => at)
-  for anchor in anchors { anchored_to[anchor.later] = anchor.first }
-
-  for anchor in anchors {
-    (first_text, later_text) = (documents.span_at(anchor.first), documents.span_at(anchor.later))
-    reading = Reading { keys, first_text, later_text, direction }
-    var at = anchor
-    loop {
-      at = reading.after(at) else break
-
-      // In a chant, a skip can bring both printings to one place, which leaves nothing to compare.
-      if at.first == anchored_to[at.later] or at.first == at.later { break }
+// Follows a run from its end, and joins the words that agree.
+fn Printings.follow(edit self, reading: Reading, known: Shortcuts, end: Pair) {
+  var at = end
+  loop {
+    at = reading.after(at) else return
+    if known.are_joined(at) {
+      at = reading.ahead(at, known.joined_after(at))
+    } else {
       @join(at.first, at.later)
     }
+
+    // Another run takes over at its own end. And in a chant, a skip can bring both printings to one
+    // place, which leaves nothing to compare.
+    if known.is_end(at) or at.first == at.later { return }
   }
 }
 
@@ -158,8 +156,15 @@ pub fn Reprints.find(texts: Corpus, table: Variants, length: PassageLength) -> R
   keys = respelling_keys(texts, table)
   documents = texts.division(:document)
   var printings = Printings { links: List.filled_by(keys.size, at => at) }
-  anchors = printings.join_passages(keys, documents, length)
-  for direction in Direction.all { printings.follow(keys, documents, anchors, direction) }
+  runs = printings.join_runs(keys, documents, length)
+  for direction in Direction.all {
+    ends = runs.map(run => if direction is :forward { run.last } else { run.start })
+    known = Shortcuts(printings.origins(), documents, ends, direction)
+    for end in ends {
+      (first_text, later_text) = (documents.span_at(end.first), documents.span_at(end.later))
+      printings.follow(Reading { keys, first_text, later_text, direction }, known, end)
+    }
+  }
 
-  Reprints.from_origins(List.filled_by(keys.size, at => printings.first(at)))
+  Reprints.from_origins(printings.origins())
 }

@@ -189,3 +189,24 @@ test "however an article is misread, each of its words counts once, and so does 
     expect texts.words.find(texts.words[at]) == origin
   }
 }
+
+fn first_printings_in(bodies: [Str]) -> Int {
+  texts = corpus_of(bodies.map(body => ("1900", "", body)))
+  copies = Reprints.find(texts, Variants.empty(), usual_passage_length)
+  texts.words.size - copies.reprinted_in(texts.whole())
+}
+
+test "a book with a slip in each line is followed quickly" {
+  lines = List.filled_by(30_000, at => "h k m {at} n p r {at} t w ")
+
+  // A doubled word starts the next run too, so that run is entered after its start.
+  (misread, new_words) = each(("w ng", lines.size - 1), ("w w", 0))
+  book = lines.join("")
+  again = book.replace("w h", "{misread} h")
+  expect first_printings_in([book, again]) == 10 * lines.size + new_words
+}
+
+test "a long chant with a slip is followed quickly" {
+  half = "hei ha ".repeat(100_000)
+  expect first_printings_in(["{half} hī {half}", half]) == 3
+}

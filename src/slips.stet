@@ -4,6 +4,10 @@ import ./spans { Span }
 // A position in each of two printings, or a number of words in each.
 pub data Pair { first: Int, later: Int }
 
+pub fn Pair.moved(self, words: Int) -> Pair {
+  Pair { first: @first + words, later: @later + words }
+}
+
 pub table Direction | step: Int {
   forward           | 1
   backward          | -1
@@ -33,9 +37,7 @@ fn Reading.past(self, at: Pair, words: Pair) -> Pair {
   Pair { first: at.first + step * words.first, later: at.later + step * words.later }
 }
 
-fn Reading.ahead(self, at: Pair, words: Int) -> Pair {
-  @past(at, Pair { first: words, later: words })
-}
+pub fn Reading.ahead(self, at: Pair, words: Int) -> Pair { at.moved(@direction.step * words) }
 
 fn Reading.three_agree(self, at: Pair) -> Bool {
   @agrees(at) and @agrees(@ahead(at, 1)) and @agrees(@ahead(at, 2))

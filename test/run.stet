@@ -9,7 +9,7 @@ import extra/tui
 
 // Plays the program's output on `screen`, which is a terminal emulator, until that shows `text`.
 fn wait_for(terminal: net.Conn, edit screen: tui.Pane, text: Str) {
-  while not screen.frame(0).text().contains(text) {
+  while not screen.frame(0).text().words().list().join(" ").contains(text) {
     output = tasks.limit_waits(60s, () => terminal.next()) catch _ { none }
     _ = screen.push(output else panic("it didn't show {text}, but {screen.frame(0).text()}"))
   }
@@ -30,7 +30,38 @@ fn write_texts() {
   }
 }
 
-fn main() {
+// Changes, doubles or drops one word in twenty.
+fn misread(words: [Text], edit rng: random.Rng) -> Text {
+  lines = words.chunks(20).map(line => {
+    slip: List<Text> = ["hapa{rng.below(1000)}", "{line[19]} {line[19]}", ""]
+    "{line[..19].join(" ")} {slip[rng.below(slip.size)]}"
+  })
+
+  lines.join(". ")
+}
+
+// Writes ten million words: a book twice and a notice a thousand times, with slips in each reprint.
+// Both have korero once, just after their last slip.
+fn write_reprints() {
+  io.make_folders("reprints")
+  var rng = random.new(1)
+  for (name, size, printings) in [("book", 4_500_000, 2), ("notice", 1000, 1000)] {
+    words = List.filled_by(size, _ => "kupu{rng.below(20_000)}")
+    for number in 0..printings {
+      body = if number == 0 {
+        words.chunks(20).map(line => line.join(" ")).join(". ")
+      } else {
+        misread(words, edit rng)
+      }
+
+      text = "date: 1860\nwriter: {name} {number}\n\n{body}. He korero tenei."
+      io.save("reprints/{name}{number.zero_pad(4)}.txt", text, durable: false)
+    }
+  }
+}
+
+// Looks up korero, and waits for each of `panel`. Then it zooms in to the word's sentence.
+fn look_up(folder: Str, panel: [Str]) {
   program = settings.program("PROGRAM") else panic("PROGRAM isn't set")
   options = exec.Start {
     input: :terminal,
@@ -40,13 +71,11 @@ fn main() {
     input_permit: exec.any_input(),
   }
 
-  write_texts()
-  :started(child) = exec.start("{program} texts korero", options) else panic("it didn't start")
+  :started(child) = exec.start("{program} {exec.any_argument(folder)} korero", options)
+    else panic("it didn't start")
   terminal = Exec.stream(child, :input) else panic("it has no terminal")
   var screen = tui.Pane.new(80, 24, 0)
-  for text in ["korero 2,000", "texts, of 1,800", "widespread"] {
-    wait_for(terminal, edit screen, text)
-  }
+  for text in panel { wait_for(terminal, edit screen, text) }
 
   terminal.add("\r\r".bytes)
   wait_for(terminal, edit screen, "He korero tenei.")
@@ -55,4 +84,12 @@ fn main() {
   // Read to the end, since it can't end while the terminal's buffer is full.
   while tasks.limit_waits(10s, () => terminal.next()) is not none {}
   if not exec.wait_for_end(child) is :exited(0) { panic("it didn't end cleanly") }
+}
+
+fn main() {
+  write_texts()
+  look_up("texts", ["korero 2,000", "texts, of 1,800", "widespread"])
+
+  write_reprints()
+  look_up("reprints", ["found 1,002 0 1,002", "without reprints 2 0 2"])
 }
