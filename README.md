@@ -79,8 +79,11 @@ Proved, for every call that returns:
   spellings adds up to the view's matches of each kind. Each spelling's own count is only tested.
 - **A reprint counts once.** Of the printings of a word that were found to be the same, just the
   first in view counts, and for its first writer. That holds for the word's uses and writers, for
-  each writer's total of words, and for the N in "texts, of N" and "decades, of N". Finding the
-  reprints, the N in "writers, of N", and how many texts and decades have the word, are only tested.
+  each writer's total of words, and for the N in "texts, of N" and "decades, of N". The N in
+  "writers, of N", and how many texts and decades have the word, are only tested.
+- **A word is only taken for a reprint** of an earlier word that it agrees with, and following a
+  reprint never leaves the two texts that are being compared. Which spellings agree, which two texts
+  those are, which words a slip skips, and that every reprint is found, are only tested.
 - **A neighbor's** exact count is how often it stands within three words of an exact match that
   counts, in the same text and in view, and likewise its loose count. Every such word is listed unless
   it's a match itself, exact or loose, and no other word is. Their order is only tested.

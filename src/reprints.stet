@@ -31,6 +31,8 @@ spec fn is_after_latest(origins: [Size], origin: Int, at: Int, after: Int) -> Bo
 }
 
 fn Reprints.from_origins(take origins: List<Size>) -> Reprints {
+  claim result.origins == old origins
+
   var after_previous = List<Size>(), after_latest = List<Size>.filled(origins.size, 0)
   for at, origin in origins {
     invariant every each_origin in 0..after_latest.size {
@@ -71,11 +73,22 @@ pub fn Reprints.reprinted_in(self, span: Span) -> Size {
 }
 
 // A union-find forest over positions. Each links to an earlier printing, or else to itself.
-type Printings { links: List<Size> }
+type Printings { keys: [Size], links: List<Size> }
+  claim link_alike(@keys, @links)
+
+// Says that each word links to itself, or to an earlier word that it agrees with.
+spec fn link_alike(keys: [Size], links: [Size]) -> Bool {
+  links.size == keys.size and every at, link in links { link <= at and keys[link] == keys[at] }
+}
 
 fn Printings.first(edit self, position: Size) -> Size {
+  claim result <= position < @keys.size and @keys[result] == @keys[position]
+
   var at = position
   while @links[at] != at {
+    invariant link_alike(@keys, @links)
+    invariant at <= position and @keys.get(at) == @keys.get(position)
+
     @links[at] = @links[@links[at]]
     at = @links[at]
   }
@@ -84,11 +97,17 @@ fn Printings.first(edit self, position: Size) -> Size {
 }
 
 fn Printings.join(edit self, a: Size, b: Size) {
+  proved require max(a, b) < @keys.size and @keys[a] == @keys[b]
+
   (first_a, first_b) = (@first(a), @first(b))
   @links[max(first_a, first_b)] = min(first_a, first_b)
 }
 
-fn Printings.origins(edit self) -> List<Size> { List.filled_by(@links.size, at => @first(at)) }
+fn Printings.origins(edit self) -> List<Size> {
+  claim link_alike(@keys, result)
+
+  List.filled_by(@links.size, at => @first(at))
+}
 
 // Numbers the words so that they stay equal when a reprint modernizes their spelling.
 fn respelling_keys(texts: Corpus, table: Variants) -> List<Size> {
@@ -105,19 +124,23 @@ fn respelling_keys(texts: Corpus, table: Variants) -> List<Size> {
 // The words from `start` through `last` are a reprint with no slips, beside its first printing.
 data Run { start: Pair, last: Pair }
 
+spec fn is_at(keys: [Size], passage: [Size], at: Size) -> Bool {
+  at + passage.size <= keys.size and keys[at..at + passage.size] == passage
+}
+
 // Wherever `length` words in a row come again, each is another printing of the same word. A text
 // that's shorter than that is a reprint if it's the whole of another.
-fn Printings.join_runs(
-  edit self,
-  keys: [Size],
-  documents: Division,
-  length: PassageLength,
-) -> List<Run> {
+fn Printings.join_runs(edit self, documents: Division, length: PassageLength) -> List<Run> {
+  keys = @keys
   var first_seen = Map<[Size], Size>(), runs = List<Run>()
   for document in 0..documents.count() {
+    invariant every passage, at in first_seen { is_at(keys, passage, at) }
+
     span = documents.span(document)
     size = min(length, span.size())
     for later in span.start..=span.end - size {
+      invariant every passage, at in first_seen { is_at(keys, passage, at) }
+
       first = first_seen.get_or_insert(keys[later..later + size], later)
       if first == later { continue }
       for offset in 0..size { @join(first + offset, later + offset) }
@@ -137,6 +160,11 @@ fn Printings.join_runs(
 
 // Follows a run from its end, and joins the words that agree.
 fn Printings.follow(edit self, reading: Reading, known: Shortcuts, end: Pair) {
+  proved require reading.keys == @keys
+
+  // No reprint is followed from one text into the next.
+  claim before Printings.join(_, a, b) { reading.first_text.has(a) and reading.later_text.has(b) }
+
   var at = end
   loop {
     at = reading.after(at) else return
@@ -153,10 +181,13 @@ fn Printings.follow(edit self, reading: Reading, known: Shortcuts, end: Pair) {
 }
 
 pub fn Reprints.find(texts: Corpus, table: Variants, length: PassageLength) -> Reprints {
+  // A word is never taken for a printing of a word that it doesn't agree with.
+  claim link_alike(respelling_keys(texts, table), result.origins)
+
   keys = respelling_keys(texts, table)
   documents = texts.division(:document)
-  var printings = Printings { links: List.filled_by(keys.size, at => at) }
-  runs = printings.join_runs(keys, documents, length)
+  var printings = Printings { keys, links: List.filled_by(keys.size, at => at) }
+  runs = printings.join_runs(documents, length)
   for direction in Direction.all {
     ends = runs.map(run => if direction is :forward { run.last } else { run.start })
     known = Shortcuts(printings.origins(), documents, ends, direction)

@@ -45,6 +45,10 @@ fn Reading.three_agree(self, at: Pair) -> Bool {
 
 // Returns the next words that agree after those at `done`, or none if the reprint ends there.
 pub fn Reading.after(self, done: Pair) -> Pair? {
+  claim if result is some(at) {
+    @first_text.has(at.first) and @later_text.has(at.later) and @keys[at.first] == @keys[at.later]
+  }
+
   next = @ahead(done, 1)
   if @agrees(next) { return next }
   @past(next, try skips.first_where(skip => @three_agree(@past(next, skip))))
