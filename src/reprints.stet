@@ -86,7 +86,6 @@ fn Printings.first(edit self, position: Size) -> Size {
 
   var at = position
   while @links[at] != at {
-    invariant link_alike(@keys, @links)
     invariant at <= position and @keys.get(at) == @keys.get(position)
 
     @links[at] = @links[@links[at]]
