@@ -1,9 +1,9 @@
 import random
 import ./fixtures { Drafts, corpus_of, corpus_of_drafts }
 
-fn origins_in(bodies: [Str], rows: Str = "") -> List<Size> {
+fn origins_in(bodies: [Str], rows: Str = "", length: PassageLength = 3) -> List<Size> {
   texts = corpus_of(bodies.map(body => ("1900", "", body)))
-  Reprints.find(texts, Variants.parse(rows), 3).origins
+  Reprints.find(texts, Variants.parse(rows), length).origins
 }
 
 test "a quoted passage is a reprint, and the words around it aren't" {
@@ -30,6 +30,11 @@ test "a passage with a different word isn't a reprint, even if the table lists b
 
 test "a passage may be reprinted within one text" {
   expect origins_in(["h k m n h k m"]) == [0, 1, 2, 3, 0, 1, 2]
+}
+
+test "of two skips with as many words in all, a slip takes the one with fewer in the reprint" {
+  expect origins_in(["1 2 3 4 5 h k m k m", "1 2 3 4 5 n m k m k"], length: 5)[15..]
+    == [15, 7, 8, 9, 19]
 }
 
 test "the first reprint in view counts when the original is out of view" {
@@ -204,6 +209,13 @@ test "a book with a slip in each line is followed quickly" {
   book = lines.join("")
   again = book.replace("w h", "{misread} h")
   expect first_printings_in([book, again]) == 10 * lines.size + new_words
+}
+
+test "a book that keeps a reprint's slips and adds its own is followed quickly" {
+  lines = List.filled_by(20_000, at => "{at} h k {at} m n p r {at} t w e i {at} o u ")
+  book = lines.join("")
+  again = book.replace(" m ", " ng ")
+  expect first_printings_in([book, again, again.replace(" u ", " wh ")]) == 18 * lines.size
 }
 
 test "a long chant with a slip is followed quickly" {
