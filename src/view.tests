@@ -176,6 +176,14 @@ test "a broken word is whole with Unicode's own hyphen, or a no-break space by t
   expect panel_rows(shown)[2] == "without reprints 1 0 1"
 }
 
+test "a ¬ joins a word's halves at a line's end, but not in mid-line" {
+  texts = one_text("He pai te kore¬ \n ro nei.")
+  expect screen_for(texts, "korero\r").lines()[1].trim() == "exact: korero 1"
+  expect screen_for(texts, "korero\r\r\r\r").contains("He pai te kore¬ ro nei.")
+  expect screen_for(one_text("He pai te kore¬ro nei."), "korero\r")
+    .contains("“korero” isn't in the collection.")
+}
+
 test "a blank line parts the halves, as does a hyphen in mid-line or after a space" {
   gap = each("- \n \n", "- ", " -\n").replace("-", each("-", "\u{ad}"))
   texts = one_text("He pai te kore{gap}ro nei.")
