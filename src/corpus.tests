@@ -57,6 +57,7 @@ table Hyphen | mark: Str {
   soft       | "\u{ad}"
   typeset    | "\u{2010}"
   no_break   | "\u{2011}"
+  scanned    | "¬"
 }
 
 // What a printer may put between two syllables. Only `broken_word` leaves them in one word.
@@ -66,6 +67,7 @@ type Gap =
   | hyphen_and_blank_line(Hyphen, LineBreak, LineBreak)
   | hyphen_after_space(Hyphen, LineBreak)
   | hyphen_in_mid_line(Margin)
+  | not_sign_in_mid_line(Margin)
 
 fn Gap.printed(self) -> Text {
   match self {
@@ -74,6 +76,7 @@ fn Gap.printed(self) -> Text {
     :hyphen_and_blank_line(hyphen, end, blank) => "{hyphen.mark}{end.printed()}{blank.printed()}"
     :hyphen_after_space(hyphen, end) => " {hyphen.mark}{end.printed()}"
     :hyphen_in_mid_line(after) => "-{after.blanks}"
+    :not_sign_in_mid_line(after) => "¬{after.blanks}"
   }
 }
 
@@ -95,7 +98,7 @@ test "the collection has the words that were written, however they were set in l
 }
 
 const line_starts = ["", "ro", "H", "\u{304}", "-", "’", "“Ae", ". te", "\u{a0}"]
-const line_ends = ["", "kō-", "kō\u{ad}", "kō -", "kō--", "kō", "-", ".", " H.", "!”", "’"]
+const line_ends = ["", "kō-", "kō\u{ad}", "kō -", "kō--", "kō¬", "kō", "-", ".", " H.", "!”", "’"]
 
 // How one line ends, and how the next one starts.
 data Seam { end: u8, trailing: Margin, indent: Margin, start: u8 }
@@ -141,7 +144,22 @@ const invisibles = [
   "\u{fe0f}",
 ]
 
-const visibles = ["k", "a", "a", "H", "\u{304}", " ", "\n", "-", "\u{ad}", "’", ".", "-\n", ". "]
+const visibles = [
+  "k",
+  "a",
+  "a",
+  "H",
+  "\u{304}",
+  " ",
+  "\n",
+  "-",
+  "\u{ad}",
+  "’",
+  ".",
+  "-\n",
+  "¬\n",
+  ". ",
+]
 
 // What's seen at one place in a text, and what's hidden before it.
 data Spot { hidden: u8, seen: u8 }
