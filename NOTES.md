@@ -9,8 +9,7 @@
 3. Should a chant be a reprint of itself? Today a passage may overlap its earlier printing, so "hei
    ha" five times over has five uses of hei, but six times over has one.
 4. Should other habits of scans be read? Today ‘ parts a word as a quote does, ʼ is a letter of its
-   own, ¬ isn't a hyphen, only LF or CR LF ends a line, and a footnote's digit makes kōrero1 another
-   word.
+   own, only LF or CR LF ends a line, and a footnote's digit makes kōrero1 another word.
 
 ## Rules that always hold
 1. I see every text in its original spelling.
@@ -47,7 +46,7 @@
   endings too. A blank line parts the halves, even one with spaces on it, and so does a space
   before the hyphen.
 - A space is any of Unicode's, such as a no-break space or a form feed. U+2010 and U+2011 are hyphens,
-  but dashes aren't.
+  but dashes aren't. ¬ is one only at a line's end.
 - Invisible characters, such as zero-width spaces and direction marks, are ignored in words, names,
   the table and lookups. So is a soft hyphen, except at a line's end.
 - The panel and the list of spellings show a broken word whole. Its sentence keeps the hyphen, with

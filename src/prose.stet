@@ -27,13 +27,16 @@ fn is_word_part(char: Char) -> Bool {
 // The keyboard's hyphen, and Unicode's plain and no-break ones. A dash isn't a hyphen.
 pub fn is_hyphen(char: Char) -> Bool { char is '-' | '\u{2010}' | '\u{2011}' }
 
+// What scans often make of the hyphen at a line's end. It isn't a hyphen anywhere else.
+pub const scanned_hyphen: Char = '¬'
+
 // A hyphen and then one line break. Scans often have spaces or tabs on either side of the break.
 fn is_line_end_hyphen(gap: Str) -> Bool {
   (ending, rest) = unicode.split_prefix_where(gap, char => not char.is_space())
   if rest.count("\n") != 1 or not trimmed(rest).is_empty() { return false }
   match without_invisibles(ending).char_list() {
     [] => ending.contains("\u{ad}")
-    [char] => is_hyphen(char)
+    [char] => is_hyphen(char) or char == scanned_hyphen
     else => false
   }
 }

@@ -26,6 +26,7 @@ fn is_length_mark(char: Char) -> Bool {
 fn without_breaks(word: Str) -> Text {
   var joined = ""
   for line in word.split('\n') {
+    if joined.ends_with("{prose.scanned_hyphen}") { _ = joined.pop() }
     for char in unicode.trim(line).chars {
       if not prose.is_hyphen(char) { joined.push_char(char) }
     }
