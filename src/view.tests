@@ -196,6 +196,14 @@ test "a word doesn't run on into the next text" {
     .contains("“korero” isn't in the collection.")
 }
 
+test "each kind of apostrophe is found, and shown as it's written" {
+  body = "Te w‘enua, te wʼenua, te w’enua, te ‘whenua’."
+  shown = screen_for(one_text(body), "whenua\r\r\r\r", "whenua,w'enua")
+  expect shown.lines()[1].trim() == "exact: w'enua 3 · whenua 1"
+  expect panel_rows(shown)[1] == "found 4 0 4"
+  expect list_rows(shown)[1..].join(" ") == body
+}
+
 test "a word that looks whole is found, though it holds a zero-width space" {
   shown = screen_for(one_text("He pai te kore\u{200b}ro nei."), "korero\r\r\r")
   expect shown.contains("He pai te korero nei.")
