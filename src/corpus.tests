@@ -180,3 +180,30 @@ test "invisible characters change nothing that's counted" (spots: List<Spot>, la
   )
   expect_counted_alike(Corpus([original, again]), Corpus([original, original]))
 }
+
+table Apostrophe | mark: Str {
+  straight       | "'"
+  closing        | "’"
+  opening        | "‘"
+  letter         | "ʼ"
+}
+
+const before_apostrophe = ["w", "Ā", "a\u{304}", "7", " H", "k\u{200b}", ". ‘Te"]
+const after_apostrophe = ["enua", "a", "Ō", "7", "\u{200b}i", "o-\nro"]
+
+test "between letters, the kind of apostrophe changes nothing that's counted" (
+  joints: List<(u8, Apostrophe, u8)>,
+) {
+  var typed = "Te", scanned = "Te"
+  for (left, apostrophe, right) in joints {
+    before = before_apostrophe[left % before_apostrophe.size]
+    after = after_apostrophe[right % after_apostrophe.size]
+    typed.add("{before}'{after}")
+    scanned.add("{before}{apostrophe.mark}{after}")
+  }
+
+  both = [typed, scanned].map(
+    text => Document.parse("a", "date: 1860\nwriter: {text.replace("\n", "")}\n\n{text}")
+  )
+  expect_counted_alike(Corpus(both), Corpus([both[0], both[0]]))
+}

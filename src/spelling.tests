@@ -3,6 +3,11 @@ test "capitals, encodings and soft hyphens don't change a spelling" {
   expect Spelling.of("w’enua") == Spelling.of("w'enua")
 }
 
+test "‘ and ʼ are kept unless they're between letters, and ¬ unless it ends a line" {
+  word = each("ʼae", "aeʼ", "ʼʼaeʼʼ", "te ‘rangi", "te¬rangi")
+  expect Spelling.of(word).text == word
+}
+
 test "it matters which vowel is long, and how long" {
   expect Spelling.of("kēke").long_vowels == [LongVowel { position: 0, beats: 2 }]
   expect Spelling.of("kekē").long_vowels == [LongVowel { position: 1, beats: 2 }]

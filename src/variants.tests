@@ -9,6 +9,12 @@ test "with no table, only the same spelling is exact" {
   expect compared("", "kēkē", "kākā") is none
 }
 
+test "the table, the lookup and the text may each have any kind of apostrophe" {
+  forms = ["w'enua", "w’enua", "w‘enua", "wʼenua"]
+  wanted = prose.typed_word(each(forms)) else panic("it's one word")
+  expect compared("whenua,{each(forms)}", wanted, each(forms[..] + ["whenua"])) == :exact
+}
+
 test "a row makes its spellings exact, from any of them" {
   expect compared("kēkē,keekee", "kēkē", "keekee") == :exact
   expect compared("\u{feff}whenua\t wenua\t\r\n\r\nwhenua\thenua", "henua", "wenua") == :exact
