@@ -8,8 +8,8 @@
    isn't counted. Telling them apart would miss some reprints that respell wai.
 3. Should a chant be a reprint of itself? Today a passage may overlap its earlier printing, so "hei
    ha" five times over has five uses of hei, but six times over has one.
-4. Should other habits of scans be read? Today ‘ parts a word as a quote does, ʼ is a letter of its
-   own, only LF or CR LF ends a line, and a footnote's digit makes kōrero1 another word.
+4. Should other habits of scans be read? Today only LF or CR LF ends a line, and a footnote's digit
+   makes kōrero1 another word.
 
 ## Rules that always hold
 1. I see every text in its original spelling.
@@ -51,7 +51,9 @@
   the table and lookups. So is a soft hyphen, except at a line's end.
 - The panel and the list of spellings show a broken word whole. Its sentence keeps the hyphen, with
   both halves marked.
-- An apostrophe between letters is part of the word. A lookup, or a cell of the table, is one word.
+- An apostrophe between letters is part of the word, and is listed as ' whether it's written ', ’, ‘
+  or ʼ. At a word's edge the first three are quotes, but ʼ is a letter, so ʼae isn't a use of ae.
+- A lookup, or a cell of the table, is one word.
 - A sentence ends at a blank line, or at . ! or ? before a space, but not after an initial.
 - Line breaks and runs of spaces are shown as one space. The panel and the list of spellings show
   words in lower case, and never merge two spellings.

@@ -41,11 +41,27 @@ fn is_line_end_hyphen(gap: Str) -> Bool {
   }
 }
 
+// Writes every apostrophe as '. Unless they're between letters, ‘ is a quote and ʼ is a letter.
+pub fn with_plain_apostrophes(word: Str) -> Text {
+  var plain = ""
+  chars = word.char_list()
+  for at, char in chars {
+    is_apostrophe = char == '’' or (char is '‘' | 'ʼ' and is_between_letters(chars, at))
+    plain.push_char(if is_apostrophe { '\'' } else { char })
+  }
+
+  plain
+}
+
+fn is_between_letters(chars: [Char], at: Int) -> Bool {
+  [at - 1, at + 1].all(side => chars.get(side) is some(char) and is_word_part(char) and char != 'ʼ')
+}
+
 // These don't end a word if they're all that lies between two letters: invisible characters, an
 // apostrophe, as in w'enua, and the hyphen with which a printer broke the word at the end of a
 // line.
 fn is_joiner(gap: Str) -> Bool {
-  unicode.trim_where(gap, is_invisible) is "" | "'" | "’" or is_line_end_hyphen(gap)
+  unicode.trim_where(gap, is_invisible) is "" | "'" | "’" | "‘" or is_line_end_hyphen(gap)
 }
 
 pub fn words(text: Str) -> List<Span> {

@@ -36,8 +36,8 @@ fn without_breaks(word: Str) -> Text {
 }
 
 pub fn Spelling.of(word: Str) -> Spelling {
-  text =
-    unicode.nfc(unicode.lower(without_breaks(prose.without_invisibles(word))).replace("’", "'"))
+  lower = unicode.lower(without_breaks(prose.without_invisibles(word)))
+  text = unicode.nfc(prose.with_plain_apostrophes(lower))
   var plain = "", vowel_beats = List<Int>(), open_vowel: Char? = none
   for char in unicode.nfd(text).chars {
     if open_vowel is some(vowel) and (char == vowel or is_length_mark(char)) {
