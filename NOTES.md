@@ -1,15 +1,10 @@
 # Notes
 
 ## Open questions
-1. Should a loose match be listed as an exact one's neighbor? Today it isn't, even after `v`, so "Ka
-   kā te ahi" doesn't give kā the neighbor ka, though they're different words.
-2. Should words that merely share a spelling tell passages apart? Today they don't. With `whai,wai`
-   and `vai,wai`, a passage with whai reprints an earlier one with vai, so that whai is found but
-   isn't counted. Telling them apart would miss some reprints that respell wai.
-3. Should a chant be a reprint of itself? Today a passage may overlap its earlier printing, so "hei
-   ha" five times over has five uses of hei, but six times over has one.
-4. Should other habits of scans be read? Today only LF or CR LF ends a line, and a footnote's digit
-   makes kōrero1 another word.
+1. If a reprint drops one half of a doubled word, should the original still count both? Say Hēmi has
+   "tino tino" and Mere has "tino". Followed forward, hers agrees with his first, and followed
+   backward, with his second. So if she has an unbroken run on each side, all three are one word,
+   and he has one use. Counting two needs a rule for which way wins.
 
 ## Rules that always hold
 1. I see every text in its original spelling.
@@ -54,14 +49,23 @@
 - An apostrophe between letters is part of the word, and is listed as ' whether it's written ', ’, ‘
   or ʼ. At a word's edge the first three are quotes, but ʼ is a letter, so ʼae isn't a use of ae.
 - A lookup, or a cell of the table, is one word.
+- Only LF or CR LF ends a line. A digit is part of its word, so kōrero1 isn't a use of kōrero.
 - A sentence ends at a blank line, or at . ! or ? before a space, but not after an initial.
 - Line breaks and runs of spaces are shown as one space. The panel and the list of spellings show
   words in lower case, and never merge two spellings.
 - A reprint is 10 words in a row, unless `--reprint-words` changes that, so greetings and set
   phrases count each time.
+- Words that share a listed spelling don't tell passages apart. With `whai,wai` and `vai,wai`, a
+  passage with whai reprints an earlier one with vai.
+- A chant may reprint itself, since a passage may overlap its earlier printing. "hei ha" five times
+  over has five uses of hei, but six times over has one. If a skip brings the two printings to the
+  same place, the reprint is followed no further.
+- A word that a slip skips is still a reprint if it agrees when the passage is followed the other
+  way, or against another text. So a misprint that's copied along with 10 words in a row counts once.
 - A passage that's repeated within one text is a reprint too. So is a text that's too short to be a
   passage, if it's the whole of another.
 - If a reprint changes a word's vowel lengths, the first printing in view decides whether it counts
   as exact or loose. A text that's all reprinted from within the view isn't among its totals.
+- A match, even a loose one, is never a neighbor, whether or not `v` is on.
 - Neighbors may come from the next sentence, but not from outside the view. A reprinted match adds
   none, and a word between two matches of one kind counts once.

@@ -32,6 +32,11 @@ and the text. Only the date is required, and it may be just a year, or a year an
 
     E hoa, tena koe.
 
+A word that's broken by a hyphen or ¬ at a line's end is read whole. Only LF or CR LF ends a line, so
+convert a file that has any other line ending. Between letters, ', ’, ‘ and ʼ are all one apostrophe.
+A digit is part of its word, so *kōrero1* isn't a use of *kōrero*. Put a space before a footnote's
+number.
+
 **The table of variants** is CSV or tab-separated, with no heading. A row lists the spellings of one
 word. A row for a vowel alone applies to that vowel in every word.
 
@@ -63,7 +68,10 @@ word. A row for a vowel alone applies to that vowel in every word.
 - **Neighbors** stand within three words of a match. Those that chance explains least come first, and
   those seen just once come last. A match, even a loose one, is never listed as a neighbor.
 
-Ten million words load in about 4 seconds, and take about 750 MB.
+Ten million words load in about 4 seconds, and take about 750 MB, even with a book printed twice or
+a notice printed a thousand times, with slips. The slowest that was measured is a collection that's
+nothing but 1,000 printings of one text, with a slip every 20 words. That takes 8 seconds, or 25 if
+they're all in one file.
 
 ## What's proved, and what's only tested
 Proved, for every call that returns:
@@ -103,6 +111,9 @@ No proof reaches the screen, so all drawing is only tested:
   that they're in their original spelling.
 - src/strip_view.tests checks that each match is marked, at every zoom.
 
-Also only tested: that a word broken at a line's end is read whole, that invisible characters, and
-spaces and tabs around a text's lines, change no count, verdict or neighbor, and that each text is
-either loaded or reported. Indexes and arithmetic are checked at run time.
+src/reprints.tests compares the reprints that are found with a slow model that follows each one to
+its end, on generated copies of copies.
+
+Also only tested: that a word broken at a line's end is read whole, that invisible characters, the
+kind of apostrophe, and spaces and tabs around a text's lines, change no count, verdict or neighbor,
+and that each text is either loaded or reported. Indexes and arithmetic are checked at run time.

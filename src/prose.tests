@@ -18,6 +18,16 @@ test "a dash at a line's end doesn't join two words" {
   expect word_texts("kore{each("--", "–", "—")}\nro") == ["kore", "ro"]
 }
 
+test "only LF or CR LF ends a line" {
+  other = each("\r", "\u{85}", "\u{2028}", "\u{2029}")
+  expect word_texts("kore{each("-", "¬")}{other}ro") == ["kore", "ro"]
+  expect sentences("ae{other}{other}kāo").size == 1
+}
+
+test "a footnote's digit is part of its word" {
+  expect word_texts("te kōrero1 nei") == ["te", "kōrero1", "nei"]
+}
+
 test "a sentence ends at a stop or a blank line, and keeps its quotes" {
   expect sentence_texts("“Ae.” “Kāo!” He aha?\nTE RETA\r\n\r\nE hoa,\ntēnā koe")
     == ["“Ae.” ", "“Kāo!” ", "He aha?\n", "TE RETA\r\n\r\n", "E hoa,\ntēnā koe"]

@@ -32,6 +32,25 @@ test "a passage may be reprinted within one text" {
   expect origins_in(["h k m n h k m"]) == [0, 1, 2, 3, 0, 1, 2]
 }
 
+test "words that share a listed spelling don't tell passages apart" {
+  expect origins_in(["h vai k", "h whai k"], "whai,wai\nvai,wai") == [0, 1, 2, 0, 1, 2]
+}
+
+test "a chant may reprint itself" {
+  expect first_printings_in(["hei ha ".repeat(5)]) == 10
+  expect first_printings_in(["hei ha ".repeat(6)]) == 2
+}
+
+test "a misprint that's copied with its passage counts once" {
+  again = "1 2 3 4 5 6 7 8 9 10 p k m n"
+  expect first_printings_in(["1 2 3 4 5 6 7 8 9 10 h k m n", again, again]) == 15
+}
+
+// NOTES.md asks the owner whether this is wanted.
+test "a doubled word is one word if a reprint's single one agrees with each half" {
+  expect origins_in(["h k tino tino m n", "h k tino m n"])[..6] == [0, 1, 2, 2, 4, 5]
+}
+
 test "of two skips with as many words in all, a slip takes the one with fewer in the reprint" {
   expect origins_in(["1 2 3 4 5 h k m k m", "1 2 3 4 5 n m k m k"], length: 5)[15..]
     == [15, 7, 8, 9, 19]

@@ -142,6 +142,11 @@ fn neighbor_rows(screen: Str) -> List<Text> {
   panel_rows(screen)[11..].filter(row => not row.is_empty())
 }
 
+test "a loose match isn't an exact one's neighbor, even after v" {
+  rows = neighbor_rows(screen_for(one_text("Ka kā te ahi."), each("kā\r", "kā\rv")))
+  expect rows.map(row => copy row.cut(' ').0) == ["te", "ahi"]
+}
+
 test "a word that's broken at a line's end is whole, even with spaces by the break" {
   gap = each("-\n", "- \n", "-\n    ", "-\t\r\n\t", "\u{ad} \n")
   texts = one_text("He pai te kore{gap}ro nei.")
