@@ -69,9 +69,10 @@ word. A row for a vowel alone applies to that vowel in every word.
   those seen just once come last. A match, even a loose one, is never listed as a neighbor.
 
 Ten million words load in about 4 seconds, and take about 750 MB, even with a book printed twice or
-a notice printed a thousand times, with slips. The slowest that was measured is a collection that's
-nothing but 1,000 printings of one text, with a slip every 20 words. That takes 8 seconds, or 25 if
-they're all in one file.
+a notice printed a thousand times, with slips. A collection that's nothing but 1,000 printings of one
+text, with a slip every 20 words, takes up to 8 seconds. Keep each printing in a file of its own,
+since repeats with slips within one file take time that grows with the square of their number. In one
+file, those 1,000 take 25 seconds.
 
 ## What's proved, and what's only tested
 Proved, for every call that returns:

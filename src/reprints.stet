@@ -123,6 +123,7 @@ fn respelling_keys(texts: Corpus, table: Variants) -> List<Size> {
 // The words from `start` through `last` are a reprint with no slips, beside its first printing.
 data Run { start: Pair, last: Pair }
 
+// Says that the collection has this passage at this position.
 spec fn is_at(keys: [Size], passage: [Size], at: Size) -> Bool {
   at + passage.size <= keys.size and keys[at..at + passage.size] == passage
 }
