@@ -1,10 +1,7 @@
 # Notes
 
 ## Open questions
-1. If a reprint drops one half of a doubled word, should the original still count both? Say Hēmi has
-   "tino tino" and Mere has "tino". Followed forward, hers agrees with his first, and followed
-   backward, with his second. So if she has an unbroken run on each side, all three are one word,
-   and he has one use. Counting two needs a rule for which way wins.
+None.
 
 ## Rules that always hold
 1. I see every text in its original spelling.
@@ -18,6 +15,11 @@
    a verdict or a neighbor.
 9. A word is never taken for a printing of a word that it doesn't agree with, and no reprint is
    followed from one text into the next.
+10. The uses of the writers who aren't set aside add up to "without reprints", exact and loose each
+    by itself.
+11. Setting a writer aside changes no writer's figures or lines, and bringing everyone back restores
+    the whole panel.
+12. A line is in its text's original spelling, and always shows its use.
 
 ## Other rules
 - One faulty text stops the load, and every faulty text is named. So is a link in the folder. Hidden
@@ -62,6 +64,9 @@
   same place, the reprint is followed no further.
 - A word that a slip skips is still a reprint if it agrees when the passage is followed the other
   way, or against another text. So a misprint that's copied along with 10 words in a row counts once.
+- An original's doubled word counts twice, whatever a reprint drops. **Known fault,** left for a later
+  ticket: if Hēmi has "tino tino", and Mere's reprint has one "tino" with an unbroken run on each
+  side, he has just one use. Hers agrees with his first going forward, and his second going backward.
 - A passage that's repeated within one text is a reprint too. So is a text that's too short to be a
   passage, if it's the whole of another.
 - If a reprint changes a word's vowel lengths, the first printing in view decides whether it counts
@@ -69,3 +74,16 @@
 - A match, even a loose one, is never a neighbor, whether or not `v` is on.
 - Neighbors may come from the next sentence, but not from outside the view. A reprinted match adds
   none, and a word between two matches of one kind counts once.
+- The list of writers counts as the panel does, and has a row for each writer with words in view,
+  even with no uses. Unsigned texts share one, called "unsigned".
+- A rate is uses per million words, to the nearest whole number, with halves going up. If some uses
+  round to 0, it's "<1".
+- Writers with the most uses come first, then those with the most words, and then whoever's first
+  text comes earlier in the collection, in view or not.
+- The rate, the order and the lines take in loose uses unless `v` has left them out.
+- A writer's lines are the uses that their row counts, in the strip's order. `l` lists those of every
+  writer who isn't set aside.
+- Words that are credited to a writer who's set aside count nowhere below "found", even in another's
+  reprint. Their matches add no neighbors, but their words can be neighbors of another's match.
+- A writer stays set aside across zooms and lookups. `X` brings everyone back, except while I type a
+  word.
