@@ -49,7 +49,7 @@ pub fn decade_name(text: Document) -> Text { "{decade_of(text)}s" }
 
 // Names are spelled as variously as words are, so Hēmi and Hemi are one writer.
 fn number_writers(documents: [Document]) -> (List<Text>, List<Size>) {
-  var names: List<Text> = ["(unsigned)"], numbers = List<Size>(), known = Map<Text, Size>()
+  var names: List<Text> = ["unsigned"], numbers = List<Size>(), known = Map<Text, Size>()
   for text in documents {
     if text.writer is some(name) {
       number = known.get_or_insert(Spelling.of(name).plain, names.size)
@@ -191,6 +191,14 @@ pub fn Corpus.writer_at(self, position: Size) -> Size {
   claim every writer: Int { @is_by(position, writer) == (writer == result) }
 
   @document_writers[@division(:document).part_at(position)]
+}
+
+// Returns the number of each writer's first document. If none is unsigned, that writer's is past
+// the end.
+pub fn Corpus.first_texts(self) -> List<Size> {
+  var firsts = List<Size>.filled(@writers.size, @documents.size)
+  for document, writer in reverse @document_writers { firsts[writer] = document }
+  firsts
 }
 
 // Returns the sentence exactly as its file has it.

@@ -27,13 +27,13 @@ test "the texts of one month go by their days" {
 
 test "a writer is one person, however the name's vowels are written" {
   texts = corpus_of([("1860", "Hēmi", "a"), ("1861", "HEMI", "a"), ("1862", "", "a")])
-  expect texts.writers == ["(unsigned)", "Hēmi"]
+  expect texts.writers == ["unsigned", "Hēmi"]
   expect texts.writer_at(1) == 1 and texts.writer_at(2) == unsigned
 }
 
 test "the spaces in a name tell writers apart" {
   texts = corpus_of([("1860", "Hēmi Ika", "a"), ("1861", "Hemika", "a")])
-  expect texts.writers == ["(unsigned)", "Hēmi Ika", "Hemika"]
+  expect texts.writers == ["unsigned", "Hēmi Ika", "Hemika"]
 }
 
 table Margin | blanks: Str {
