@@ -1,12 +1,18 @@
-// The viewer's state: the word, the zoom level and the place. It knows nothing about the screen.
+// The viewer's state: the word, the zoom level, the place and the open lists. It knows nothing
+// about the screen.
 import ./corpus { Corpus, Level }
 import ./reprints { PassageLength, Reprints }
 import ./search { Hit, Search }
 import ./spans { Division, Span }
 import ./summary { Summary }
 import ./variants { Variants }
+import ./writers { Row }
 
 pub type Direction = earlier | later
+
+pub data WriterList { rows: Frozen<List<Row>>, chosen: Size }
+
+pub fn WriterList.writer(self) -> Size { @rows[@chosen].writer }
 
 // The state is copied at each key, so whatever is large is Frozen.
 pub type App {
@@ -19,9 +25,11 @@ pub type App {
   // The view is the part at this level that has the cursor, so zooming never moves the cursor.
   pub readonly level: Level = :collection,
   pub readonly cursor: Size = 0,
-  // Whether jumps and neighbors take in loose matches too.
+  // Whether jumps, neighbors and the lists take in loose matches too.
   pub readonly follows_loose: Bool = true,
   pub readonly summary: Frozen<Summary>,
+  // This is none unless it's open.
+  pub readonly writer_list: WriterList? = none,
 }
   // The matches and the summary are never left over from an earlier word or view.
   claim @found.value == Search(@texts.value, @table.value, @word)
@@ -33,6 +41,17 @@ pub type App {
       @texts.division(@level).span_at(@cursor),
       @follows_loose,
     )
+  // Nor are the writers' rows.
+  claim if @writer_list is some(listed) {
+    @cursor < @texts.words.size
+      and listed.rows.value == writers.ranked(
+        @texts.value,
+        @copies.value,
+        @found.value,
+        @texts.division(@level).span_at(@cursor),
+        @follows_loose,
+      )
+  }
 
 pub fn App.new(take texts: Corpus, take table: Variants, reprint_length: PassageLength) -> App {
   copies = Reprints.find(texts, table, reprint_length)
@@ -71,7 +90,11 @@ fn App.summarize(self, found: Search, view: Span, with_loose: Bool) -> Frozen<Su
 
 fn App.go_to(edit self, level: Level, cursor: Size) {
   view = @texts.division(level).span_at(cursor)
-  if view != @view() { @summary = @summarize(@found.value, view, @follows_loose) }
+  if view != @view() {
+    @summary = @summarize(@found.value, view, @follows_loose)
+    @writer_list = none
+  }
+
   (@level, @cursor) = (level, cursor)
 }
 
@@ -107,16 +130,45 @@ pub fn App.zoom_in(edit self) { @go_to(finer(@level), @cursor) }
 
 pub fn App.zoom_out(edit self) { @go_to(coarser(@level), @cursor) }
 
-pub fn App.look_up(edit self, word: Str) {
-  found = Search(@texts.value, @table.value, word)
-  @summary = @summarize(found, @view(), @follows_loose)
+// Brings the summary and the open lists up to date with a change in what's looked for.
+fn App.look_for(edit self, word: Str, take found: Frozen<Search>, with_loose: Bool) {
+  proved require found.value == Search(@texts.value, @table.value, word)
+
+  writer_list = @writer_list.map(listed => @list_writers(found.value, with_loose, listed.writer()))
+  @summary = @summarize(found.value, @view(), with_loose)
+  @writer_list = writer_list
   @word = word
-  @found = Frozen.of(found)
+  @found = found
+  @follows_loose = with_loose
   @select(@selected())
 }
 
-pub fn App.toggle_loose(edit self) {
-  @summary = @summarize(@found.value, @view(), not @follows_loose)
-  @follows_loose = not @follows_loose
-  @select(@selected())
+pub fn App.look_up(edit self, word: Str) {
+  @look_for(word, Frozen.of(Search(@texts.value, @table.value, word)), @follows_loose)
+}
+
+pub fn App.toggle_loose(edit self) { @look_for(@word, @found, not @follows_loose) }
+
+fn App.list_writers(self, found: Search, with_loose: Bool, chosen: Size?) -> WriterList {
+  rows = writers.ranked(@texts.value, @copies.value, found, @view(), with_loose)
+  WriterList { chosen: rows.find_where(row => row.writer == chosen) else 0, rows: Frozen.of(rows) }
+}
+
+pub fn App.open_writers(edit self) {
+  if @writer_list is none {
+    @writer_list = @list_writers(@found.value, @follows_loose, none)
+  }
+}
+
+pub fn App.choose_writer(edit self, row: Size) {
+  if edit @writer_list is some(listed) { listed.chosen = row }
+}
+
+pub fn App.close_list(edit self) { @writer_list = none }
+
+// What's shown under the strip.
+pub type Page = parts | writers
+
+pub fn App.page(self) -> Page {
+  if @writer_list is none { :parts } else { :writers }
 }

@@ -8,9 +8,15 @@ pub const loose = Style { color: :cyan }
 pub const muted = Style { dim: true }
 pub const heading = Style { bold: true }
 
+pub const scroll_bar_columns = 1
+
 pub table of_match(kind: Match) -> Style {
   :exact => exact
   :loose => loose
+}
+
+pub fn kinds_taken_in(with_loose: Bool) -> Str {
+  if with_loose { "exact and loose" } else { "exact only" }
 }
 
 pub fn count_label(count: Int, style: Style, width: ui.Length = :auto) {

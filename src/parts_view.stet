@@ -11,7 +11,6 @@ import ./spans { Span }
 import ./strip { Scale }
 import ./strip_view
 
-const scroll_bar_columns = 1
 const reprint_mark_columns = 2
 
 pub fn show(edit state: App) {
@@ -19,8 +18,9 @@ pub fn show(edit state: App) {
   ui.component("{state.level.name} {state.view().start}", () => {
     ui.with_size((width, _) => match state.level {
       :collection | :decade => count_table(edit state, width)
-      :document => sentence_list(edit state, width - scroll_bar_columns)
-      :sentence => ui.scroll("sentence", () => sentence_page(state, width - scroll_bar_columns))
+      :document => sentence_list(edit state, width - look.scroll_bar_columns)
+      :sentence =>
+        ui.scroll("sentence", () => sentence_page(state, width - look.scroll_bar_columns))
     })
   })
 }

@@ -1,6 +1,8 @@
 // Draws the whole screen for the tests, and reads its parts back.
 import extra/term_ui as ui
 import ./app { App }
+import ./fixtures { corpus_of }
+import ./variants { Variants }
 import ./view { Screen }
 
 pub fn drawn_after(take state: App, keys: Str, size: (Int, Int) = (80, 24)) -> Text {
@@ -8,6 +10,20 @@ pub fn drawn_after(take state: App, keys: Str, size: (Int, Int) = (80, 24)) -> T
   session.send_keys(keys, uses_alt: false)
   session.render((edit provider) => with ui.View = edit provider { view.show(edit screen) }).text()
 }
+
+// The owner's cases for writers and lines. Mere reprints Hēmi's first sentence.
+pub fn case_app() -> App {
+  speech = "Ka tu te kaumatua ki runga i te marae ki te"
+  texts = corpus_of([
+    ("1860", "Hēmi", "{speech} kōrero. He kōrero pai, he korero roa. Ka mutu."),
+    ("1885", "Mere", "{speech} korero. Tino KOORERO nui tenei."),
+    ("1886", "Ana", "Kua rongo au ki taua ko-\nrero inanahi nei."),
+    ("1890", "", "Kahore he kupu."),
+  ])
+  App(texts, Variants.parse("ō,oo"), 10)
+}
+
+pub fn case_after(keys: Str) -> Text { drawn_after(case_app(), "kōrero\r{keys}") }
 
 pub fn single_spaced(line: Str) -> Text { line.words().list().join(" ") }
 

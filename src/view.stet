@@ -1,13 +1,14 @@
 // How the screen is laid out, and what each key does.
 import extra/term_ui as ui
 import extra/tui { Key, Run, Style }
-import ./app { App, Direction }
+import ./app { App, Direction, Page }
 import ./corpus
 import ./look
 import ./panel_view
 import ./parts_view
 import ./prose
 import ./strip_view
+import ./writers_view
 
 type Mode = browsing | asking | helping
 
@@ -24,8 +25,12 @@ pub fn Screen.new(take state: App) -> Screen {
 }
 
 const warning = Style { color: :red, bold: true }
-const key_hints = "/ word  Enter in  Esc out  ←→ move  n N match  v loose  ? help  q quit"
 const help_text: Str = embed "help.txt"
+
+table key_hints(page: Page) -> Str {
+  :parts   => "/ word  +- zoom  ←→ move  n N match  w writers  v loose  ? help  q quit"
+  :writers => "/ word  Esc back  v loose  ? help  q quit"
+}
 
 pub fn show(edit screen: Screen) {
   ui.intercept_keys(_ => {
@@ -37,18 +42,13 @@ pub fn show(edit screen: Screen) {
   spellings_line(screen.state)
   ui.with_size((columns, rows) => {
     strip_view.show(screen.state, lane_rows(rows))
-    panel_width = panel_view.width(screen.state, columns)
-    ui.row(height: :fill, gap: 1, () => {
-      ui.column(width: :fill, () => parts_view.show(edit screen.state))
-      ui.separator()
-      ui.column(width: :fixed(panel_width), () => panel_view.show(screen.state))
-    })
+    list_and_panel(edit screen.state, columns)
   })
 
   if screen.mode is :browsing and not screen.notice.is_empty() {
     ui.label(screen.notice, warning)
   } else {
-    ui.label(key_hints, look.muted)
+    ui.label(key_hints(screen.state.page()), look.muted)
   }
 
   match screen.mode {
@@ -56,6 +56,20 @@ pub fn show(edit screen: Screen) {
     :asking => word_dialog(edit screen)
     :helping => help_dialog(edit screen)
   }
+}
+
+fn list_and_panel(edit state: App, columns: Size) {
+  panel_width = panel_view.width(state, columns)
+  ui.row(height: :fill, gap: 1, () => {
+    ui.column(width: :fill, () => if state.page() is :writers {
+      ui.with_size((width, _) => writers_view.show(edit state, width))
+    } else {
+      parts_view.show(edit state)
+    })
+
+    ui.separator()
+    ui.column(width: :fixed(panel_width), () => panel_view.show(state))
+  })
 }
 
 table lane_rows(rows: Size) -> Size {
@@ -94,13 +108,26 @@ fn spellings_line(state: App) {
 
 fn is_any_pressed(keys: [Key]) -> Bool { keys.count(key => ui.is_pressed(key)) > 0 }
 
-fn handle_keys(edit screen: Screen) {
-  if is_any_pressed([:enter, :char('+'), :char('=')]) { screen.state.zoom_in() }
-  if is_any_pressed([:escape, :backspace, :char('-')]) { screen.state.zoom_out() }
+fn is_in_pressed() -> Bool { is_any_pressed([:enter, :char('+'), :char('=')]) }
+
+fn is_out_pressed() -> Bool { is_any_pressed([:escape, :backspace, :char('-')]) }
+
+fn handle_moves(edit screen: Screen) {
+  if is_in_pressed() { screen.state.zoom_in() }
+  if is_out_pressed() { screen.state.zoom_out() }
   if ui.is_pressed(:left) { screen.state.step(:earlier) }
   if ui.is_pressed(:right) { screen.state.step(:later) }
   if ui.is_pressed(:char('n')) { screen.jump(:later) }
   if ui.is_pressed(:char('N')) { screen.jump(:earlier) }
+}
+
+fn handle_keys(edit screen: Screen) {
+  match screen.state.page() {
+    :parts => handle_moves(edit screen)
+    :writers => if is_out_pressed() { screen.state.close_list() }
+  }
+
+  if ui.is_pressed(:char('w')) { screen.state.open_writers() }
   if ui.is_pressed(:char('v')) { screen.state.toggle_loose() }
   if ui.is_pressed(:char('/')) { (screen.mode, screen.typed) = (:asking, "") }
   if ui.is_pressed(:char('?')) { screen.mode = :helping }
