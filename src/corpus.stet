@@ -10,6 +10,8 @@ pub type Level = collection | decade | document | sentence
 // The number of the writer that all unsigned texts share.
 pub const unsigned = 0
 
+const landmark_words = 64
+
 pub type Corpus {
   pub readonly documents: List<Document>,
   // The different spellings, and for each position, the number of the one that's there.
@@ -22,6 +24,9 @@ pub type Corpus {
   divisions: [Division; 4],
   // Where each sentence is in its document's body.
   sentence_bytes: List<Span>,
+  // The byte in its sentence at which every 64th word starts. With these, a word can be found in a
+  // text that has no full stops without reading all of it.
+  landmarks: List<Size>,
 }
   // The collection has each text's words, in order, and no others.
   claim spelled_out(@spellings, @words) == @documents.flat_map(text => words_of(text.body))
@@ -107,6 +112,13 @@ fn Lexicon.number_all(edit self, edit words: List<Size>, body: Str, found: [Span
   }
 }
 
+// `start` is the position of the sentence's first word.
+fn add_landmarks(edit landmarks: List<Size>, sentence: prose.Sentence, start: Size) {
+  for at, word in sentence.words {
+    if (start + at) % landmark_words == 0 { landmarks.push(word.start - sentence.bytes.start) }
+  }
+}
+
 // Each document needs at least one word. Those with the same date keep their order.
 pub fn Corpus.new(take documents: List<Document>) -> Corpus {
   require not documents.is_empty()
@@ -114,6 +126,7 @@ pub fn Corpus.new(take documents: List<Document>) -> Corpus {
 
   documents.sort_by(text => text.date)
   var lexicon = Lexicon {}, words = List<Size>(), sentence_bytes = List<Span>()
+  var landmarks = List<Size>()
   var whole = Division(), decades = Division(), texts = Division(), sentences = Division()
   for number, text in documents {
     invariant texts.bounds.size == number + 1 and texts.end() == words.size
@@ -137,6 +150,7 @@ pub fn Corpus.new(take documents: List<Document>) -> Corpus {
           .flat_map(each => each.words)
           .map(word => spelling_at(text.body, word))
 
+      add_landmarks(edit landmarks, sentence, words.size)
       lexicon.number_all(edit words, text.body, sentence.words)
       sentence_bytes.push(sentence.bytes)
       sentences.cut_at(words.size)
@@ -157,6 +171,7 @@ pub fn Corpus.new(take documents: List<Document>) -> Corpus {
     document_writers,
     divisions: [whole, decades, texts, sentences],
     sentence_bytes,
+    landmarks,
   }
 }
 
@@ -205,4 +220,20 @@ pub fn Corpus.first_texts(self) -> List<Size> {
 pub fn Corpus.sentence_text(self, sentence: Size) -> Str {
   bytes = @sentence_bytes[sentence]
   @document_at(@division(:sentence).span(sentence).start).body[bytes.start..bytes.end]
+}
+
+pub data Excerpt { before: Str, word: Str, after: Str }
+
+// Returns a word within its sentence, exactly as its file has it. It may leave out what's more than
+// `reach` words away.
+pub fn Corpus.excerpt(self, position: Size, reach: Size) -> Excerpt {
+  sentence = @division(:sentence).part_at(position)
+  (span, text) = (@division(:sentence).span(sentence), @sentence_text(sentence))
+  first = max((position - reach).floor_div(landmark_words) * landmark_words, span.start)
+  end = min((position + reach + 1).round_up(landmark_words), span.end)
+  from = if first == span.start { 0 } else { @landmarks[first / landmark_words] }
+  to = if end == span.end { text.size } else { @landmarks[end / landmark_words] }
+  near = text[from..to]
+  word = prose.words(near)[position - first]
+  Excerpt { before: near[..word.start], word: near[word.start..word.end], after: near[word.end..] }
 }

@@ -207,3 +207,24 @@ test "between letters, the kind of apostrophe changes nothing that's counted" (
   )
   expect_counted_alike(Corpus(both), Corpus([both[0], both[0]]))
 }
+
+test "an excerpt is the word's own sentence, as its file has it" {
+  texts = corpus_of([("1860", "", "Tahi."), ("1861", "", "Ae. “He ko-\n rero PAI.” Kāti.")])
+  expect texts.excerpt(3, 5) == Excerpt { before: "“He ", word: "ko-\n rero", after: " PAI.” " }
+}
+
+const excerpt_forms = ["Kā", "ko-\nrero", "w’enua", "a\u{304}", "e\u{200b}i"]
+
+test "an excerpt of a long sentence has the words within reach, and not many more" {
+  words = List.filled_by(300, at => "{excerpt_forms[at % excerpt_forms.size]}{at}")
+  sentence = "“{words.join(", ")}.” "
+  (start, reach) = (each(0, 1, 20, 63, 64), each(0, 30))
+  texts = corpus_of([("1860", "", "{"Ae. ".repeat(start)}{sentence}Kāti.")])
+  for at, word in words {
+    found = texts.excerpt(start + at, reach)
+    shown = "{found.before}{found.word}{found.after}"
+    expect found.word == word and sentence.contains(shown)
+    expect shown.contains(words[max(at - reach, 0)..min(at + reach + 1, words.size)].join(", "))
+    expect shown.count(",") <= 2 * (reach + 64)
+  }
+}
