@@ -14,6 +14,9 @@ pub data WriterList { rows: Frozen<List<Row>>, chosen: Size }
 
 pub fn WriterList.writer(self) -> Size { @rows[@chosen].writer }
 
+// `writer` is none for the lines of every writer.
+pub data LineList { writer: Size?, uses: Frozen<List<Hit>>, chosen: Size }
+
 // The state is copied at each key, so whatever is large is Frozen.
 pub type App {
   pub readonly texts: Frozen<Corpus>,
@@ -28,8 +31,9 @@ pub type App {
   // Whether jumps, neighbors and the lists take in loose matches too.
   pub readonly follows_loose: Bool = true,
   pub readonly summary: Frozen<Summary>,
-  // This is none unless it's open.
+  // Each is none unless it's open. If both are, the lines are in front.
   pub readonly writer_list: WriterList? = none,
+  pub readonly line_list: LineList? = none,
 }
   // The matches and the summary are never left over from an earlier word or view.
   claim @found.value == Search(@texts.value, @table.value, @word)
@@ -41,7 +45,7 @@ pub type App {
       @texts.division(@level).span_at(@cursor),
       @follows_loose,
     )
-  // Nor are the writers' rows.
+  // Nor are the lists.
   claim if @writer_list is some(listed) {
     @cursor < @texts.words.size
       and listed.rows.value == writers.ranked(
@@ -50,6 +54,17 @@ pub type App {
         @found.value,
         @texts.division(@level).span_at(@cursor),
         @follows_loose,
+      )
+  }
+  claim if @line_list is some(listed) {
+    @cursor < @texts.words.size
+      and listed.uses.value == writers.uses(
+        @texts.value,
+        @copies.value,
+        @found.value,
+        @texts.division(@level).span_at(@cursor),
+        @follows_loose,
+        listed.writer,
       )
   }
 
@@ -92,7 +107,7 @@ fn App.go_to(edit self, level: Level, cursor: Size) {
   view = @texts.division(level).span_at(cursor)
   if view != @view() {
     @summary = @summarize(@found.value, view, @follows_loose)
-    @writer_list = none
+    (@writer_list, @line_list) = (none, none)
   }
 
   (@level, @cursor) = (level, cursor)
@@ -135,8 +150,13 @@ fn App.look_for(edit self, word: Str, take found: Frozen<Search>, with_loose: Bo
   proved require found.value == Search(@texts.value, @table.value, word)
 
   writer_list = @writer_list.map(listed => @list_writers(found.value, with_loose, listed.writer()))
+  line_list = @line_list.map(listed => {
+    place = listed.uses.get(listed.chosen)?.position else 0
+    @list_lines(found.value, with_loose, listed.writer, place)
+  })
+
   @summary = @summarize(found.value, @view(), with_loose)
-  @writer_list = writer_list
+  (@writer_list, @line_list) = (writer_list, line_list)
   @word = word
   @found = found
   @follows_loose = with_loose
@@ -145,6 +165,7 @@ fn App.look_for(edit self, word: Str, take found: Frozen<Search>, with_loose: Bo
 
 pub fn App.look_up(edit self, word: Str) {
   @look_for(word, Frozen.of(Search(@texts.value, @table.value, word)), @follows_loose)
+  @choose_line(0)
 }
 
 pub fn App.toggle_loose(edit self) { @look_for(@word, @found, not @follows_loose) }
@@ -155,6 +176,7 @@ fn App.list_writers(self, found: Search, with_loose: Bool, chosen: Size?) -> Wri
 }
 
 pub fn App.open_writers(edit self) {
+  @line_list = none
   if @writer_list is none {
     @writer_list = @list_writers(@found.value, @follows_loose, none)
   }
@@ -164,11 +186,41 @@ pub fn App.choose_writer(edit self, row: Size) {
   if edit @writer_list is some(listed) { listed.chosen = row }
 }
 
-pub fn App.close_list(edit self) { @writer_list = none }
+// The chosen line is the first that isn't before `place`, or else the last.
+fn App.list_lines(self, found: Search, with_loose: Bool, writer: Size?, place: Size) -> LineList {
+  uses = writers.uses(@texts.value, @copies.value, found, @view(), with_loose, writer)
+  chosen = min(uses.partition_point(use => use.position < place), max(uses.size - 1, 0))
+  LineList { writer, uses: Frozen.of(uses), chosen }
+}
+
+pub fn App.open_lines(edit self, writer: Size?) {
+  if @line_list is some(listed) and listed.writer == writer { return }
+  @line_list = @list_lines(@found.value, @follows_loose, writer, 0)
+}
+
+pub fn App.choose_line(edit self, line: Size) {
+  if edit @line_list is some(listed) { listed.chosen = line }
+}
+
+// Goes from a writer to their lines, or from a line to its sentence.
+pub fn App.open_chosen(edit self) {
+  if @line_list is some(listed) {
+    position = listed.uses.get(listed.chosen)?.position else return
+    (@writer_list, @line_list) = (none, none)
+    @go_to(:sentence, position)
+  } else if @writer_list is some(listed) {
+    @open_lines(listed.writer())
+  }
+}
+
+pub fn App.close_list(edit self) {
+  if @line_list is none { @writer_list = none } else { @line_list = none }
+}
 
 // What's shown under the strip.
-pub type Page = parts | writers
+pub type Page = parts | writers | lines
 
 pub fn App.page(self) -> Page {
+  if @line_list is not none { return :lines }
   if @writer_list is none { :parts } else { :writers }
 }

@@ -15,6 +15,8 @@ pub table of_match(kind: Match) -> Style {
   :loose => loose
 }
 
+pub fn in_sentence(kind: Match) -> Style { Style { ..of_match(kind), underline: true } }
+
 pub fn kinds_taken_in(with_loose: Bool) -> Str {
   if with_loose { "exact and loose" } else { "exact only" }
 }

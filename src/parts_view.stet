@@ -79,7 +79,7 @@ fn marked_sentence(state: App, sentence: Size) -> List<Run> {
     invariant done <= text.size and runs.flat_map(run => run.text.bytes) == text.bytes[..done]
 
     word = words[hit.position - span.start]
-    style = Style { ..look.of_match(hit.kind), underline: true }
+    style = look.in_sentence(hit.kind)
     runs.push(Run { text: text[done..word.start] })
     runs.push(Run { text: text[word.start..word.end], style })
     done = word.end
@@ -90,7 +90,7 @@ fn marked_sentence(state: App, sentence: Size) -> List<Run> {
 }
 
 // A file's line breaks suit its own width, so each stretch of white space becomes one space.
-fn reflowed(runs: [Run]) -> List<Run> {
+pub fn reflowed(runs: [Run]) -> List<Run> {
   var flowing = List<Run>(), is_after_space = true
   for run in runs {
     var text = ""

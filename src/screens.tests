@@ -1,14 +1,19 @@
 // Draws the whole screen for the tests, and reads its parts back.
 import extra/term_ui as ui
+import extra/tui { Frame }
 import ./app { App }
 import ./fixtures { corpus_of }
 import ./variants { Variants }
 import ./view { Screen }
 
-pub fn drawn_after(take state: App, keys: Str, size: (Int, Int) = (80, 24)) -> Text {
+pub fn frame_after(take state: App, keys: Str, size: (Int, Int) = (80, 24)) -> Frame {
   var screen = Screen(state), session = ui.Session.new(size)
   session.send_keys(keys, uses_alt: false)
-  session.render((edit provider) => with ui.View = edit provider { view.show(edit screen) }).text()
+  session.render((edit provider) => with ui.View = edit provider { view.show(edit screen) })
+}
+
+pub fn drawn_after(take state: App, keys: Str, size: (Int, Int) = (80, 24)) -> Text {
+  frame_after(state, keys, size).text()
 }
 
 // The owner's cases for writers and lines. Mere reprints Hēmi's first sentence.
@@ -38,4 +43,10 @@ pub fn list_rows(screen: Str) -> List<Text> {
     .filter(line => line.contains("│"))
     .map(line => single_spaced(line.cut_text("│").0))
     .filter(row => not row.is_empty())
+}
+
+// Returns the rows between the strip and the key hints, without the blank ones.
+pub fn line_rows(screen: Str) -> List<Text> {
+  rows = screen.lines()
+  rows[7..rows.size - 1].map(single_spaced).filter(row => not row.is_empty())
 }

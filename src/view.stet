@@ -3,6 +3,7 @@ import extra/term_ui as ui
 import extra/tui { Key, Run, Style }
 import ./app { App, Direction, Page }
 import ./corpus
+import ./lines_view
 import ./look
 import ./panel_view
 import ./parts_view
@@ -28,8 +29,9 @@ const warning = Style { color: :red, bold: true }
 const help_text: Str = embed "help.txt"
 
 table key_hints(page: Page) -> Str {
-  :parts   => "/ word  +- zoom  ←→ move  n N match  w writers  v loose  ? help  q quit"
-  :writers => "/ word  Esc back  v loose  ? help  q quit"
+  :parts   => "/ word  +- zoom  ←→ move  n N match  w writers  l lines  v loose  ? help  q quit"
+  :writers => "/ word  Enter lines  l all lines  Esc back  v loose  ? help  q quit"
+  :lines   => "/ word  Enter sentence  w writers  Esc back  v loose  ? help  q quit"
 }
 
 pub fn show(edit screen: Screen) {
@@ -42,7 +44,11 @@ pub fn show(edit screen: Screen) {
   spellings_line(screen.state)
   ui.with_size((columns, rows) => {
     strip_view.show(screen.state, lane_rows(rows))
-    list_and_panel(edit screen.state, columns)
+    if screen.state.page() is :lines {
+      lines_view.show(edit screen.state, columns)
+    } else {
+      list_and_panel(edit screen.state, columns)
+    }
   })
 
   if screen.mode is :browsing and not screen.notice.is_empty() {
@@ -124,10 +130,14 @@ fn handle_moves(edit screen: Screen) {
 fn handle_keys(edit screen: Screen) {
   match screen.state.page() {
     :parts => handle_moves(edit screen)
-    :writers => if is_out_pressed() { screen.state.close_list() }
+    :writers | :lines => {
+      if is_in_pressed() { screen.state.open_chosen() }
+      if is_out_pressed() { screen.state.close_list() }
+    }
   }
 
   if ui.is_pressed(:char('w')) { screen.state.open_writers() }
+  if ui.is_pressed(:char('l')) { screen.state.open_lines(none) }
   if ui.is_pressed(:char('v')) { screen.state.toggle_loose() }
   if ui.is_pressed(:char('/')) { (screen.mode, screen.typed) = (:asking, "") }
   if ui.is_pressed(:char('?')) { screen.mode = :helping }

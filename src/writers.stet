@@ -48,3 +48,19 @@ pub fn ranked(
     .filter(row => row.words > 0)
     .sorted_by(row => (-row.followed(with_loose), -row.words, first_texts[row.writer]))
 }
+
+// Returns the uses that this writer's row counts, or with none, that any row does.
+pub fn uses(
+  texts: Corpus,
+  copies: Reprints,
+  found: Search,
+  view: Span,
+  with_loose: Bool,
+  writer: Size?,
+) -> List<Hit> {
+  found.hits_in(view).filter(
+    hit => (with_loose or hit.kind is :exact)
+      and copies.counts(hit.position, view)
+      and (writer is none or writer == census.first_writer(texts, copies, hit.position))
+  )
+}

@@ -1,0 +1,166 @@
+import ./corpus { Corpus }
+import ./fixtures { corpus_of }
+import ./screens { case_after, case_app, drawn_after, frame_after, line_rows, list_rows }
+import ./variants { Variants }
+
+const down = "\x1b[B"
+
+// Returns the column and the text of each use that's highlighted.
+fn highlights(frame: tui.Frame) -> List<(Int, Text)> {
+  var found = List<(Int, Text)>()
+  for row in frame.runs() {
+    for at, run in row {
+      if run.style.underline { found.push((tui.row_width(row[..at]), run.text)) }
+    }
+  }
+
+  found
+}
+
+test "l lists each use that counts, in the panel's room too" {
+  expect case_after(each("l", "wl", "w\rl")).lines()[7..14] == [
+    "Lines of all writers                                    5 lines, exact and loose",
+    "1860 ●   …ua ki runga i te marae ki te kōrero.",
+    "1860 ●                              He kōrero pai, he korero roa.",
+    "1860 ○               He kōrero pai, he korero roa.",
+    "1885 ●                            Tino KOORERO nui tenei.",
+    "1886 ○            Kua rongo au ki taua ko- rero inanahi nei.",
+    "",
+  ]
+  expect case_after("l").lines()[..7] == case_after("").lines()[..7]
+}
+
+test "a line highlights just its own use" {
+  expect highlights(frame_after(case_app(), "kōrero\rl"))
+    == [(39, "kōrero"), (39, "kōrero"), (39, "korero"), (39, "KOORERO"), (39, "ko- rero")]
+}
+
+test "Enter closes the lists, and zooms to the line's sentence" {
+  keys = "{each("l", "wl")}{down.repeat(3)}{each("\r", "+")}"
+  expect list_rows(case_after(keys)) == ["1885 · Mere · text 2", "Tino KOORERO nui tenei."]
+  expect case_after("{keys}-").lines()[0].ends_with("All texts › 1880s › text 2")
+}
+
+test "Enter closes the lists even if that sentence is the view" {
+  expect case_after("\r\r\r{each("l", "w\r")}\r") == case_after("\r\r\r")
+}
+
+test "v leaves out the loose lines, and the same use stays chosen" {
+  rows = line_rows(case_after("l{down.repeat(3)}v"))
+  expect rows[0] == "Lines of all writers 3 lines, exact only"
+  expect rows[2..]
+    == ["1860 ● He kōrero pai, he korero roa.", "1885 ● Tino KOORERO nui tenei.", "› Mere · text 2"]
+}
+
+test "if the chosen line goes, the next is chosen, or else the last, but a lookup starts at the top" {
+  expect line_rows(case_after("l{down.repeat(each(2, 4))}v")).last() == "› Mere · text 2"
+  expect line_rows(case_after("l\x1b[F/ki\r")).last() == "› Hēmi · text 1"
+}
+
+test "an empty list says so, and Enter does nothing" {
+  keys = each("l/moana\r", "/moana\rl", "w\x1b[F\r")
+  expect line_rows(case_after(keys))[1..] == ["This list is empty."]
+  expect case_after("{keys}{down}\r") == case_after(keys)
+}
+
+test "a list that was empty takes keys again once it has lines" {
+  expect case_after("l/moana\r/kōrero\r\x1b[F") == case_after("l\x1b[F")
+}
+
+test "a writer's line may be in another's reprint" {
+  expect line_rows(case_after("n\rw{each("\r", "+")}")) == [
+    "Lines of Hēmi 1 line, exact and loose",
+    "1885 ○ ↺ …ua ki runga i te marae ki te korero.",
+    "› Mere · text 2",
+  ]
+}
+
+test "Esc goes back one list, and then to the row that was chosen" {
+  (place, back) = ("n\r{down}", each("\x1b\x1b", "--"))
+  expect case_after("{place}w{down}{each("\r", "l", "\rl")}{down}-") == case_after("{place}w{down}")
+  expect case_after("{place}w{down}\rw") == case_after("{place}w{down}")
+  expect case_after("{place}w\r{back}") == case_after(place)
+  expect case_after("{place}l\x1b[H-\r") == case_after("{place}\r")
+}
+
+test "choosing a line doesn't change the view, and the keys that move along the strip do nothing" {
+  expect case_after("n\rl\x1b[F").lines()[..7] == case_after("n\r").lines()[..7]
+  expect case_after("n\rl{down}{each("\x1b[C", "\x1b[D", "n", "N", "l", "?\x1b", "/\x1b")}")
+    == case_after("n\rl{down}")
+  expect case_after("n\rl\x1b[Fl") == case_after("n\rl\x1b[F")
+}
+
+fn app_of(texts: [(Str, Str, Str)]) -> App { App(corpus_of(texts), Variants.empty(), 1000) }
+
+test "uses line up under dates of any length" {
+  frame = frame_after(app_of([("1860", "", "Kua kā."), ("1861-02-03", "", "Kā.")]), "kā\rl")
+  expect line_rows(frame.text())[1..]
+    == ["1860 ● Kua kā.", "1861-02-03 ● Kā.", "› unsigned · text 1"]
+  expect highlights(frame) == [(44, "kā"), (44, "Kā")]
+}
+
+test "a long word is shown whole, and one that's wider than the line shows its start" {
+  word = "Taumatawhakatangihangakoauauotamateapokaiwhenuakitanatahu"
+  broken = word.replace("ngako", "nga-\nko")
+  state = app_of([("1860-01-02", "", "I haere ki {broken} inanahi. I {word}{word} inanahi.")])
+  expect line_rows(drawn_after(state, "{word}\rl"))[1]
+    == "1860-01-02 ● … {broken.replace("\n", " ")} i…"
+  expect highlights(frame_after(state, "{word}{word}\rl")) == [(16, "{word}Tauma…")]
+}
+
+test "a long name leaves room for the count and the title" {
+  header = "date: 1860\nwriter: {"Wiremu ".repeat(20)}\ntitle: He reta"
+  state = App(Corpus([Document.parse("a", "{header}\n\nKā.")]), Variants.empty(), 10)
+  rows = line_rows(drawn_after(state, "kā\rw\r"))
+  expect rows[0].ends_with("… 1 line, exact and loose") and rows[2].ends_with("… · He reta")
+}
+
+// Each has a word as its file has it, and as it's shown.
+const forms = [
+  ("Koorero", "Koorero"),
+  ("MĀORI,", "MĀORI,"),
+  ("mo\u{304}ko\u{304}", "mo\u{304}ko\u{304}"),
+  ("“w’enua”", "“w’enua”"),
+  ("kau-\r\n  matua", "kau- matua"),
+  ("ko\u{ad}re\u{ad}ro", "ko\u{ad}re\u{ad}ro"),
+  ("nu\u{200b}i", "nui"),
+  ("漢字", "漢字"),
+  ("te\u{1}", "te?"),
+  ("\t\u{a0}e", "e"),
+]
+
+type Choices = List<u8> where it.size <= 12
+
+test "a line is its sentence as printed, with … just where it's cut" (
+  before: Choices,
+  after: Choices,
+  extra_columns: u8,
+) {
+  use = each(("KĀ", "KĀ"), ("ka\u{304}", "ka\u{304}"), ("k\u{ad}\na", "k\u{ad} a"))
+  (first, last) =
+    (before.map(at => forms[at % forms.size]), after.map(at => forms[at % forms.size]))
+  body = (first + [use] + last).map(form => form.0).join(" ")
+  width = 80 + Int(extra_columns) % 40
+  frame = frame_after(app_of([("1860", "", "Ka. {body}.\n\nKāti.")]), "kā\rl", (width, 24))
+  [(column, "Ka"), highlight] = highlights(frame) else panic("there are two uses")
+  expect highlight.0 == column and highlight.1 == use.1
+
+  line = frame.text().lines()[9]
+  (start, some(end)) = line["1860 ● ".size..].trim().cut_text(use.1) else panic("it has no use")
+  whole_start = first.map(form => "{form.1} ").join("")
+  whole_end = last.map(form => " {form.1}").join("") + "."
+  if 9 + tui.display_width(whole_start) <= column {
+    expect start == whole_start
+  } else {
+    expect start.strip_prefix("…") is some(kept) and whole_start.ends_with(kept)
+    expect not start.starts_with("…\u{304}") and 9 + tui.display_width(start) >= column - 1
+  }
+
+  if column + tui.display_width(use.1 + whole_end) < width {
+    expect end == whole_end
+  } else {
+    kept = end.strip_suffix("…") else panic("the cut isn't marked")
+    expect whole_end.starts_with(kept) and not whole_end.starts_with("{kept}\u{304}")
+    expect tui.display_width(line) >= width - 2
+  }
+}
