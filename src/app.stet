@@ -1,5 +1,6 @@
 // The viewer's state: the word, the zoom level, the place and the open lists. It knows nothing
 // about the screen.
+import ./aside { Aside }
 import ./corpus { Corpus, Level }
 import ./reprints { PassageLength, Reprints }
 import ./search { Hit, Search }
@@ -14,8 +15,11 @@ pub data WriterList { rows: Frozen<List<Row>>, chosen: Size }
 
 pub fn WriterList.writer(self) -> Size { @rows[@chosen].writer }
 
-// `writer` is none for the lines of every writer.
+// `writer` is none for the lines of every writer who isn't set aside.
 pub data LineList { writer: Size?, uses: Frozen<List<Hit>>, chosen: Size }
+
+// This is none if the list is empty.
+fn LineList.position(self) -> Size? { @uses.get(@chosen)?.position }
 
 // The state is copied at each key, so whatever is large is Frozen.
 pub type App {
@@ -30,6 +34,7 @@ pub type App {
   pub readonly cursor: Size = 0,
   // Whether jumps, neighbors and the lists take in loose matches too.
   pub readonly follows_loose: Bool = true,
+  pub readonly aside: Aside = Aside.nobody(),
   pub readonly summary: Frozen<Summary>,
   // Each is none unless it's open. If both are, the lines are in front.
   pub readonly writer_list: WriterList? = none,
@@ -41,6 +46,7 @@ pub type App {
     and @summary.value == Summary.of(
       @texts.value,
       @copies.value,
+      @aside,
       @found.value,
       @texts.division(@level).span_at(@cursor),
       @follows_loose,
@@ -61,6 +67,7 @@ pub type App {
       and listed.uses.value == writers.uses(
         @texts.value,
         @copies.value,
+        @aside,
         @found.value,
         @texts.division(@level).span_at(@cursor),
         @follows_loose,
@@ -72,7 +79,7 @@ pub fn App.new(take texts: Corpus, take table: Variants, reprint_length: Passage
   copies = Reprints.find(texts, table, reprint_length)
   found = Search(texts, table, "")
   App {
-    summary: Frozen.of(Summary.of(texts, copies, found, texts.whole(), true)),
+    summary: Frozen.of(Summary.of(texts, copies, Aside.nobody(), found, texts.whole(), true)),
     texts: Frozen.of(texts),
     copies: Frozen.of(copies),
     table: Frozen.of(table),
@@ -99,14 +106,20 @@ pub fn App.parts(self) -> read Division { @texts.division(finer(@level)) }
 
 pub fn App.selected(self) -> Size { @parts().part_at(@cursor) }
 
-fn App.summarize(self, found: Search, view: Span, with_loose: Bool) -> Frozen<Summary> {
-  Frozen.of(Summary.of(@texts.value, @copies.value, found, view, with_loose))
+fn App.summarize(
+  self,
+  aside: Aside,
+  found: Search,
+  view: Span,
+  with_loose: Bool,
+) -> Frozen<Summary> {
+  Frozen.of(Summary.of(@texts.value, @copies.value, aside, found, view, with_loose))
 }
 
 fn App.go_to(edit self, level: Level, cursor: Size) {
   view = @texts.division(level).span_at(cursor)
   if view != @view() {
-    @summary = @summarize(@found.value, view, @follows_loose)
+    @summary = @summarize(@aside, @found.value, view, @follows_loose)
     (@writer_list, @line_list) = (none, none)
   }
 
@@ -150,12 +163,8 @@ fn App.look_for(edit self, word: Str, take found: Frozen<Search>, with_loose: Bo
   proved require found.value == Search(@texts.value, @table.value, word)
 
   writer_list = @writer_list.map(listed => @list_writers(found.value, with_loose, listed.writer()))
-  line_list = @line_list.map(listed => {
-    place = listed.uses.get(listed.chosen)?.position else 0
-    @list_lines(found.value, with_loose, listed.writer, place)
-  })
-
-  @summary = @summarize(found.value, @view(), with_loose)
+  line_list = @relist_lines(@aside, found.value, with_loose)
+  @summary = @summarize(@aside, found.value, @view(), with_loose)
   (@writer_list, @line_list) = (writer_list, line_list)
   @word = word
   @found = found
@@ -186,16 +195,20 @@ pub fn App.choose_writer(edit self, row: Size) {
   if edit @writer_list is some(listed) { listed.chosen = row }
 }
 
-// The chosen line is the first that isn't before `place`, or else the last.
-fn App.list_lines(self, found: Search, with_loose: Bool, writer: Size?, place: Size) -> LineList {
-  uses = writers.uses(@texts.value, @copies.value, found, @view(), with_loose, writer)
+// If the chosen line is no longer listed, the next one is chosen, or else the last.
+fn App.relist_lines(self, aside: Aside, found: Search, with_loose: Bool) -> LineList? {
+  listed = try @line_list
+  place = listed.position() else 0
+  uses = writers.uses(@texts.value, @copies.value, aside, found, @view(), with_loose, listed.writer)
   chosen = min(uses.partition_point(use => use.position < place), max(uses.size - 1, 0))
-  LineList { writer, uses: Frozen.of(uses), chosen }
+  LineList { writer: listed.writer, uses: Frozen.of(uses), chosen }
 }
 
 pub fn App.open_lines(edit self, writer: Size?) {
   if @line_list is some(listed) and listed.writer == writer { return }
-  @line_list = @list_lines(@found.value, @follows_loose, writer, 0)
+  uses =
+    writers.uses(@texts.value, @copies.value, @aside, @found.value, @view(), @follows_loose, writer)
+  @line_list = LineList { writer, uses: Frozen.of(uses), chosen: 0 }
 }
 
 pub fn App.choose_line(edit self, line: Size) {
@@ -205,7 +218,7 @@ pub fn App.choose_line(edit self, line: Size) {
 // Goes from a writer to their lines, or from a line to its sentence.
 pub fn App.open_chosen(edit self) {
   if @line_list is some(listed) {
-    position = listed.uses.get(listed.chosen)?.position else return
+    position = listed.position() else return
     (@writer_list, @line_list) = (none, none)
     @go_to(:sentence, position)
   } else if @writer_list is some(listed) {
@@ -216,6 +229,19 @@ pub fn App.open_chosen(edit self) {
 pub fn App.close_list(edit self) {
   if @line_list is none { @writer_list = none } else { @line_list = none }
 }
+
+fn App.set_aside(edit self, take aside: Aside) {
+  line_list = @relist_lines(aside, @found.value, @follows_loose)
+  @summary = @summarize(aside, @found.value, @view(), @follows_loose)
+  (@aside, @line_list) = (aside, line_list)
+}
+
+// Sets the chosen writer aside, or brings them back.
+pub fn App.toggle_aside(edit self) {
+  if @writer_list is some(listed) { @set_aside(@aside.toggled(listed.writer())) }
+}
+
+pub fn App.bring_everyone_back(edit self) { @set_aside(Aside.nobody()) }
 
 // What's shown under the strip.
 pub type Page = parts | writers | lines

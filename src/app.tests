@@ -54,7 +54,13 @@ test "the summary is always that of the current view" (drafts: Drafts, actions: 
     }
 
     found = Search(texts, Variants.empty(), state.word)
-    expect state.summary.value
-      == Summary.of(texts, state.copies.value, found, state.view(), state.follows_loose)
+    expect state.summary.value == Summary.of(
+      texts,
+      state.copies.value,
+      state.aside,
+      found,
+      state.view(),
+      state.follows_loose,
+    )
   }
 }

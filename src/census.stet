@@ -1,5 +1,6 @@
-// How much text is in view, with each reprinted passage counted once. A word's spread and its
-// neighbors are measured against this.
+// How much text is in view, with each reprinted passage counted once, and without the writers who
+// are set aside. A word's spread and its neighbors are measured against this.
+import ./aside { Aside }
 import ./corpus { Corpus }
 import ./reprints { Reprints }
 import ./spans { Span }
@@ -27,17 +28,29 @@ pub fn first_writer(texts: Corpus, copies: Reprints, position: Size) -> Size {
   texts.writer_at(copies.origins[position])
 }
 
-pub fn Census.of(texts: Corpus, copies: Reprints, view: Span) -> Census {
-  claim result.texts == texts_up_to(texts, copies, view, texts.documents.size)
-  claim result.decades == decades_up_to(texts, copies, view, texts.documents.size)
-  claim result.words == words_up_to(copies, view, view.end)
+// A word counts at its first printing in view, unless its first writer is set aside.
+pub spec fn is_counted(texts: Corpus, copies: Reprints, aside: Aside, view: Span, at: Int) -> Bool {
+  copies.is_first_in(at, view)
+    and not any writer: Int { aside.has(writer) and is_first_by(texts, copies, at, writer) }
+}
+
+pub fn counts(texts: Corpus, copies: Reprints, aside: Aside, view: Span, at: Size) -> Bool {
+  claim result == is_counted(texts, copies, aside, view, at)
+
+  copies.counts(at, view) and not aside.has(first_writer(texts, copies, at))
+}
+
+pub fn Census.of(texts: Corpus, copies: Reprints, aside: Aside, view: Span) -> Census {
+  claim result.texts == texts_up_to(texts, copies, aside, view, texts.documents.size)
+  claim result.decades == decades_up_to(texts, copies, aside, view, texts.documents.size)
+  claim result.words == words_up_to(texts, copies, aside, view, view.end)
   claim result.by_writer.size == texts.writers.size
   claim every writer, words in result.by_writer {
-    words == words_by(texts, copies, view, view.end, writer)
+    words == words_by(texts, copies, aside, view, view.end, writer)
   }
 
   claim every spelling, words in result.by_spelling {
-    words == words_spelled(texts, copies, view, view.end, spelling)
+    words == words_spelled(texts, copies, aside, view, view.end, spelling)
   }
 
   var census = Census {
@@ -48,51 +61,55 @@ pub fn Census.of(texts: Corpus, copies: Reprints, view: Span) -> Census {
   var decades = Set<Int>()
   documents = texts.division(:document).parts_in(view)
   prove every outside in 0..texts.documents.size {
-    documents.has(outside) or not text_counts(texts, copies, view, outside)
+    documents.has(outside) or not text_counts(texts, copies, aside, view, outside)
   }
 
   for document in documents.start..documents.end {
-    invariant census.texts == texts_up_to(texts, copies, view, document)
-    invariant decades.size == decades_up_to(texts, copies, view, document)
+    invariant census.texts == texts_up_to(texts, copies, aside, view, document)
+    invariant decades.size == decades_up_to(texts, copies, aside, view, document)
     invariant every decade: Int {
-      decades.has(decade) == has_decade(texts, copies, view, document, decade)
+      decades.has(decade) == has_decade(texts, copies, aside, view, document, decade)
     }
 
     spec done = min(texts.division(:document).bounds[document], view.end)
 
-    invariant census.words == words_up_to(copies, view, done)
+    invariant census.words == words_up_to(texts, copies, aside, view, done)
     invariant every each, words in census.by_writer {
-      words == words_by(texts, copies, view, done, each)
+      words == words_by(texts, copies, aside, view, done, each)
     }
 
     invariant every each, words in census.by_spelling {
-      words == words_spelled(texts, copies, view, done, each)
+      words == words_spelled(texts, copies, aside, view, done, each)
     }
 
     span = texts.division(:document).span(document)
     own_writer = texts.writer_at(span.start)
     words_before = census.words
     for at in max(span.start, view.start)..min(span.end, view.end) {
-      invariant census.words == words_up_to(copies, view, at) and census.words >= words_before
-      invariant (census.words > words_before)
-        == any seen in max(span.start, view.start)..at { copies.is_first_in(seen, view) }
+      invariant census.words == words_up_to(texts, copies, aside, view, at)
+        and census.words >= words_before
+      invariant (census.words > words_before) == any seen in max(span.start, view.start)..at {
+        is_counted(texts, copies, aside, view, seen)
+      }
+
       invariant every each, words in census.by_writer {
-        words == words_by(texts, copies, view, at, each)
+        words == words_by(texts, copies, aside, view, at, each)
       }
 
       invariant every each, words in census.by_spelling {
-        words == words_spelled(texts, copies, view, at, each)
+        words == words_spelled(texts, copies, aside, view, at, each)
       }
 
       if not copies.counts(at, view) { continue }
       writer = if copies.is_reprint(at) { first_writer(texts, copies, at) } else { own_writer }
       prove every each: Int { is_first_by(texts, copies, at, each) == (each == writer) }
+      if aside.has(writer) { continue }
       census.words += 1
       census.by_writer[writer] += 1
       census.by_spelling[texts.words[at]] += 1
     }
 
-    prove (census.words > words_before) == text_counts(texts, copies, view, document)
+    prove (census.words > words_before) == text_counts(texts, copies, aside, view, document)
     if census.words > words_before {
       census.texts += 1
       decades.add(corpus.decade_of(texts.documents[document]))
@@ -104,29 +121,52 @@ pub fn Census.of(texts: Corpus, copies: Reprints, view: Span) -> Census {
   census
 }
 
-// Counts the view's words before `end`, without those that it has already printed.
-spec fn words_up_to(copies: Reprints, view: Span, end: Int) -> Int {
-  range_list(view.start, end).count(at => copies.is_first_in(at, view))
+// How many of the view's words before `end` count.
+spec fn words_up_to(texts: Corpus, copies: Reprints, aside: Aside, view: Span, end: Int) -> Int {
+  range_list(view.start, end).count(at => is_counted(texts, copies, aside, view, at))
 }
 
 // Counts those of them that this writer published first.
-spec fn words_by(texts: Corpus, copies: Reprints, view: Span, end: Int, writer: Int) -> Int {
-  range_list(view.start, end)
-    .count(at => copies.is_first_in(at, view) and is_first_by(texts, copies, at, writer))
+spec fn words_by(
+  texts: Corpus,
+  copies: Reprints,
+  aside: Aside,
+  view: Span,
+  end: Int,
+  writer: Int,
+) -> Int {
+  range_list(view.start, end).count(
+    at => is_counted(texts, copies, aside, view, at) and is_first_by(texts, copies, at, writer)
+  )
 }
 
-spec fn words_spelled(texts: Corpus, copies: Reprints, view: Span, end: Int, spelling: Int) -> Int {
+spec fn words_spelled(
+  texts: Corpus,
+  copies: Reprints,
+  aside: Aside,
+  view: Span,
+  end: Int,
+  spelling: Int,
+) -> Int {
   range_list(view.start, end)
-    .count(at => copies.is_first_in(at, view) and texts.has_word(at, spelling))
+    .count(at => is_counted(texts, copies, aside, view, at) and texts.has_word(at, spelling))
 }
 
 // A text counts if any of its words does.
-spec fn text_counts(texts: Corpus, copies: Reprints, view: Span, document: Int) -> Bool {
-  any at in view.start..view.end { texts.is_in(at, document) and copies.is_first_in(at, view) }
+spec fn text_counts(
+  texts: Corpus,
+  copies: Reprints,
+  aside: Aside,
+  view: Span,
+  document: Int,
+) -> Bool {
+  any at in view.start..view.end {
+    texts.is_in(at, document) and is_counted(texts, copies, aside, view, at)
+  }
 }
 
-spec fn texts_up_to(texts: Corpus, copies: Reprints, view: Span, end: Int) -> Int {
-  range_list(0, end).count(document => text_counts(texts, copies, view, document))
+spec fn texts_up_to(texts: Corpus, copies: Reprints, aside: Aside, view: Span, end: Int) -> Int {
+  range_list(0, end).count(document => text_counts(texts, copies, aside, view, document))
 }
 
 spec fn decade_at(texts: Corpus, document: Int) -> Int {
@@ -134,16 +174,23 @@ spec fn decade_at(texts: Corpus, document: Int) -> Int {
 }
 
 // Says that one of the texts before number `end` counts, and is from this decade.
-spec fn has_decade(texts: Corpus, copies: Reprints, view: Span, end: Int, decade: Int) -> Bool {
+spec fn has_decade(
+  texts: Corpus,
+  copies: Reprints,
+  aside: Aside,
+  view: Span,
+  end: Int,
+  decade: Int,
+) -> Bool {
   any document in 0..end {
-    text_counts(texts, copies, view, document) and decade_at(texts, document) == decade
+    text_counts(texts, copies, aside, view, document) and decade_at(texts, document) == decade
   }
 }
 
 // Counts each of those decades once, at the first of its texts that counts.
-spec fn decades_up_to(texts: Corpus, copies: Reprints, view: Span, end: Int) -> Int {
+spec fn decades_up_to(texts: Corpus, copies: Reprints, aside: Aside, view: Span, end: Int) -> Int {
   range_list(0, end).count(
-    document => text_counts(texts, copies, view, document)
-      and not has_decade(texts, copies, view, document, decade_at(texts, document))
+    document => text_counts(texts, copies, aside, view, document)
+      and not has_decade(texts, copies, aside, view, document, decade_at(texts, document))
   )
 }

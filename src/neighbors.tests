@@ -1,3 +1,4 @@
+import ./aside { Aside }
 import ./fixtures { corpus_of }
 import ./reprints { Reprints }
 import ./variants { Variants }
@@ -6,7 +7,7 @@ fn neighbors_in(bodies: [Str], part: Span? = none) -> Text {
   texts = corpus_of(bodies.map(body => ("1900", "", body)))
   view = part else texts.whole()
   found = Search(texts, Variants.empty(), "kā")
-  totals = Census.of(texts, Reprints.find(texts, Variants.empty(), 10), view)
+  totals = Census.of(texts, Reprints.find(texts, Variants.empty(), 10), Aside.nobody(), view)
   ranked(texts, view, totals, found, found.hits_in(view))
     .map(each => "{each.word} {each.near.exact}+{each.near.loose}")
     .join(", ")

@@ -1,4 +1,5 @@
 // Measures how widely a word is used within the view.
+import ./aside { Aside }
 import ./census { Census }
 import ./corpus { Corpus, Level }
 import ./reprints { Reprints }
@@ -9,7 +10,7 @@ pub type Verdict = absent | too_rare | lone_writer | favorite_of(Size) | patchy 
 
 pub data Spread {
   found: Size,
-  // This and the rest count each reprinted passage once.
+  // This and the rest count each reprinted passage once, unless its writer is set aside.
   counted: Size,
   texts: Size,
   writers: Size,
@@ -144,18 +145,19 @@ fn writer_shares(texts: Corpus, copies: Reprints, totals: Census, counted: [Hit]
 pub fn Spread.of(
   texts: Corpus,
   copies: Reprints,
+  aside: Aside,
   view: Span,
   totals: Census,
   hits: [Hit],
 ) -> Spread {
-  spec firsts = hits.filter(hit => copies.is_first_in(hit.position, view))
+  spec firsts = hits.filter(hit => census.is_counted(texts, copies, aside, view, hit.position))
   claim result.found == hits.size and result.counted == firsts.size
   claim result.writers
     == writer_shares(texts, copies, totals, firsts).count(share => share.uses > 0)
   claim result.evenness_percent == evenness_percent(writer_shares(texts, copies, totals, firsts))
   claim result.verdict == verdict(writer_shares(texts, copies, totals, firsts))
 
-  counted = hits.filter(hit => copies.counts(hit.position, view))
+  counted = hits.filter(hit => census.counts(texts, copies, aside, view, hit.position))
   shares = writer_shares(texts, copies, totals, counted)
   Spread {
     found: hits.size,

@@ -83,7 +83,8 @@ test "an uneven word is widespread until one writer has over a third of its uses
 fn spread_in(texts: Corpus, view: Span) -> Spread {
   copies = Reprints.find(texts, Variants.empty(), 3)
   found = Search(texts, Variants.empty(), "kā")
-  Spread.of(texts, copies, view, Census.of(texts, copies, view), found.hits_in(view))
+  totals = Census.of(texts, copies, Aside.nobody(), view)
+  Spread.of(texts, copies, Aside.nobody(), view, totals, found.hits_in(view))
 }
 
 fn two_passages_reprinted() -> Corpus {

@@ -4,7 +4,7 @@ import ./variants { Variants }
 
 fn summary_in(texts: Corpus, view: Span) -> Summary {
   copies = Reprints.find(texts, Variants.empty(), 3)
-  Summary.of(texts, copies, Search(texts, Variants.empty(), "kā"), view, true)
+  Summary.of(texts, copies, Aside.nobody(), Search(texts, Variants.empty(), "kā"), view, true)
 }
 
 test "a reprint that adds macrons doesn't make a loose use count as an exact one too" {

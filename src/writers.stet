@@ -1,4 +1,6 @@
-// Who uses the word in the view, and how often. It counts as the panel does.
+// Who uses the word in the view, and how often. It counts as the panel does, but a writer's own
+// figures and lines are the same whoever is set aside.
+import ./aside { Aside }
 import ./census { Census }
 import ./corpus { Corpus }
 import ./reprints { Reprints }
@@ -23,7 +25,7 @@ pub fn Row.rate(self, with_loose: Bool) -> Int {
 
 // Has a row for every writer in the collection, by number.
 fn all_rows(texts: Corpus, copies: Reprints, found: Search, view: Span) -> List<Row> {
-  words = Census.of(texts, copies, view).by_writer
+  words = Census.of(texts, copies, Aside.nobody(), view).by_writer
   var rows =
     List.filled_by(words.size, writer => Row { writer, words: words[writer], uses: Tally {} })
   for hit in found.hits_in(view) {
@@ -49,10 +51,11 @@ pub fn ranked(
     .sorted_by(row => (-row.followed(with_loose), -row.words, first_texts[row.writer]))
 }
 
-// Returns the uses that this writer's row counts, or with none, that any row does.
+// Returns the uses that this writer's row counts, or with none, those of all who aren't set aside.
 pub fn uses(
   texts: Corpus,
   copies: Reprints,
+  aside: Aside,
   found: Search,
   view: Span,
   with_loose: Bool,
@@ -60,7 +63,11 @@ pub fn uses(
 ) -> List<Hit> {
   found.hits_in(view).filter(
     hit => (with_loose or hit.kind is :exact)
-      and copies.counts(hit.position, view)
-      and (writer is none or writer == census.first_writer(texts, copies, hit.position))
+      and if writer is some(wanted) {
+        copies.counts(hit.position, view)
+          and census.first_writer(texts, copies, hit.position) == wanted
+      } else {
+        census.counts(texts, copies, aside, view, hit.position)
+      }
   )
 }
