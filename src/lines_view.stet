@@ -30,8 +30,13 @@ pub fn show(edit state: App, width: Size) {
 }
 
 fn heading(state: App, listed: LineList) {
-  whose = if listed.writer is some(writer) { state.texts.writers[writer] } else { "all writers" }
-  count = "{listed.uses.size.with_commas()} {if listed.uses.size == 1 { "line" } else { "lines" }}"
+  whose = match listed.writer {
+    some(writer) => state.texts.writers[writer]
+    none if state.aside.count() > 0 => "all writers who aren't set aside"
+    none => "all writers"
+  }
+
+  count = listed.uses.size.with_noun("line")
   ui.row(gap: 2, () => {
     ui.label("Lines of {whose}", look.heading, width: :fill)
     ui.label("{count}, {look.kinds_taken_in(state.follows_loose)}", look.heading)

@@ -30,8 +30,8 @@ const help_text: Str = embed "help.txt"
 
 table key_hints(page: Page) -> Str {
   :parts   => "/ word  +- zoom  ←→ move  n N match  w writers  l lines  v loose  ? help  q quit"
-  :writers => "/ word  Enter lines  l all lines  Esc back  v loose  ? help  q quit"
-  :lines   => "/ word  Enter sentence  w writers  Esc back  v loose  ? help  q quit"
+  :writers => "Enter lines  l all lines  x set aside  X all back  v loose  Esc back  ? help"
+  :lines   => "Enter sentence  w writers  l all lines  / word  v loose  Esc back  ? help"
 }
 
 pub fn show(edit screen: Screen) {
@@ -88,8 +88,15 @@ fn title_bar(state: App) {
   text = state.texts.document_at(state.cursor)
   trail: List<Text> = ["All texts", corpus.decade_name(text), text.title, "sentence"]
   ui.row(gap: 2, padding: (1, 0), style: Style { reverse: true }, () => {
-    ui.label(state.word, look.heading)
-    ui.label(trail[..Int(state.level) + 1].join(" › "), width: :fill)
+    ui.row(width: :fill, gap: 2, () => {
+      ui.label(state.word, look.heading)
+      ui.label(trail[..Int(state.level) + 1].join(" › "), width: :fill)
+    })
+
+    count = state.aside.count()
+    if count > 0 {
+      ui.label("{count.with_noun("writer")} set aside", look.heading)
+    }
   })
 }
 
@@ -127,17 +134,21 @@ fn handle_moves(edit screen: Screen) {
   if ui.is_pressed(:char('N')) { screen.jump(:earlier) }
 }
 
+fn handle_list_keys(edit state: App) {
+  if is_in_pressed() { state.open_chosen() }
+  if is_out_pressed() { state.close_list() }
+  if state.page() is :writers and ui.is_pressed(:char('x')) { state.toggle_aside() }
+}
+
 fn handle_keys(edit screen: Screen) {
   match screen.state.page() {
     :parts => handle_moves(edit screen)
-    :writers | :lines => {
-      if is_in_pressed() { screen.state.open_chosen() }
-      if is_out_pressed() { screen.state.close_list() }
-    }
+    :writers | :lines => handle_list_keys(edit screen.state)
   }
 
   if ui.is_pressed(:char('w')) { screen.state.open_writers() }
   if ui.is_pressed(:char('l')) { screen.state.open_lines(none) }
+  if ui.is_pressed(:char('X')) { screen.state.bring_everyone_back() }
   if ui.is_pressed(:char('v')) { screen.state.toggle_loose() }
   if ui.is_pressed(:char('/')) { (screen.mode, screen.typed) = (:asking, "") }
   if ui.is_pressed(:char('?')) { screen.mode = :helping }
@@ -172,6 +183,7 @@ fn Screen.submit_word(edit self) {
 fn help_dialog(edit screen: Screen) {
   ui.dialog("help", "Help (Esc closes it)", width: :fixed(78), () => {
     ui.text(help_text.trim_end())
+    if ui.is_pressed(:char('X')) { screen.state.bring_everyone_back() }
     if is_any_pressed([:escape, :enter, :char('?'), :char('q')]) { screen.mode = :browsing }
   })
 }

@@ -70,7 +70,8 @@ pub fn show(edit state: App, width: Size) {
 
   after = ui.list("writers", listed.rows.size, listed.chosen, at => {
     row = listed.rows[at]
-    name = state.texts.writers[row.writer]
+    mark = if state.aside.has(row.writer) { "× " } else { "" }
+    name = mark + state.texts.writers[row.writer]
     layout.row(name, Style {}, column => cell(column, row, with_loose))
   })
 
