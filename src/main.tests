@@ -23,7 +23,7 @@ with Env = FakeEnv { vars: Map(), arguments: ["texts", "whenua"] },
 test "q quits, and the terminal is put back" {
   // If the q were lost, the program would rightly keep running.
   run_as_written()
-  Stdin.after(2s, "q")
+  Stdin.after(2s, each("q", "wq", "lq"))
   expect main() == 0 and Terminal.mode is :normal
   expect Stdout.out.contains("186") and Stdout.out.contains("199")
 }

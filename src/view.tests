@@ -404,12 +404,23 @@ test "the help fits the screen, and closes" {
   expect after_lookup("?\x1b") == after_lookup("")
 }
 
+test "the help on the lists can be read from each of them, and so can the key hints" {
+  keys = each("", "w", "l", "wx\r")
+  expect after_lookup(keys).lines()[23].contains("? help")
+  expect not after_lookup(keys).lines()[23].contains("…")
+  for line in help_text.lines() { expect after_lookup("{keys}?").contains(line) }
+  for topic in ["list the writers", "the lines", "set a writer aside", "every writer back"] {
+    expect help_text.contains(topic)
+  }
+}
+
 test "the help says that a favorite allows the other writers one more use" {
   expect after_lookup("?").contains("even if the others had one more use")
 }
 
 const some_keys = [
   "\r", "-", "n", "N", "v", "/", "?", "te", "\t", "\x1b[A", "\x1b[B", "\x1b[C", "\x1b[D", "\x1b[F",
+  "w", "l", "x", "X",
 ]
 
 test "no keys or screen size cause a panic" (choices: List<u8>, columns: u8, rows: u8) {
