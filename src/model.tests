@@ -4,7 +4,7 @@
 import random
 import ./app { App }
 import ./fixtures { corpus_of }
-import ./screens { drawn_after, list_rows, panel_rows }
+import ./screens { drawn_after, line_rows, list_rows, panel_rows }
 import ./variants { Variants }
 
 data Source { year: Int, writer: Text, body: Text }
@@ -44,7 +44,15 @@ fn random_sources(edit rng: random.Rng) -> List<Source> {
 }
 
 // `parts` has the collection, the decade, the text and the sentence that the word is in.
-data Word { at: Int, text: Text, parts: [Int; 4], origin: Int, first_writer: Text }
+data Word {
+  at: Int,
+  text: Text,
+  parts: [Int; 4],
+  origin: Int,
+  first_writer: Text,
+  year: Int,
+  writer: Text,
+}
 
 const decade_depth = 1
 const text_depth = 2
@@ -62,6 +70,8 @@ fn words_of(sources: [Source], origins: [Size]) -> List<Word> {
         parts: [0, source.year / 10, number, sentence],
         origin,
         first_writer: words.get(origin)?.first_writer else source.writer,
+        year: source.year,
+        writer: source.writer,
       })
 
       if printed.ends_with(".") { sentence += 1 }
@@ -83,7 +93,14 @@ table Press  | keys: Str {
   toggle     | "v"
   find_long  | "/kā\r"
   find_short | "/ka\r"
+  writers    | "w"
+  lines      | "l"
+  set_aside  | "x"
+  bring_back | "X"
 }
+
+// `whose` is none for everyone's lines, and `chosen` counts them from 0.
+data Lines { whose: Text?, chosen: Int = 0 }
 
 data Model {
   words: List<Word>,
@@ -91,6 +108,10 @@ data Model {
   follows_loose: Bool = true,
   depth: Int = 0,
   cursor: Int = 0,
+  aside: List<Text> = [],
+  // Each is none unless its list is open.
+  chosen_writer: Text? = none,
+  lines: Lines? = none,
 }
 
 fn Model.is_exact(self, word: Word) -> Bool {
@@ -122,7 +143,7 @@ fn Model.choose(edit self, at: Int?) {
   @cursor = row.first_where(word => @is_followed(word))?.at else row[0].at
 }
 
-fn Model.press(edit self, key: Press) {
+fn Model.browse(edit self, key: Press) {
   row = @row(@cursor)
   (start, end) = (row[0].at, row[0].at + row.size)
   match key {
@@ -142,11 +163,107 @@ fn Model.press(edit self, key: Press) {
       @wants_long = key is :find_long
       @choose(start)
     }
+    :writers => (@chosen_writer, @lines) = (@chosen_writer else @ranked_writers()[0], none)
+    :lines => if not (@lines is some(open) and open.whose is none) {
+      @lines = Lines { whose: none }
+    }
+    :set_aside => {}
+    :bring_back => @aside = []
+  }
+}
+
+fn Model.press_on_writer(edit self, key: Press, name: Text) {
+  listed = @ranked_writers()
+  row = listed.find(name) else panic("the chosen writer is listed")
+  match key {
+    :zoom_in => @lines = Lines { whose: name }
+    :zoom_out => @chosen_writer = none
+    :up => @chosen_writer = listed.get(row - 1) else name
+    :down => @chosen_writer = listed.get(row + 1) else name
+    :set_aside if @aside.has(name) => @aside.retain(other => other != name)
+    :set_aside => @aside.push(name)
+    :left | :right | :next | :previous => {}
+    else => @browse(key)
+  }
+}
+
+fn Model.press_on_line(edit self, key: Press, open: Lines) {
+  uses = @uses(open.whose)
+  match key {
+    :zoom_in => if uses.get(open.chosen) is some(use) {
+      (@depth, @cursor, @chosen_writer, @lines) = (sentence_depth, use.at, none, none)
+    }
+    :zoom_out => @lines = none
+    :up => @lines = Lines { ..open, chosen: max(open.chosen - 1, 0) }
+    :down => @lines = Lines { ..open, chosen: open.chosen + Int(open.chosen + 1 < uses.size) }
+    :find_long | :find_short => {
+      @browse(key)
+      @lines = Lines { ..open, chosen: 0 }
+    }
+    :toggle | :bring_back => {
+      @browse(key)
+      (now, place) = (@uses(open.whose), uses.get(open.chosen)?.at else 0)
+      @lines = Lines {
+        ..open,
+        chosen: now.find_where(use => use.at >= place) else max(now.size - 1, 0),
+      }
+    }
+    :left | :right | :next | :previous | :set_aside => {}
+    :writers | :lines => @browse(key)
+  }
+}
+
+fn Model.press(edit self, key: Press) {
+  if @lines is some(open) {
+    @press_on_line(key, open)
+  } else if @chosen_writer is some(name) {
+    @press_on_writer(key, name)
+  } else {
+    @browse(key)
   }
 }
 
 fn without_reprints(view: [Word]) -> List<Word> {
   view.filter(word => not view.any(other => other.at < word.at and other.origin == word.origin))
+}
+
+fn Model.counted(self) -> List<Word> {
+  without_reprints(@view()).filter(word => not @aside.has(word.first_writer))
+}
+
+fn Model.credited_to(self, name: Str) -> List<Word> {
+  without_reprints(@view()).filter(word => word.first_writer == name)
+}
+
+fn Model.uses(self, whose: Text?) -> List<Word> {
+  words = if whose is some(name) { @credited_to(name) } else { @counted() }
+  words.filter(word => @is_followed(word))
+}
+
+fn Model.ranked_writers(self) -> List<Text> {
+  writers.map(name => "{name}").filter(name => @credited_to(name).size > 0).sorted_by(name => {
+    first = @words.find_where(word => word.writer == name) else panic("they have a text")
+    (-@uses(name).size, -@credited_to(name).size, first)
+  })
+}
+
+fn shown_name(name: Str) -> Str {
+  if name == "" { "unsigned" } else { name }
+}
+
+fn Model.writer_rows(self) -> List<Text> {
+  @ranked_writers().map(name => {
+    words = @credited_to(name)
+    rate = (@uses(name).size * 2_000_000 + words.size) / (2 * words.size)
+    counts = cells(@columns(words)[..2], uses => uses.size)
+    mark = if @aside.has(name) { "× " } else { "" }
+    "{mark}{shown_name(name)} {words.size} {counts} {rate.with_commas()}"
+  })
+}
+
+fn Model.line(self, use: Word) -> Text {
+  marks = (if @is_exact(use) { "●" } else { "○" }) + if use.origin < use.at { " ↺" } else { "" }
+  "{use.year} {marks} {@part(sentence_depth, use.at).map(word => word.text).join(" ")}"
 }
 
 fn part_count(words: [Word], depth: Int) -> Int {
@@ -189,7 +306,7 @@ fn cells(columns: [List<Word>], count: fn([Word]) -> Int) -> Text {
 }
 
 fn Model.spread_rows(self) -> List<Text> {
-  all = without_reprints(@view())
+  all = @counted()
   uses = @columns(all)
   percents = uses.map(words => evenness(words, all).map(percent => "{percent}%") else "–")
   [
@@ -213,7 +330,7 @@ fn is_near(word: Word, uses: [Word]) -> Bool {
 }
 
 fn Model.neighbor_rows(self) -> List<Text> {
-  uses = @columns(without_reprints(@view()))
+  uses = @columns(@counted())
   shown = uses[..if @follows_loose { 2 } else { 1 }]
   var rows = List<Text>()
   for text in vocabulary {
@@ -228,7 +345,7 @@ fn Model.neighbor_rows(self) -> List<Text> {
 // Returns a key for each of these rows of neighbors. Words that were seen once come last, and
 // otherwise those that chance explains least come first.
 fn Model.ranks(self, rows: [Text]) -> List<(Bool, F64)> {
-  all = without_reprints(@view())
+  all = @counted()
   seen = rows.map(row => row.words().filter_map(cell => cell.to_int()).sum())
   List.filled_by(rows.size, at => {
     in_view = max(all.count(word => word.text == rows[at].cut(' ').0), 1)
@@ -273,9 +390,21 @@ fn Model.expect_shown(self, screen: Str) {
     )
   }
 
-  if @depth < text_depth {
+  if @chosen_writer is some(name) {
+    expect list_rows(screen)[2..] == @writer_rows() + ["› {shown_name(name)}"]
+  } else if @depth < text_depth {
     expect list_rows(screen)[1..].map(row => row.words().list().last_items(2).join(" "))
       == @row_counts()
+  }
+}
+
+fn Model.expect_lines(self, screen: Str, open: Lines) {
+  (rows, uses) = (line_rows(screen)[1..], @uses(open.whose))
+  if uses.is_empty() {
+    expect rows == ["This list is empty."]
+  } else {
+    expect rows[..rows.size - 1].map(row => row.replace(".", "")) == uses.map(use => @line(use))
+    expect rows[rows.size - 1].starts_with("› {shown_name(uses[open.chosen].writer)} · ")
   }
 }
 
@@ -295,8 +424,17 @@ fn checked_screen(seed: u64, presses: [Press]) -> Text {
   model.press(:find_long)
   for key in presses { model.press(key) }
 
-  screen = drawn_after(state, "kā\r" + presses.map(key => key.keys).join(""), (100, 27))
-  model.expect_shown(screen)
+  // The lines get a screen on which none is cut or out of sight.
+  size = if model.lines is none { (100, 27) } else { (400, 200) }
+  screen = drawn_after(state, "kā\r" + presses.map(key => key.keys).join(""), size)
+  if model.lines is some(open) {
+    model.expect_lines(screen, open)
+  } else {
+    model.expect_shown(screen)
+  }
+
+  expect screen.lines()[0].ends_with(" {model.aside.size.with_noun("writer")} set aside")
+    == not model.aside.is_empty()
   screen
 }
 
@@ -304,6 +442,18 @@ type Presses = List<Press> where it.size <= 20
 
 test "every figure on the screen is the model's, after any keys" (seed: u64, presses: Presses) {
   _ = checked_screen(seed, List.filled(each(0..4), Press.zoom_in) + presses)
+}
+
+test "so are the panel and both lists, with some writers set aside" (seed: u64, presses: Presses) {
+  start: List<Press> = [:writers] + List.filled(Int(seed % 3), Press.down) + [:set_aside, :zoom_out]
+  endings: List<List<Press>> = [
+    [],
+    [:writers],
+    [:writers, :down, :set_aside],
+    [:lines],
+    [:writers, :zoom_in],
+  ]
+  _ = checked_screen(seed, start + presses + each(endings))
 }
 
 test "the model's collections reach every verdict" {

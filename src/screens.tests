@@ -45,8 +45,9 @@ pub fn list_rows(screen: Str) -> List<Text> {
     .filter(row => not row.is_empty())
 }
 
-// Returns the rows between the strip and the key hints, without the blank ones.
+// Returns the list of lines, from its heading on, without the blank rows.
 pub fn line_rows(screen: Str) -> List<Text> {
   rows = screen.lines()
-  rows[7..rows.size - 1].map(single_spaced).filter(row => not row.is_empty())
+  heading = rows.find_where(row => row.starts_with("Lines of")) else panic("no lines are listed")
+  rows[heading..rows.size - 1].map(single_spaced).filter(row => not row.is_empty())
 }
