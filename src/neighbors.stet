@@ -45,8 +45,12 @@ fn count_near(texts: Corpus, view: Span, hits: [Hit]) -> Map<Size, Int> {
     (result.get(word) else 0) == times_near(texts, hits, word, view.start, view.end)
   }
 
-  var counts = Map<Size, Int>(), counted_to = view.start
+  // For a word as common as te, counting in a list is much quicker than in the Map. Neighbors that
+  // tie keep the order of `seen`.
+  var counts = List<Size>.filled(texts.spellings.size, 0), seen = List<Size>()
+  var counted_to = view.start
   for done, hit in hits {
+    invariant every word: Size { seen.has(word) == ((counts.get(word) else 0) > 0) }
     invariant view.start <= counted_to <= view.end
     invariant done == 0
       or (hits[done - 1].position < counted_to <= hits[done - 1].position + 4
@@ -66,18 +70,21 @@ fn count_near(texts: Corpus, view: Span, hits: [Hit]) -> Map<Size, Int> {
     prove every skipped in counted_to..near.start { not is_near(texts, hits, skipped) }
     proof none_near(texts, hits, view.start, counted_to, max(near.start, counted_to))
     for at in max(near.start, counted_to)..near.end {
+      invariant every word: Size { seen.has(word) == ((counts.get(word) else 0) > 0) }
       invariant every word: Size {
         (counts.get(word) else 0) == times_near(texts, hits, word, view.start, at)
       }
 
-      counts.increment(texts.words[at])
+      word = texts.words[at]
+      if counts[word] == 0 { seen.push(word) }
+      counts[word] += 1
     }
 
     counted_to = near.end
   }
 
   proof none_near(texts, hits, view.start, counted_to, view.end)
-  counts
+  Map.of(seen, word => (word, Int(counts[word])))
 }
 
 // A stretch that's near no hit adds nothing to the counts.

@@ -121,8 +121,17 @@ fn verdict(shares: [Share]) -> Verdict {
   if is_shared and has_enough_writers { :widespread } else { :patchy }
 }
 
+// The hits are in order, so only the first in each part is looked up.
 fn count_parts(texts: Corpus, level: Level, hits: [Hit]) -> Size {
-  hits.chunks_by(hit => texts.division(level).part_at(hit.position)).size
+  var count: Size = 0, end: Size = 0
+  for hit in hits {
+    if hit.position >= end {
+      end = texts.division(level).span_at(hit.position).end
+      count += 1
+    }
+  }
+
+  count
 }
 
 fn writer_shares(texts: Corpus, copies: Reprints, totals: Census, counted: [Hit]) -> List<Share> {
