@@ -60,8 +60,26 @@ fn write_reprints() {
   }
 }
 
-// Looks up korero, and waits for each of `panel`. Then it zooms in to the word's sentence.
-fn look_up(folder: Str, panel: [Str]) {
+// Writes ten million words by two writers, with te as every tenth. Half are in one text that has no
+// full stops.
+fn write_common_word() {
+  io.make_folders("common")
+  var rng = random.new(1)
+  for number in 0..=2000 {
+    (writer, phrases, gap) = if number == 0 { ("Hēmi", 500_000, " ") } else { ("Mere", 250, ". ") }
+    body =
+      List.filled_by(phrases, _ => "te " + List.filled_by(9, _ => "k{rng.below(20_000)}").join(" "))
+    text = "date: {1820 + number / 20}\nwriter: {writer}\n\n{body.join(gap)}"
+    io.save("common/{number.zero_pad(4)}.txt", text, durable: false)
+  }
+}
+
+// A key should take half a second at most. This allows for a slow or busy machine.
+const key_time_limit = 5s
+
+// Looks up korero, and waits for each of `panel`. Then it types each step's keys, and waits for its
+// text.
+fn look_up(folder: Str, panel: [Str], steps: [(Str, Str)]) {
   program = settings.program("PROGRAM") else panic("PROGRAM isn't set")
   options = exec.Start {
     input: :terminal,
@@ -77,8 +95,13 @@ fn look_up(folder: Str, panel: [Str]) {
   var screen = tui.Pane.new(80, 24, 0)
   for text in panel { wait_for(terminal, edit screen, text) }
 
-  terminal.add("\r\r".bytes)
-  wait_for(terminal, edit screen, "He korero tenei.")
+  for (keys, text) in steps {
+    start = Clock.monotonic()
+    terminal.add(keys.bytes)
+    wait_for(terminal, edit screen, text)
+    if Clock.monotonic() - start > key_time_limit { panic("it was slow to show {text}") }
+  }
+
   terminal.add("q".bytes)
 
   // Read to the end, since it can't end while the terminal's buffer is full.
@@ -87,9 +110,27 @@ fn look_up(folder: Str, panel: [Str]) {
 }
 
 fn main() {
+  to_sentence = [("\r\r", "He korero tenei.")]
   write_texts()
-  look_up("texts", ["korero 2,000", "texts, of 1,800", "widespread"])
+  look_up("texts", ["korero 2,000", "texts, of 1,800", "widespread"], to_sentence)
 
   write_reprints()
-  look_up("reprints", ["found 1,002 0 1,002", "without reprints 2 0 2"])
+  look_up("reprints", ["found 1,002 0 1,002", "without reprints 2 0 2"], to_sentence)
+
+  write_common_word()
+  look_up(
+    "common",
+    ["found 0 0 0"],
+    [
+      ("/te\r", "without reprints 1,000,000 0 1,000,000"),
+      ("w", "Hēmi 5,000,000 │"),
+      ("", "500,000 0 100,000 │"),
+      ("x", "without reprints 500,000 0 500,000"),
+      ("\r\x1b[F", "Lines of Hēmi 500,000 lines"),
+      ("l", "aren't set aside 500,000 lines"),
+      ("X", "1,000,000 lines, exact and loose"),
+      ("v", "1,000,000 lines, exact only"),
+      ("\x1b[F\r", "2000.txt › sentence"),
+    ],
+  )
 }
