@@ -231,6 +231,12 @@ pub fn App.close_list(edit self) {
 }
 
 fn App.set_aside(edit self, take aside: Aside) {
+  // No writer's figures or lines change.
+  claim @writer_list == old @writer_list
+  claim if (old @line_list) is some(before) and before.writer is not none {
+    @line_list is some(after) and after.uses.value == before.uses.value
+  }
+
   line_list = @relist_lines(aside, @found.value, @follows_loose)
   @summary = @summarize(aside, @found.value, @view(), @follows_loose)
   (@aside, @line_list) = (aside, line_list)
@@ -241,7 +247,19 @@ pub fn App.toggle_aside(edit self) {
   if @writer_list is some(listed) { @set_aside(@aside.toggled(listed.writer())) }
 }
 
-pub fn App.bring_everyone_back(edit self) { @set_aside(Aside.nobody()) }
+pub fn App.bring_everyone_back(edit self) {
+  // The whole panel is as if nobody had ever been set aside.
+  claim @summary.value == old Summary.of(
+    @texts.value,
+    @copies.value,
+    Aside.nobody(),
+    @found.value,
+    @view(),
+    @follows_loose,
+  )
+
+  @set_aside(Aside.nobody())
+}
 
 // What's shown under the strip.
 pub type Page = parts | writers | lines

@@ -127,7 +127,7 @@ spec fn words_up_to(texts: Corpus, copies: Reprints, aside: Aside, view: Span, e
 }
 
 // Counts those of them that this writer published first.
-spec fn words_by(
+pub spec fn words_by(
   texts: Corpus,
   copies: Reprints,
   aside: Aside,

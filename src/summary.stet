@@ -22,6 +22,19 @@ spec fn of_kind(found: Search, view: Span, kind: Match) -> [Hit] {
   found.hits.filter(hit => view.has(hit.position)).filter(hit => hit.kind == kind)
 }
 
+pub spec fn counted_uses(
+  texts: Corpus,
+  copies: Reprints,
+  aside: Aside,
+  view: Span,
+  hits: [Hit],
+  kind: Match,
+) -> Int {
+  hits.count(
+    hit => hit.kind == kind and census.is_counted(texts, copies, aside, view, hit.position)
+  )
+}
+
 proof fn kinds_add_up(hits: [Hit], counts: fn(Hit) -> Bool) {
   claim hits.filter(hit => hit.kind is :exact).filter(counts).size
       + hits.filter(hit => hit.kind is :loose).filter(counts).size
@@ -53,6 +66,11 @@ pub fn Summary.of(
       and census.is_counted(texts, copies, aside, view, hit.position)
   )
   claim result.neighbors == neighbors.ranked(texts, view, result.totals, found, followed)
+
+  claim result.exact.counted
+    == counted_uses(texts, copies, aside, view, found.hits_in(view), :exact)
+  claim result.loose.counted
+    == counted_uses(texts, copies, aside, view, found.hits_in(view), :loose)
 
   // No match is counted in two columns, or left out of them.
   claim result.exact.found + result.loose.found == result.both.found
