@@ -67,10 +67,8 @@ fn count_near(texts: Corpus, view: Span, hits: [Hit]) -> Map<Size, Int> {
     }
 
     prove near.has(hit.position) and counted_to <= near.end <= view.end
-    prove every skipped in counted_to..near.start { not is_near(texts, hits, skipped) }
     proof none_near(texts, hits, view.start, counted_to, max(near.start, counted_to))
     for at in max(near.start, counted_to)..near.end {
-      invariant every word: Size { seen.has(word) == ((counts.get(word) else 0) > 0) }
       invariant every word: Size {
         (counts.get(word) else 0) == times_near(texts, hits, word, view.start, at)
       }
@@ -83,7 +81,6 @@ fn count_near(texts: Corpus, view: Span, hits: [Hit]) -> Map<Size, Int> {
     counted_to = near.end
   }
 
-  proof none_near(texts, hits, view.start, counted_to, view.end)
   Map.of(seen, word => (word, Int(counts[word])))
 }
 

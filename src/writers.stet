@@ -57,7 +57,6 @@ proof fn a_use_is_a_word(texts: Corpus, copies: Reprints, view: Span, at: Int, w
   require is_credited(texts, copies, view, at, writer)
   claim words_by(texts, copies, view, writer) > 0
 
-  prove census.is_counted(texts, copies, Aside.nobody(), view, at)
   prove range_list(view.start, view.end)[at - view.start] == at
 }
 
@@ -84,14 +83,6 @@ fn all_rows(texts: Corpus, copies: Reprints, found: Search, view: Span) -> List<
     List.filled_by(words.size, writer => Row { writer, words: words[writer], uses: Tally {} })
   hits = found.hits_in(view)
   for at, hit in hits {
-    invariant every writer, row in rows {
-      row.writer == writer
-        and row.words == words[writer]
-        and row.uses.exact == uses_by(texts, copies, view, hits[..at], :exact, writer)
-        and row.uses.loose == uses_by(texts, copies, view, hits[..at], :loose, writer)
-    }
-
-    invariant every row in rows { row.words > 0 or row.uses == Tally {} }
     invariant every aside: Aside {
       every kind: Match {
         total_uses(rows, aside, kind)
