@@ -1,12 +1,16 @@
 # Notes
 
 ## Open questions
-None.
+1. Should `writer: unsigned` in a header make a text unsigned? It names a writer like any other, so
+   the list of writers could have two rows called "unsigned".
+2. Should a use that's wider than its line wrap? At 80 columns, a word of over about 60 letters can't
+   both have one line and be shown whole. It keeps one line, which shows its start.
 
 ## Rules that always hold
 1. I see every text in its original spelling.
 2. A match that depends on ignoring vowel length is never counted as exact.
-3. A reprinted passage counts once toward spread: never twice, and never not at all.
+3. A reprinted passage counts once toward spread: never twice, and never not at all, unless its
+   first writer is set aside.
 4. A word's neighbors never come from another document.
 5. Every occurrence in view is marked on the strip, however far out I zoom.
 6. The panel describes what's in view now, and nothing else.
@@ -87,3 +91,11 @@ None.
   reprint. Their matches add no neighbors, but their words can be neighbors of another's match.
 - A writer stays set aside across zooms and lookups. `X` brings everyone back, except while I type a
   word.
+- Verdicts go by the writers who are left, so with all but one set aside, it's "only one writer in
+  view".
+- If a writer's figures would leave under 7 columns for the name, each row takes two lines. The chosen
+  writer's name is repeated under the list.
+- The lines are always in front of the writers. So `w` closes the lines, `l` replaces one writer's
+  lines with everyone's, and Esc from the lines goes to the writers if they were open.
+- The chosen writer stays chosen when the order changes. So does the chosen line after `v` or `X`, or
+  if it's gone, the next one or else the last. A lookup starts the lines at the top.

@@ -3,7 +3,8 @@
 A terminal viewer for the editors of a Māori dictionary. It lays a collection of dated texts end to
 end as one strip, marks where a word occurs, and zooms from decades to documents to sentences. A
 panel says whether the word is widespread or one writer's favorite, and lists its usual neighbors,
-for whatever is in view.
+for whatever is in view. You can list who uses the word, read their lines, and set a writer aside to
+see whether it's widespread among the rest.
 
     stet build
     tmp/main sample/texts kōrero --variants sample/variants.csv
@@ -18,7 +19,10 @@ favorite, and *kēkē* (armpit) is kept apart from *keke* (cake). Use at least 8
 | ↑ ↓ | Chooses a row. |
 | ← → | Moves along the strip, and on past the edge of the view. |
 | `n`, `N` | Goes to the next or the previous row that has the word. |
-| `v` | Leaves loose matches out of jumps and neighbors, or takes them back in. |
+| `w` | Lists the writers in view. Enter lists the chosen one's lines, and Esc goes back. |
+| `l` | Lists the lines of all who aren't set aside. Enter zooms to the chosen line's sentence. |
+| `x`, `X` | In the list of writers, `x` sets one aside or brings them back. `X` brings everyone back. |
+| `v` | Leaves loose matches out of jumps, neighbors, lines and the writers' rate and order, or takes them back in. |
 | `?`, `q` | Explains the marks and the measures, and quits. |
 
 ## Your files
@@ -67,12 +71,25 @@ word. A row for a vowel alone applies to that vowel in every word.
   verdict on fewer than five uses, or with only one writer in view.
 - **Neighbors** stand within three words of a match. Those that chance explains least come first, and
   those seen just once come last. A match, even a loose one, is never listed as a neighbor.
+- A **writer's row** has their words, their exact and loose uses, and their **rate**, in uses per
+  million words. It counts as the panel does, so a writer can be in view through another's reprint.
+- A **line** is one of those uses in its sentence, with its text's date, ● for exact or ○ for loose,
+  and ↺ if it's a reprint.
+- A writer who's **set aside** is marked ×, and their words count nowhere below "found", even where
+  others reprint them. That lasts until you bring them back, or quit.
+
+**A known fault:** if a reprint has one "tino" where the original has "tino tino", the original's
+may count once. It should count twice.
 
 Ten million words load in about 4 seconds, and take about 750 MB, even with a book printed twice or
 a notice printed a thousand times, with slips. A collection that's nothing but 1,000 printings of one
 text, with a slip every 20 words, takes up to 8 seconds. Keep each printing in a file of its own,
 since repeats with slips within one file take time that grows with the square of their number. In one
 file, those 1,000 take 25 seconds.
+
+On ten million words, a key takes 0.4 seconds at most, even for a word with over a million matches.
+The exception is reading an enormous sentence: zooming in to a million words with no full stop or
+blank line takes about a second, though its lines are as quick as any.
 
 ## What's proved, and what's only tested
 Proved, for every call that returns:
@@ -87,9 +104,18 @@ Proved, for every call that returns:
   matches of its own kind alone. Their uses add up to "both", with reprints and without. The line of
   spellings adds up to the view's matches of each kind. Each spelling's own count is only tested.
 - **A reprint counts once.** Of the printings of a word that were found to be the same, just the
-  first in view counts, and for its first writer. That holds for the word's uses and writers, for
-  each writer's total of words, and for the N in "texts, of N" and "decades, of N". The N in
-  "writers, of N", and how many texts and decades have the word, are only tested.
+  first in view counts, and for its first writer, unless they're set aside. That holds for the word's
+  uses and writers, for each writer's total of words, and for the N in "texts, of N" and "decades, of
+  N". The N in "writers, of N", and how many texts and decades have the word, are only tested.
+- **Each writer** with words in view has a row, with the words and the uses that are credited to
+  them, and a rate is rounded to the nearest whole number, with halves going up. The uses of those who
+  aren't set aside add up to "without reprints", exact and loose each by itself. The rows' order, that
+  no row is repeated, and "<1", are only tested.
+- **The lines** are those of just the uses that count for that writer, or for all who aren't set
+  aside, in the strip's order. Fetching a line's words, and cutting them to fit, are only tested.
+- **Setting a writer aside** changes no writer's figures, or which uses their lines are for. Bringing
+  everyone back gives the figures that the panel has with nobody set aside. Which writer a key sets
+  aside or opens, and that they stay aside, are only tested.
 - **A word is only taken for a reprint** of an earlier word that it agrees with, and following a
   reprint never leaves the two texts that are being compared. Which spellings agree, which two texts
   those are, which words a slip skips, and that every reprint is found, are only tested.
@@ -98,16 +124,18 @@ Proved, for every call that returns:
   it's a match itself, exact or loose, and no other word is. Their order is only tested.
 - **Each verdict** is given just when its rule above says so, and evenness is 1 minus Gries's DP, to
   the nearest percent.
-- **The panel's figures** are always those of the current word and view. Where each key takes the
-  view is only tested.
+- **The panel's figures, the writers and the lines** are always those of the current word and view.
+  Where each key takes the view is only tested.
 - **On the strip,** each word in view falls in exactly one column, a column counts its own exact and
   loose matches, and a bar for one match or more is never of height zero.
 - **A text's sentences** lie end to end, and marking a sentence's matches changes none of its bytes.
   Fetching a sentence from its text, and evening out its spaces, are only tested.
 
 No proof reaches the screen, so all drawing is only tested:
-- src/model.tests compares the drawn panel, line of spellings and rows' counts with a slow, plain
-  model, on generated collections and keys.
+- src/model.tests compares the drawn panel, line of spellings, rows' counts, writers and lines with
+  a slow, plain model, on generated collections and keys.
+- src/lines_view.tests checks that a line is in its original spelling and shows its use, and that the
+  uses start in one column. A use that's wider than the line shows its start.
 - src/view.tests reads texts back from the list of sentences and from each sentence's page, to see
   that they're in their original spelling.
 - src/strip_view.tests checks that each match is marked, at every zoom.
