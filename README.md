@@ -87,7 +87,7 @@ text, with a slip every 20 words, takes up to 8 seconds. Keep each printing in a
 since repeats with slips within one file take time that grows with the square of their number. In one
 file, those 1,000 take 25 seconds.
 
-On ten million words, a key takes 0.4 seconds at most, even for a word with over a million matches.
+On ten million words, a key takes under half a second, even for a word with over a million matches.
 The exception is reading an enormous sentence: zooming in to a million words with no full stop or
 blank line takes about a second, though its lines are as quick as any.
 
