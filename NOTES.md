@@ -1,10 +1,9 @@
 # Notes
 
 ## Open questions
-1. Should `writer: unsigned` in a header make a text unsigned? It names a writer like any other, so
-   the list of writers could have two rows called "unsigned".
-2. Should a use that's wider than its line wrap? At 80 columns, a word of over about 60 letters can't
-   both have one line and be shown whole. It keeps one line, which shows its start.
+1. Should whakaaro be exact for `whaka*`? It starts with those letters, but so does kaainga for `ka*`,
+   where aa is a long vowel, and rule 2 forbids calling that exact. Spelling can't tell the two apart,
+   so both are loose, and so is whakaāhua. `whakaa*` finds whakaaro exactly.
 
 ## Rules that always hold
 1. I see every text in its original spelling.
@@ -24,6 +23,8 @@
 11. Setting a writer aside changes no writer's figures or lines, and bringing everyone back restores
     the whole panel.
 12. A line is in its text's original spelling, and always shows its use.
+13. A lookup without a star finds only whole words, just as it did before there were stars.
+14. Adding a star never loses a match, and never makes an exact one loose.
 
 ## Other rules
 - One faulty text stops the load, and every faulty text is named. So is a link in the folder. Hidden
@@ -31,7 +32,7 @@
 - A text that's dated by its year alone comes before that year's others. Ties go by file name.
 - Writers' names that differ only in capitals, hyphens or vowel length are one writer.
 - Unsigned texts count as one writer between them, so they can't make one person's word look
-  widespread.
+  widespread. A text with `writer: unsigned`, in any capitals, is one of them.
 - Capitals never tell words apart. A macron, diaeresis, circumflex, acute or grave marks a long vowel.
 - A doubled vowel or another mark is only a loose match for a macron until the table equates them.
 - A plain spelling stays a loose match even if the table lists it, as in `kēkē,keke`, since it may
@@ -54,7 +55,17 @@
   both halves marked.
 - An apostrophe between letters is part of the word, and is listed as ' whether it's written ', ’, ‘
   or ʼ. At a word's edge the first three are quotes, but ʼ is a letter, so ʼae isn't a use of ae.
-- A lookup, or a cell of the table, is one word.
+- A lookup, or a cell of the table, is one word. Only a lookup may end in a star, and in just one.
+- With a star, a word is exact if any start of it would be exact as a whole word, and otherwise loose
+  if any would be loose. The whole word is the match, and is one use.
+- A start never ends inside a long vowel, however that's written, or between a letter and its accent.
+  So kāinga and kaainga are both loose for `ka*`, and `pin*` doesn't find piña.
+- The table is asked about the word before the star, and no other. With `whenua,wenua`, `whenua*`
+  finds wenuatanga, but `when*` and `whenuatanga*` don't.
+- `w'*` is refused, as `w'` is. `wʼ*` is a word and a star, and finds w'enua with any apostrophe.
+- A line of spellings that's too long drops whole spellings, with … for each kind that lost some. It
+  keeps the commonest of each kind, and gives the room that's left to exact ones first. If those two
+  don't fit, it's just cut at the screen's edge.
 - Only LF or CR LF ends a line. A digit is part of its word, so kōrero1 isn't a use of kōrero.
 - A sentence ends at a blank line, or at . ! or ? before a space, but not after an initial.
 - Line breaks and runs of spaces are shown as one space. The panel and the list of spellings show
@@ -87,6 +98,7 @@
 - The rate, the order and the lines take in loose uses unless `v` has left them out.
 - A writer's lines are the uses that their row counts, in the strip's order. `l` lists those of every
   writer who isn't set aside.
+- A use that's wider than its line keeps one line, which shows its start.
 - Words that are credited to a writer who's set aside count nowhere below "found", even in another's
   reprint. Their matches add no neighbors, but their words can be neighbors of another's match.
 - A writer stays set aside across zooms and lookups. `X` brings everyone back, except while I type a
