@@ -74,11 +74,16 @@ fn split_header(contents: Str) -> (Map<Field, Text>, Str) {
   }
 }
 
+fn named_writer(name: Str) -> Text? {
+  if prose.without_invisibles(name).equals_no_case_ascii("unsigned") { none } else { name }
+}
+
 // The file's name serves as the title if the header has none.
 pub fn Document.parse(file_name: Str, contents: Str) -> Document {
   (fields, body) = split_header(contents)
   date_text = fields.get(:date) else fail Problem.no_date
   date = parse_date(date_text) else fail Problem.bad_date(date_text)
   if not body.chars.any(char => unicode.is_letter(char)) { fail Problem.no_words }
-  Document { title: fields.get(:title) else file_name, writer: fields.get(:writer), date, body }
+  writer = if fields.get(:writer) is some(name) { named_writer(name) } else { none }
+  Document { title: fields.get(:title) else file_name, writer, date, body }
 }

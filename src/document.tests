@@ -18,6 +18,16 @@ test "only the date is required, and a file from Windows is read too" {
   ) == Document { title: "a.txt", writer: none, date: Date { year: 1863 }, body: "Ae\r\n" }
 }
 
+fn writer_of(name: Str) -> Text? {
+  Document.parse("a", "date: 1992\nwriter: {name}\n\nAe").writer
+}
+
+test "a text whose writer is given as unsigned, in any capitals, has none" {
+  expect writer_of(each("unsigned", "Unsigned", " UNSIGNED\r", "un\u{200b}signed")) is none
+  name = each("Unsigned Hēmi", "unsigne")
+  expect writer_of(name) == name
+}
+
 test "the body is kept byte for byte" (before: Text, after: Text) {
   body = "{before}ko\u{304}rero{after}"
   expect Document.parse("a.txt", "date: 1900\n\n{body}").body == body
