@@ -56,3 +56,38 @@ pub fn Spelling.of(word: Str) -> Spelling {
 
   Spelling { text, plain, long_vowels }
 }
+
+// Returns the plain letters that follow `plain`, if the word starts with it. A ʼ at the end of a
+// word is a letter, but in a longer word it has become an apostrophe.
+fn Spelling.ending_after(self, plain: Str) -> Str? {
+  if @plain.strip_prefix(plain) is some(ending) { return ending }
+  (try @plain.strip_prefix(try plain.strip_suffix("ʼ"))).strip_prefix("'")
+}
+
+// Returns as much of the text as has this many of the plain form's bytes, unless that would part a
+// letter from its accent.
+fn Spelling.text_up_to(self, plain_size: Int) -> Text? {
+  letters = unicode.nfd(@text)
+  var done = 0, end: Size? = none
+  for (at, char) in unicode.char_indices(letters) {
+    if done > plain_size { break }
+    if done == plain_size and unicode.category(char) is not :nonspacing_mark { end = at }
+    if @plain.bytes.decode_char(done) is some((next, size)) and next == char { done += size }
+  }
+
+  unicode.nfc(letters[..try end])
+}
+
+// Returns the start of the word that has this plain form, as a word of its own. Its last vowel
+// keeps its whole length, so kaainga starts with kaa and not with ka.
+pub fn Spelling.start(self, plain: Str) -> Spelling? {
+  if plain == @plain { return self }
+  ending = try @ending_after(plain)
+  text = try @text_up_to(@plain.size - ending.size)
+  vowels = plain.char_list().count(is_vowel)
+  Spelling {
+    text: if text.strip_suffix("'") is some(letters) { "{letters}ʼ" } else { text },
+    plain,
+    long_vowels: @long_vowels.filter(vowel => vowel.position < vowels),
+  }
+}

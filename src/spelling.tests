@@ -32,3 +32,26 @@ test "marked and doubled vowels are equally long, and plain ones are short" (
   expect Spelling.of(marked).long_vowels.size == syllables.count(syllable => syllable.1)
   expect Spelling.of(plain).long_vowels.is_empty()
 }
+
+test "a word's start is spelled as it would be by itself, and keeps all of its last vowel" {
+  (word, start) = each(
+    ("KOOREROTIA", "koorero"),
+    ("kōrero-\ntanga", "kōrero"),
+    ("kaikōrero", "kai"),
+    ("kōrero", "kōrero"),
+    ("ka\u{304}inga", "kā"),
+    ("kaainga", "kaa"),
+    ("whakaāhua", "whakaā"),
+    ("piña", "piñ"),
+    ("w’enua", "w"),
+    ("w’enua", "wʼ"),
+    ("w’enua", "w'e"),
+  )
+  expect Spelling.of(word).start(Spelling.of(start).plain) == Spelling.of(start)
+}
+
+test "a word doesn't start with its middle, with a longer word, or with a letter less its accent" {
+  (word, plain) =
+    each(("kaikōrero", "korero"), ("kōrero", "korerotia"), ("piña", "pin"), ("ng\u{303}a", "ng"))
+  expect Spelling.of(word).start(plain) is none
+}
