@@ -145,3 +145,20 @@ pub fn Variants.compare(self, query: Query, found: Spelling) -> Match? {
   has_same_lengths = found.long_vowels == query.word.long_vowels
   if has_same_lengths and query.vouched.has(@with_common_vowels(found)) { :exact } else { :loose }
 }
+
+// Judges each start of `found` as `compare` judges a whole word, and returns the best match. Only a
+// start with one of the query's plain forms could match, so no other is tried.
+pub fn Variants.compare_starts(self, query: Query, found: Spelling) -> Match? {
+  var best = @compare_start(query, found, query.word.plain)
+  for plain in query.listed_plain {
+    if best != :exact and plain != query.word.plain {
+      best = @compare_start(query, found, plain) else best
+    }
+  }
+
+  best
+}
+
+fn Variants.compare_start(self, query: Query, found: Spelling, plain: Str) -> Match? {
+  @compare(query, try found.start(plain))
+}

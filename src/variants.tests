@@ -115,3 +115,65 @@ fn expect_matches_kept(before: Variants, after: Variants) {
     }
   }
 }
+
+fn starred(rows: Str, wanted: Str, found: Str) -> Match? {
+  variants = Variants.parse(rows)
+  variants.compare_starts(variants.query(Spelling.of(wanted)), Spelling.of(found))
+}
+
+test "a word's start is judged with the table, whatever its ending" {
+  rows = "ō,oo\nwhenua,wenua"
+  expect starred(rows, "kōrero", each("kōrero", "KOOREROTIA", "kōrerotāia", "kōrero1")) == :exact
+  expect starred(rows, "kōrero", each("korero", "korerotia", "körerotia", "kōrērotia")) == :loose
+  expect starred(rows, "kōrero", each("kaikōrero", "kōrer")) is none
+  expect starred("", "kōrero", "koorerotia") == :loose
+  expect starred(rows, "whenua", "wenuatanga") == :exact
+  expect starred(rows, each("when", "whenuatanga"), "wenuatanga") is none
+}
+
+test "half of a long vowel is never an exact start, however the vowel is written" {
+  rows = each("", "ā,aa", "ā,aa,a")
+  expect starred(rows, "ka", each("kā", "kaa", "kāinga", "kaainga")) == :loose
+  expect starred(rows, "whaka", each("whakaaro", "whakaāhua", "whakaãhua")) == :loose
+  expect starred(rows, each("kā", "kaa"), each("kainga", "kāa", "kaaahu")) == :loose
+  expect starred(rows, "whakaa", "whakaaro") == :exact
+}
+
+test "an exact start wins over a loose one, whichever is longer" {
+  rows = each("ngāti,ngāt", "ngāt,ngāti")
+  expect starred(rows, each("ngāti", "ngāt"), "ngātīa") == :exact
+  expect starred("ngāt,ngaati", each("ngāt", "ngaati"), "ngaatia") == :exact
+}
+
+test "a start that ends in ʼ finds each kind of apostrophe" {
+  expect starred("", "wʼ", each("wʼ", "w'enua", "w’enua", "w‘enua", "wʼenua")) == :exact
+  expect starred("", "wʼ", "wenua") is none
+}
+
+// Tries each start as a whole word. One that stops inside a run of a's has ignored a vowel's
+// length.
+fn slowly_starred(rows: Str, wanted: Str, found: Str) -> Match? {
+  var kinds = List<Match>(), start = ""
+  letters = found.char_list()
+  for at, letter in letters {
+    start.push_char(letter)
+    kind = compared(rows, wanted, start) else continue
+    splits_vowel = letters[at..] is ['a' | 'ā' | 'ä', 'a' | 'ā' | 'ä', ..]
+    kinds.push(if splits_vowel { :loose } else { kind })
+  }
+
+  if kinds.has(:exact) { :exact } else { kinds.first() }
+}
+
+test "the best start is found, and is no worse a match than the whole word" (rows: Rows, end: Row) {
+  table = table_of(rows) + each("", "\nkā,k,kāka")
+  ending = end.map(choice => some_word(choice)).join("")
+  for wanted in some_words {
+    for start in some_words {
+      (found, whole) = (start + ending, compared(table, wanted, start + ending))
+      kind = starred(table, wanted, found)
+      expect kind == slowly_starred(table, wanted, found)
+      expect whole is none or kind == whole or kind == :exact
+    }
+  }
+}
