@@ -26,7 +26,7 @@ pub type App {
   pub readonly texts: Frozen<Corpus>,
   pub readonly copies: Frozen<Reprints>,
   table: Frozen<Variants>,
-  // This is empty until a word is looked up.
+  // This is empty until a word is looked up, and includes any star.
   pub readonly word: Text = "",
   pub readonly found: Frozen<Search>,
   // The view is the part at this level that has the cursor, so zooming never moves the cursor.

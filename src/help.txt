@@ -6,9 +6,9 @@ l       list all the lines  x    after w: set a writer aside (×), or undo
 q       quit                X    bring every writer back
 
 all     the whole collection: ● exact, ○ loose, ◉ both. The view is lit.
-▁▄█     how many matches are at that point in the view
+▁▄█     how many matches are at that point    ░ ▓ ↺  a reprinted passage
 ├── ┣━━ a decade, text or sentence, and the one that's chosen
-░ ▓ ↺   a reprinted passage
+kōrero* a lookup with a star finds longer forms too, such as kōrerotia
 exact   your spelling, or your table's equivalent with its vowel lengths
 loose   matches only if vowel length is ignored, so may be another word
 

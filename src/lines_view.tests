@@ -1,21 +1,11 @@
 import ./corpus { Corpus }
 import ./fixtures { corpus_of }
-import ./screens { case_after, case_app, drawn_after, frame_after, line_rows, list_rows }
+import ./screens {
+  case_after, case_app, drawn_after, frame_after, highlights, line_rows, list_rows,
+}
 import ./variants { Variants }
 
 const down = "\x1b[B"
-
-// Returns the column and the text of each use that's highlighted.
-fn highlights(frame: tui.Frame) -> List<(Int, Text)> {
-  var found = List<(Int, Text)>()
-  for row in frame.runs() {
-    for at, run in row {
-      if run.style.underline { found.push((tui.row_width(row[..at]), run.text)) }
-    }
-  }
-
-  found
-}
 
 test "l lists each use that counts, in the panel's room too" {
   expect case_after(each("l", "wl", "w\rl")).lines()[7..14] == [

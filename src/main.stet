@@ -18,7 +18,7 @@ import ./view
 // Shows where a word occurs in a collection of dated texts, and how widely it's used.
 data Options {
   folder: cli.File,     // the folder of .txt files
-  word: Text?,          // the word to start with
+  word: Text?,          // the word to start with, which may end in *
   variants: cli.File?,  // a CSV table, with a row for each word's spellings
   // N words in a row make a reprint
   reprint_words: reprints.PassageLength = reprints.usual_passage_length,
@@ -58,7 +58,8 @@ fn open(options: Options) -> App {
 fn main() -> u8 {
   options = cli.read<Options>("kupu") catch e { return cli.report(e) }
   word = options.word.map(
-    typed => prose.typed_word(typed) else fail cli.invalid("kupu", "WORD has to be one word")
+    typed => prose.typed_word(typed)
+      else fail cli.invalid("kupu", "WORD has to be one word, which may end in one *")
   ) catch e {
     return cli.report(e)
   }

@@ -85,6 +85,20 @@ test "a phrase is refused as the word" {
   expect main() == 2
 }
 
+test "the word may end in a star" {
+  run_as_written()
+  Env.arguments = ["texts", each("kōre*", "ko_re*")]
+  Stdin.after(1s, "q")
+  expect main() == 0
+  for shown in ["kōre*", "kōrero 1", "korero 1"] { expect Stdout.out.contains(shown) }
+}
+
+test "a star anywhere else is refused" {
+  run_as_written()
+  Env.arguments = ["texts", each("*", "*tia", "kō*rero", "kōrero**", "kōrero *")]
+  expect main() == 2
+}
+
 test "--reprint-words sets how long a reprint has to be" {
   run_as_written()
   (length, is_reprint) = each(("4", true), ("5", false))

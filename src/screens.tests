@@ -51,3 +51,15 @@ pub fn line_rows(screen: Str) -> List<Text> {
   heading = rows.find_where(row => row.starts_with("Lines of")) else panic("no lines are listed")
   rows[heading..rows.size - 1].map(single_spaced).filter(row => not row.is_empty())
 }
+
+// Returns the column and the text of each use that's highlighted.
+pub fn highlights(frame: Frame) -> List<(Int, Text)> {
+  var found = List<(Int, Text)>()
+  for row in frame.runs() {
+    for at, run in row {
+      if run.style.underline { found.push((tui.row_width(row[..at]), run.text)) }
+    }
+  }
+
+  found
+}

@@ -3,6 +3,7 @@ import ./corpus { Corpus }
 import ./spans { Span }
 import ./spelling { Spelling }
 import ./variants { Match, Variants }
+import ./prose
 
 pub data Hit { position: Size, kind: Match }
 
@@ -38,6 +39,7 @@ pub spec fn are_in_order(hits: [Hit]) -> Bool {
   }
 }
 
+// `word` may end in a star.
 pub fn Search.new(texts: Corpus, table: Variants, word: Str) -> Search {
   // An exact match has the word's own vowel lengths.
   claim every hit in result.hits {
@@ -69,8 +71,13 @@ pub fn Search.new(texts: Corpus, table: Variants, word: Str) -> Search {
     (result.matches[number] is not none) == any hit in result.hits { hit.position == position }
   }
 
-  query = table.query(Spelling.of(word))
-  matches = texts.spellings.map(found => table.compare(query, found))
+  query = table.query(Spelling.of(prose.without_star(word)))
+  matches = if prose.is_starred(word) {
+    texts.spellings.map(found => table.compare_starts(query, found))
+  } else {
+    texts.spellings.map(found => table.compare(query, found))
+  }
+
   var hits = List<Hit>()
   for position, found in texts.words {
     invariant are_in_order(hits)

@@ -68,6 +68,7 @@ test "two words that share a spelling don't match each other" {
 
 test "a cell that isn't one word is refused" {
   expect Variants.parse("ā,aa\nkōrero,te reo") fails NotAWord { line: 2, cell: "te reo" }
+  expect Variants.parse("whenua,wenua*") fails NotAWord { line: 1, cell: "wenua*" }
 }
 
 test "an invisible character in a cell or a lookup is ignored" {

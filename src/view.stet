@@ -166,6 +166,7 @@ fn word_dialog(edit screen: Screen) {
   ui.dialog("look up", "Look up a word", () => {
     if ui.text_input("word", edit screen.typed) { screen.submit_word() }
     ui.text("For a macron, you can type _ after the vowel, as in ko_rero.", look.muted)
+    ui.text("End with * to find longer forms too, as in kōrero*.", look.muted)
     if not screen.notice.is_empty() { ui.text(screen.notice, warning) }
     if ui.is_pressed(:escape) { screen.mode = :browsing }
   })
@@ -176,7 +177,7 @@ fn Screen.submit_word(edit self) {
     @state.look_up(word)
     @mode = :browsing
   } else {
-    @notice = "Type one word, with no spaces or hyphens."
+    @notice = "Type one word, with no spaces or hyphens.\nA * can only go at the end of the word, and just once."
   }
 }
 
