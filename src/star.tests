@@ -75,6 +75,19 @@ test "a star that's alone, or anywhere but once at a word's end, is refused" {
   expect shown.lines()[0].trim() == "te  All texts"
 }
 
+test "a line of spellings that's cut still shows a loose one" {
+  body = "Kōrerorero, kōrerorero, kōrerorerotia, kōrerorerotanga, kōrerohia."
+  shown = drawn_after(app_with([("1992", "Hone", body)]), "kōrero*\r")
+  expect panel_rows(shown)[1] == "found 9 2 11"
+  expect shown.lines()[1]
+    == "exact: kōrerorero 2 · kōrerotia 1 · koorerotia 1 … loose: korerotia 1 · korero 1"
+}
+
+test "so does one without a star" {
+  expect drawn_after(app_with([("1992", "Hone", "Koorero.")]), "kōrero\r", (40, 24)).lines()[1]
+    == "exact: kōrero 1 … loose: korero 1"
+}
+
 test "a text by Unsigned shares the row of those with no writer" {
   state = app_with([("1992", "Unsigned", "He whenua pai.")])
   expect list_rows(drawn_after(state, "whenua*\rw"))[2..]

@@ -1,6 +1,6 @@
 // How the screen is laid out, and what each key does.
 import extra/term_ui as ui
-import extra/tui { Key, Run, Style }
+import extra/tui { Key, Style }
 import ./app { App, Direction, Page }
 import ./corpus
 import ./lines_view
@@ -8,6 +8,7 @@ import ./look
 import ./panel_view
 import ./parts_view
 import ./prose
+import ./spellings_view
 import ./strip_view
 import ./writers_view
 
@@ -41,7 +42,7 @@ pub fn show(edit screen: Screen) {
   })
 
   title_bar(screen.state)
-  spellings_line(screen.state)
+  ui.with_size(height: :fixed(1), (columns, _) => spellings_view.show(screen.state, columns))
   ui.with_size((columns, rows) => {
     strip_view.show(screen.state, lane_rows(rows))
     if screen.state.page() is :lines {
@@ -98,25 +99,6 @@ fn title_bar(state: App) {
       ui.label("{count.with_noun("writer")} set aside", look.heading)
     }
   })
-}
-
-fn spellings_line(state: App) {
-  var runs = List<Run>()
-  for group in state.summary.spellings.chunks_by(each => each.kind) {
-    counts = group.map(each => "{each.text} {each.count.with_commas()}").join(" · ")
-    runs.push(Run { text: "{group[0].kind.name}: ", style: look.muted })
-    runs.push(Run { text: "{counts}   ", style: look.of_match(group[0].kind) })
-  }
-
-  if state.word.is_empty() {
-    ui.label("Press / to look up a word.")
-  } else if state.found.hits.is_empty() {
-    ui.label("“{state.word}” isn't in the collection.")
-  } else if runs.is_empty() {
-    ui.label("“{state.word}” isn't in this view.")
-  } else {
-    ui.styled_text(runs, wraps: false)
-  }
 }
 
 fn is_any_pressed(keys: [Key]) -> Bool { keys.count(key => ui.is_pressed(key)) > 0 }
