@@ -9,7 +9,7 @@ import ./variants { Variants }
 
 data Source { year: Int, writer: Text, body: Text }
 
-const vocabulary = ["kā", "kaa", "ka", "te", "reo", "kōrero", "koorero", "hoa"]
+const vocabulary = ["kā", "kaa", "ka", "te", "reo", "kōrero", "koorero", "hoa", "kaainga", "kakā"]
 const writers = ["", "Mere", "Hone", "Pita", "Ana"]
 const years = [1859, 1860, 1860, 1869, 1870, 1995]
 
@@ -93,6 +93,8 @@ table Press  | keys: Str {
   toggle     | "v"
   find_long  | "/kā\r"
   find_short | "/ka\r"
+  star_long  | "/kā*\r"
+  star_short | "/ka*\r"
   writers    | "w"
   lines      | "l"
   set_aside  | "x"
@@ -105,6 +107,7 @@ data Lines { whose: Text?, chosen: Int = 0 }
 data Model {
   words: List<Word>,
   wants_long: Bool = true,
+  has_star: Bool = false,
   follows_loose: Bool = true,
   depth: Int = 0,
   cursor: Int = 0,
@@ -114,19 +117,28 @@ data Model {
   lines: Lines? = none,
 }
 
-fn Model.is_exact(self, word: Word) -> Bool {
-  if @wants_long { word.text is "kā" | "kaa" } else { word.text == "ka" }
+// Returns the part of the word that the lookup goes by.
+fn Model.judged(self, word: Word) -> Str {
+  match word.text {
+    "kaainga" if @has_star => "kaa"
+    "kakā" if @has_star => "ka"
+    else => word.text
+  }
 }
 
-fn is_match(word: Word) -> Bool { word.text is "kā" | "kaa" | "ka" }
+fn Model.is_exact(self, word: Word) -> Bool {
+  if @wants_long { @judged(word) is "kā" | "kaa" } else { @judged(word) == "ka" }
+}
+
+fn Model.is_match(self, word: Word) -> Bool { @judged(word) is "kā" | "kaa" | "ka" }
 
 fn Model.is_followed(self, word: Word) -> Bool {
-  @is_exact(word) or (@follows_loose and is_match(word))
+  @is_exact(word) or (@follows_loose and @is_match(word))
 }
 
 // Returns the exact matches, the loose ones and both.
 fn Model.columns(self, words: [Word]) -> [List<Word>; 3] {
-  both = words.filter(is_match)
+  both = words.filter(word => @is_match(word))
   [both.filter(word => @is_exact(word)), both.filter(word => not @is_exact(word)), both]
 }
 
@@ -159,8 +171,9 @@ fn Model.browse(edit self, key: Press) {
       @follows_loose = not @follows_loose
       @choose(start)
     }
-    :find_long | :find_short => {
-      @wants_long = key is :find_long
+    :find_long | :find_short | :star_long | :star_short => {
+      @wants_long = key is :find_long | :star_long
+      @has_star = key is :star_long | :star_short
       @choose(start)
     }
     :writers => (@chosen_writer, @lines) = (@chosen_writer else @ranked_writers()[0], none)
@@ -196,7 +209,7 @@ fn Model.press_on_line(edit self, key: Press, open: Lines) {
     :zoom_out => @lines = none
     :up => @lines = Lines { ..open, chosen: max(open.chosen - 1, 0) }
     :down => @lines = Lines { ..open, chosen: open.chosen + Int(open.chosen + 1 < uses.size) }
-    :find_long | :find_short => {
+    :find_long | :find_short | :star_long | :star_short => {
       @browse(key)
       @lines = Lines { ..open, chosen: 0 }
     }
@@ -334,7 +347,7 @@ fn Model.neighbor_rows(self) -> List<Text> {
   shown = uses[..if @follows_loose { 2 } else { 1 }]
   var rows = List<Text>()
   for text in vocabulary {
-    places = @view().filter(word => word.text == text and not is_match(word))
+    places = @view().filter(word => word.text == text and not @is_match(word))
     counts = cells(shown, column => places.count(word => is_near(word, column)))
     if counts is not "0" | "0 0" { rows.push("{text} {counts}") }
   }
@@ -382,11 +395,15 @@ fn Model.expect_shown(self, screen: Str) {
   neighbors = panel[11..].filter(row => not row.is_empty())
   expect neighbors.sorted() == @neighbor_rows()
   expect @ranks(neighbors) == @ranks(neighbors).sorted_by(rank => rank)
-  if @view().any(is_match) {
+  if @view().any(word => @is_match(word)) {
     expect screen.lines()[1].trim() == @spellings_line()
   } else {
     expect screen.lines()[1].ends_with(
-      if @words.any(is_match) { "isn't in this view." } else { "isn't in the collection." }
+      if @words.any(word => @is_match(word)) {
+        "isn't in this view."
+      } else {
+        "isn't in the collection."
+      }
     )
   }
 
@@ -425,7 +442,7 @@ fn checked_screen(seed: u64, presses: [Press]) -> Text {
   for key in presses { model.press(key) }
 
   // The lines get a screen on which none is cut or out of sight.
-  size = if model.lines is none { (100, 27) } else { (400, 200) }
+  size = if model.lines is none { (100, 32) } else { (400, 200) }
   screen = drawn_after(state, "kā\r" + presses.map(key => key.keys).join(""), size)
   if model.lines is some(open) {
     model.expect_lines(screen, open)
