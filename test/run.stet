@@ -122,6 +122,8 @@ fn main() {
     "common",
     ["found 0 0 0"],
     [
+      ("/t*\r", "t* All texts exact: te 1,000,000"),
+      ("/k2*\r", "k2* All texts exact: k2"),  // This gathers over a thousand spellings.
       ("/te\r", "without reprints 1,000,000 0 1,000,000"),
       ("w", "Hēmi 5,000,000 │"),
       ("", "500,000 0 100,000 │"),
