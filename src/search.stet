@@ -39,34 +39,77 @@ pub spec fn are_in_order(hits: [Hit]) -> Bool {
   }
 }
 
+spec fn is_fair_start(
+  table: Variants,
+  wanted: Spelling,
+  found: Spelling,
+  plain: Str,
+  kind: Match,
+) -> Bool {
+  found.starts_with(plain)
+    and (plain == wanted.plain or table.lists_together(wanted.plain, plain))
+    and (kind is :loose or found.long_vowels_in(plain) == wanted.long_vowels)
+}
+
 // `word` may end in a star.
 pub fn Search.new(texts: Corpus, table: Variants, word: Str) -> Search {
+  spec wanted = Spelling.of(prose.without_star(word))
+
   // An exact match has the word's own vowel lengths.
-  claim every hit in result.hits {
+  claim prose.is_starred(word) or every hit in result.hits {
     hit.kind is :loose
-      or texts.spellings[texts.words[hit.position]].long_vowels == Spelling.of(word).long_vowels
+      or texts.spellings[texts.words[hit.position]].long_vowels == wanted.long_vowels
   }
 
   // Every use of the word is found, however its vowels are written, and its own spelling is exact.
   claim every position, number in texts.words {
-    if texts.spellings[number].plain == Spelling.of(word).plain {
+    if texts.spellings[number].plain == wanted.plain {
       any hit in result.hits { hit.position == position }
     }
   }
 
   claim every position, number in texts.words {
-    if texts.spellings[number] == Spelling.of(word) {
-      result.hits.has(Hit { position, kind: :exact })
-    }
+    if texts.spellings[number] == wanted { result.hits.has(Hit { position, kind: :exact }) }
   }
 
   // No other word is found, unless the table lists it with this one.
-  claim every hit in result.hits {
+  claim prose.is_starred(word) or every hit in result.hits {
     plain = texts.spellings[texts.words[hit.position]].plain
-    plain == Spelling.of(word).plain or table.lists_together(Spelling.of(word).plain, plain)
+    plain == wanted.plain or table.lists_together(wanted.plain, plain)
+  }
+
+  // With a star, it's the match's start that has to have those letters and vowel lengths.
+  claim if prose.is_starred(word) {
+    every hit in result.hits {
+      any plain: Text {
+        is_fair_start(table, wanted, texts.spellings[texts.words[hit.position]], plain, hit.kind)
+      }
+    }
+  }
+
+  // Without a star, each word is judged whole. A star can only improve on that.
+  claim prose.is_starred(word) or every number in texts.words {
+    table.query(wanted) returns _
+      and table.compare(table.query(wanted), texts.spellings[number]) returns _
+      and result.matches[number] == table.compare(table.query(wanted), texts.spellings[number])
+  }
+
+  claim every number in texts.words {
+    variants.is_no_worse(
+      result.matches[number],
+      table.compare(table.query(wanted), texts.spellings[number]),
+    )
   }
 
   // Neighbors go by `matches`, so it has to agree with `hits`.
+  claim every number in texts.words {
+    number < result.matches.size and number < texts.spellings.size
+  }
+
+  claim every hit in result.hits {
+    hit.position < texts.words.size and result.matches[texts.words[hit.position]] == hit.kind
+  }
+
   claim every position, number in texts.words {
     (result.matches[number] is not none) == any hit in result.hits { hit.position == position }
   }
@@ -96,6 +139,23 @@ pub fn Search.new(texts: Corpus, table: Variants, word: Str) -> Search {
   }
 
   Search { matches, hits }
+}
+
+// Adding a star never loses a match, and never makes an exact one loose.
+pub proof fn a_star_loses_nothing(texts: Corpus, table: Variants, word: Str, starred: Str) {
+  require not word.ends_with("*"), starred.strip_suffix("*") == word
+  claim if Search(texts, table, word) returns whole {
+    if Search(texts, table, starred) returns gathered {
+      every before in whole.hits {
+        any after in gathered.hits {
+          after.position == before.position and (before.kind is :loose or after.kind is :exact)
+        }
+      }
+    }
+  }
+
+  prove prose.is_starred(starred) and not prose.is_starred(word)
+  prove prose.without_star(starred) == word and prose.without_star(word) == word
 }
 
 pub fn Search.hits_in(self, span: Span) -> [Hit] {

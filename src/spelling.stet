@@ -78,9 +78,27 @@ fn Spelling.text_up_to(self, plain_size: Int) -> Text? {
   unicode.nfc(letters[..try end])
 }
 
+pub spec fn Spelling.starts_with(self, plain: Str) -> Bool {
+  @plain.starts_with(plain)
+    or (plain.strip_suffix("ʼ") is some(letters)
+      and @plain.strip_prefix(letters) is some(rest)
+      and rest.starts_with("'"))
+}
+
+// The long vowels in the start that has this plain form, each as long as it is in the whole word.
+pub spec fn Spelling.long_vowels_in(self, plain: Str) -> [LongVowel] {
+  if plain == @plain { return @long_vowels }
+  @long_vowels.filter(vowel => vowel.position < plain.char_list().count(is_vowel))
+}
+
 // Returns the start of the word that has this plain form, as a word of its own. Its last vowel
 // keeps its whole length, so kaainga starts with kaa and not with ka.
 pub fn Spelling.start(self, plain: Str) -> Spelling? {
+  claim if plain == @plain { result == self }
+  claim if result is some(start) {
+    @starts_with(plain) and start.plain == plain and start.long_vowels == @long_vowels_in(plain)
+  }
+
   if plain == @plain { return self }
   ending = try @ending_after(plain)
   text = try @text_up_to(@plain.size - ending.size)

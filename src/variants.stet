@@ -146,11 +146,30 @@ pub fn Variants.compare(self, query: Query, found: Spelling) -> Match? {
   if has_same_lengths and query.vouched.has(@with_common_vowels(found)) { :exact } else { :loose }
 }
 
+pub spec fn is_no_worse(now: Match?, before: Match?) -> Bool {
+  before is none or now == before or now == :exact
+}
+
 // Judges each start of `found` as `compare` judges a whole word, and returns the best match. Only a
 // start with one of the query's plain forms could match, so no other is tried.
 pub fn Variants.compare_starts(self, query: Query, found: Spelling) -> Match? {
+  // Some start matches in this way, and none matches better.
+  claim result == @compare_start(query, found, query.word.plain)
+    or any plain in query.listed_plain { result == @compare_start(query, found, plain) }
+  claim every plain: Text { is_no_worse(result, @compare_start(query, found, plain)) }
+
+  // Adding a star never loses a match, and never makes an exact one loose.
+  claim is_no_worse(result, @compare(query, found))
+  claim if found == query.word { result == :exact }
+  claim if found.plain == query.word.plain { result is not none }
+
   var best = @compare_start(query, found, query.word.plain)
-  for plain in query.listed_plain {
+  for at, plain in query.listed_plain {
+    invariant is_no_worse(best, @compare_start(query, found, query.word.plain))
+    invariant every tried in query.listed_plain[..at] {
+      is_no_worse(best, @compare_start(query, found, tried))
+    }
+
     if best != :exact and plain != query.word.plain {
       best = @compare_start(query, found, plain) else best
     }
