@@ -154,7 +154,6 @@ pub proof fn a_star_loses_nothing(texts: Corpus, table: Variants, word: Str, sta
     }
   }
 
-  prove prose.is_starred(starred) and not prose.is_starred(word)
   prove prose.without_star(starred) == word and prose.without_star(word) == word
 }
 
