@@ -98,7 +98,8 @@
 - The rate, the order and the lines take in loose uses unless `v` has left them out.
 - A writer's lines are the uses that their row counts, in the strip's order. `l` lists those of every
   writer who isn't set aside.
-- A use that's wider than its line keeps one line, which shows its start.
+- A use that's wider than its line keeps one line, which shows its start. The uses' column leaves room
+  for the longest form in view, so one very long form shortens what every line shows before its use.
 - Words that are credited to a writer who's set aside count nowhere below "found", even in another's
   reprint. Their matches add no neighbors, but their words can be neighbors of another's match.
 - A writer stays set aside across zooms and lookups. `X` brings everyone back, except while I type a

@@ -98,6 +98,12 @@ test "a long word is shown whole, and one that's wider than the line shows its s
   expect highlights(frame_after(state, "{word}{word}\rl")) == [(16, "{word}Tauma…")]
 }
 
+test "a starred lookup's uses line up, with room for its longest form" {
+  word = "Taumatawhakatangihangakoauauotamateapokaiwhenua"
+  state = app_of([("1860", "", "He taumata tonu a {word} ki a ia.")])
+  expect highlights(frame_after(state, "taumata*\rl")) == [(19, "taumata"), (19, word)]
+}
+
 test "a long name leaves room for the count and the title" {
   header = "date: 1860\nwriter: {"Wiremu ".repeat(20)}\ntitle: He reta"
   state = App(Corpus([Document.parse("a", "{header}\n\nKā.")]), Variants.empty(), 10)
