@@ -14,7 +14,7 @@ favorite, and *kēkē* (armpit) is kept apart from *keke* (cake). Use at least 8
 
 | Key | What it does |
 |-|-|
-| `/` | Looks up a word. You can type `ko_rero` for kōrero. |
+| `/` | Looks up a word. You can type `ko_rero` for kōrero, and `kōrero*` to gather its longer forms too. |
 | Enter or `+`, Esc or `-` | Zooms in and out. |
 | ↑ ↓ | Chooses a row. |
 | ← → | Moves along the strip, and on past the edge of the view. |
@@ -25,9 +25,14 @@ favorite, and *kēkē* (armpit) is kept apart from *keke* (cake). Use at least 8
 | `v` | Leaves loose matches out of jumps, neighbors, lines and the writers' rate and order, or takes them back in. |
 | `?`, `q` | Explains the marks and the measures, and quits. |
 
+`kōrero*` finds kōrero and every word that starts with it, such as *kōrerotia*, but not *kaikōrero*.
+The star goes once, at the end. On the command line, put it in quotes, as `'kōrero*'`, so that the
+shell leaves it alone.
+
 ## Your files
 **The texts** are the UTF-8 `.txt` files in a folder and below it. Each has a header, a blank line
-and the text. Only the date is required, and it may be just a year, or a year and a month.
+and the text. Only the date is required, and it may be just a year, or a year and a month. A text is
+unsigned if it has no writer, or has `writer: unsigned`.
 
     date: 1863-05-12
     writer: Hēmi Kara
@@ -51,6 +56,10 @@ word. A row for a vowel alone applies to that vowel in every word.
 - An **exact** match is your spelling, or one that your table equates with it and that has the same
   vowel lengths. With the table above, *koorero* is exact for *kōrero*.
 - A **loose** match is found only by ignoring vowel length, as *korero* is. It may be another word.
+- With a **star**, a word's start is judged in the same way, and the whole word is one use. A long
+  vowel is never split, so *kaainga* is loose for `ka*`, and so is *whakaaro* for `whaka*`.
+- The **line of spellings** lists the exact ones and then the loose ones, commonest first. If they
+  don't all fit, it keeps the commonest of each kind, and has … where it's cut.
 - A **reprint** is 10 or more words in a row that came earlier, even with other vowel lengths, listed
   spellings or punctuation. `--reprint-words N` changes the number. A passage counts once, at its
   first printing in view, and for the writer who first published it.
@@ -88,18 +97,24 @@ since repeats with slips within one file take time that grows with the square of
 file, those 1,000 take 25 seconds.
 
 On ten million words, a key takes under half a second, even for a word with over a million matches.
-The exception is reading an enormous sentence: zooming in to a million words with no full stop or
-blank line takes about a second, though its lines are as quick as any.
+A starred lookup is about as quick as a plain one with as many matches, though one that matches most
+of the collection takes a second or two. The other exception is reading an enormous sentence: zooming
+in to a million words with no full stop or blank line takes about a second, though its lines are as
+quick as any.
 
 ## What's proved, and what's only tested
 Proved, for every call that returns:
 - **The collection** has each loaded text's words, in order, and no others, and each text's
   boundaries are where its words begin and end. What makes a word, the order of the texts, where
   decades and sentences end, and which names are one writer, are only tested.
-- **A match** is never exact if its vowel lengths differ from the word's, whatever the table says.
-  Every use of your own spelling is exact, and every use that differs only in vowel length is found.
-  No other word is found, unless the table lists it with yours. Reading the lengths from a spelling,
-  reading the table, and which matches the table adds or makes exact, are only tested.
+- **Without a star, a match** is never exact if its vowel lengths differ from the word's, whatever
+  the table says. Every use of your own spelling is exact, and every use that differs only in vowel
+  length is found. No other word is found, unless the table lists it with yours. Reading the lengths
+  from a spelling, reading the table, and which matches the table adds or makes exact, are only tested.
+- **Adding a star** never loses a match, and never makes an exact one loose. Vowel length aside, each
+  match starts with your word or one that the table lists with it, and it's exact only if that start
+  has your word's vowel lengths. That every longer form is found, that it's exact when it should be,
+  and which lookups are refused, are only tested.
 - **Exact and loose stay apart.** Each of those columns of the panel is worked out from the view's
   matches of its own kind alone. Their uses add up to "both", with reprints and without. The line of
   spellings adds up to the view's matches of each kind. Each spelling's own count is only tested.
@@ -133,7 +148,8 @@ Proved, for every call that returns:
 
 No proof reaches the screen, so all drawing is only tested:
 - src/model.tests compares the drawn panel, line of spellings, rows' counts, writers and lines with
-  a slow, plain model, on generated collections and keys.
+  a slow, plain model, on generated collections and keys, with a star and without.
+- src/spellings_view.tests checks that a line of spellings that's cut keeps the commonest of each kind.
 - src/lines_view.tests checks that a line is in its original spelling and shows its use, and that the
   uses start in one column. A use that's wider than the line shows its start.
 - src/view.tests reads texts back from the list of sentences and from each sentence's page, to see
@@ -141,7 +157,8 @@ No proof reaches the screen, so all drawing is only tested:
 - src/strip_view.tests checks that each match is marked, at every zoom.
 
 src/reprints.tests compares the reprints that are found with a slow model that follows each one to
-its end, on generated copies of copies.
+its end, on generated copies of copies. src/variants.tests compares a starred match with trying
+every start of the word as a whole word.
 
 Also only tested: that a word broken at a line's end is read whole, that invisible characters, the
 kind of apostrophe, and spaces and tabs around a text's lines, change no count, verdict or neighbor,
