@@ -103,48 +103,56 @@ in to a million words with no full stop or blank line takes about a second, thou
 quick as any.
 
 ## What's proved, and what's only tested
-Proved, for every call that returns:
-- **The collection** has each loaded text's words, in order, and no others, and each text's
-  boundaries are where its words begin and end. What makes a word, the order of the texts, where
-  decades and sentences end, and which names are one writer, are only tested.
-- **Without a star, a match** is never exact if its vowel lengths differ from the word's, whatever
+The proofs start from what has been read from your files and keys. That reading is only tested: what
+makes a word, its vowel lengths, the table, a lookup, each text's date and writer, the order of the
+texts, and where decades and sentences end. Nor is it proved that the program never crashes or hangs.
+
+Proved:
+- **The collection** has each loaded text's words, in order, and no others. No word is put in the
+  wrong text.
+- **Without a star, a match** is never exact if its vowel lengths differ from your word's, whatever
   the table says. Every use of your own spelling is exact, and every use that differs only in vowel
-  length is found. No other word is found, unless the table lists it with yours. Reading the lengths
-  from a spelling, reading the table, and which matches the table adds or makes exact, are only tested.
+  length is found. No other word is found, unless the table lists it with yours. Which matches the
+  table adds or makes exact is only tested, and has a fault (bug 2 in REVIEWS.md).
 - **Adding a star** never loses a match, and never makes an exact one loose. Vowel length aside, each
   match starts with your word or one that the table lists with it, and it's exact only if that start
-  has your word's vowel lengths. That every longer form is found, that it's exact when it should be,
-  and which lookups are refused, are only tested.
+  has your word's vowel lengths. It's only tested that every longer form is found, and is exact when
+  it should be.
 - **Exact and loose stay apart.** Each of those columns of the panel is worked out from the view's
-  matches of its own kind alone. Their uses add up to "both", with reprints and without. The line of
-  spellings adds up to the view's matches of each kind. Each spelling's own count is only tested.
-- **A reprint counts once.** Of the printings of a word that were found to be the same, just the
-  first in view counts, and for its first writer, unless they're set aside. That holds for the word's
-  uses and writers, for each writer's total of words, and for the N in "texts, of N" and "decades, of
-  N". The N in "writers, of N", and how many texts and decades have the word, are only tested.
+  matches of its own kind alone. Their uses add up to "both", with reprints and without. Before it's
+  cut to fit, the line of spellings adds up to the view's matches of each kind. Each spelling's own
+  count is only tested.
+- **A reprint that's been found counts once:** at its first printing in view, and for its first
+  writer, unless they're set aside. That holds for the word's uses, its number of writers, each
+  writer's words, and the N in "texts, of N" and "decades, of N". The N in "writers, of N", and how
+  many texts and decades have the word, are only tested.
+- **A word is only taken for a reprint** of an earlier word that it agrees with. The rest of finding
+  reprints is only tested: which spellings agree, that the passage around the word is repeated too,
+  that no reprint is missed, and that one is followed across slips but not into the next text. It has
+  a fault, which can credit one writer's own use to another (bug 1 in REVIEWS.md). Every figure below
+  "found", and the writers and their lines, depend on which reprints were found.
 - **Each writer** with words in view has a row, with the words and the uses that are credited to
-  them, and a rate is rounded to the nearest whole number, with halves going up. The uses of those who
-  aren't set aside add up to "without reprints", exact and loose each by itself. The rows' order, that
-  no row is repeated, and "<1", are only tested.
-- **The lines** are those of just the uses that count for that writer, or for all who aren't set
-  aside, in the strip's order. Fetching a line's words, and cutting them to fit, are only tested.
+  them. Their rate is rounded to the nearest whole number, with halves going up. The uses of those who
+  aren't set aside add up to "without reprints", exact and loose each by itself. It's only tested that
+  the rows are in order, that none is repeated, and that a tiny rate shows as "<1".
+- **The lines** list the uses that count for the chosen writer, or for all who aren't set aside, in
+  the strip's order. None is missing, unless it's loose and `v` has left it out. Fetching a line's
+  words, and cutting them to fit, are only tested.
 - **Setting a writer aside** changes no writer's figures, or which uses their lines are for. Bringing
-  everyone back gives the figures that the panel has with nobody set aside. Which writer a key sets
-  aside or opens, and that they stay aside, are only tested.
-- **A word is only taken for a reprint** of an earlier word that it agrees with, and following a
-  reprint never leaves the two texts that are being compared. Which spellings agree, which two texts
-  those are, which words a slip skips, and that every reprint is found, are only tested.
+  everyone back restores the panel's figures. Which writer a key sets aside or opens, and that they
+  stay aside, are only tested.
 - **A neighbor's** exact count is how often it stands within three words of an exact match that
-  counts, in the same text and in view, and likewise its loose count. Every such word is listed unless
-  it's a match itself, exact or loose, and no other word is. Their order is only tested.
+  counts, in the same text and in view. Its loose count goes by loose matches in the same way, unless
+  `v` has left them out. Every such word is a neighbor unless it's a match itself, and no other word
+  is. The panel shows only as many as fit, and which come first is only tested.
 - **Each verdict** is given just when its rule above says so, and evenness is 1 minus Gries's DP, to
   the nearest percent.
 - **The panel's figures, the writers and the lines** are always those of the current word and view.
   Where each key takes the view is only tested.
 - **On the strip,** each word in view falls in exactly one column, a column counts its own exact and
   loose matches, and a bar for one match or more is never of height zero.
-- **A text's sentences** lie end to end, and marking a sentence's matches changes none of its bytes.
-  Fetching a sentence from its text, and evening out its spaces, are only tested.
+- **A text's sentences** lie end to end, and marking a sentence's matches changes none of its
+  characters. Fetching a sentence from its text, and evening out its spaces, are only tested.
 
 No proof reaches the screen, so all drawing is only tested:
 - src/model.tests compares the drawn panel, line of spellings, rows' counts, writers and lines with
