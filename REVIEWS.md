@@ -67,3 +67,70 @@ These follow the written rules, but could mislead an editor. I saw each of them.
    view, no line shows anything before its use at 80 columns.
 9. **May the line of spellings cut a figure?** If the commonest two just fail to fit, a count of 125
    shows as "12…" or "1…". I saw it at 54 and 53 columns. At 80 it would need far longer words.
+
+## 2027-01-08, a second review, at a387277
+I ran the built program in a terminal, looking where the first review didn't, and found three small
+bugs. The numbers go on from that review's, whose two bugs are still open.
+
+I tried the neighbors' order, sentence ends, the strip's labels, `--reprint-words` from 1 to its
+largest, very short texts, headers, and what scans and PDFs do to words. These gave no trouble: control
+and invisible characters in wrapped sentences, six-figure counts at 80 columns, pastes, other kinds of
+terminal or none, file names that aren't UTF-8, a folder that holds its own copy or is deleted while
+in use, 100,000 texts by 20,000 writers (6 seconds), 40,000 notices on one template, and a table of
+52,000 rows that share spellings. Nothing panicked.
+
+### Bug 3: a neighbor that's seen just once can come first
+**Input.** There's no table. Look up kōrero in "Kōrero, ara, korero. Ka mutu i konei. Kōrero pai.
+Kōrero pai. Ka mutu i konei, ka pai."
+
+**The right answer** has ara below pai. Ara is in the collection only once, pai is beside the word
+twice, and README.md says that neighbors "seen just once come last".
+
+**The program** lists ara first of all, with 1 exact and 1 loose, above mutu, ka and pai. With a
+macron on the second korero, ara comes after those three, as it should. It happens to a word that
+stands near both an exact match and a loose one, and only five neighbors fit at 80 by 24.
+
+### Bug 4: a stop that's followed by a comma ends the sentence, even after an initial
+**Input.** "Na H. T., o Waikato, tenei kōrero. He huka, &c., nga kai." Zoom in to the text.
+
+**The right answer** is two sentences. NOTES.md ends one "at . ! or ? before a space, but not after an
+initial". Both of these stops are before a comma, and the first is after an initial too.
+
+**The program** lists four: "Na H. T.,", "o Waikato, tenei kōrero.", "He huka, &c.," and "nga kai."
+`l` gives the use's line as "o Waikato, tenei kōrero.", with no … to say that its start is missing.
+"6d., mo te tau" and `"Kei hea?", ka ui ia` are split in the same way.
+
+### Bug 5: a large `--reprint-words` makes loading take minutes
+**Input.** Ten texts of 200,000 words, with no reprints, and `--reprint-words 100000`. Nothing turns
+reprints off, so an editor who wants to see the spread with them left in may well try a large number.
+
+**The right answer** is a load of a few seconds. README.md gives about 4 for five times as many words,
+and sets no limit on the number.
+
+**The program** takes 169 seconds, and shows nothing meanwhile. It takes 1 second with 10 or 100, 5
+with 1,000, and over 30 with 10,000. Ten million words in 2,000 texts take 17 seconds with 1,000.
+
+### For the owner to decide
+These follow the written rules or look deliberate, but could mislead an editor. I saw each of them.
+
+10. **Which label should the strip drop when two collide?** It drops the later one, however long its
+    decade is. With 200 words from 1845, 6,000 from 1855 and 2,000 from 1865, the only labels at 80
+    columns are 1840s and 1860s, so nearly three quarters of the strip seems to be the 1840s. In the
+    sample, the 1960s have no label, so the first exact uses of kōrero seem to be from the 1900s.
+11. **Should a neighbor's spellings be counted together?** With `ā,aa`, "Te reo Maori.", "Taku reo
+    Maaori." and "Tōna reo Māori." give reo three neighbors that are each seen once, and so rank last.
+    Even maaori and māori stay apart, though the table equates them.
+12. **Should a text of under 10 words be a reprint?** Five writers whose whole texts are "Tena koe."
+    give koe 1 use by 1 writer, though NOTES.md says that greetings count each time. And Mere's "He
+    kēkē tēnei." is a reprint of Hēmi's "He keke tēnei.", so kēkē has no exact use to count. That
+    matters if editors load one-line citations. The rule is in NOTES.md, but README.md says 10 or more.
+13. **Should the load warn of a header that has a blank line in it?** If "date: 1860" is followed by a
+    blank line and then "writer: Hēmi", the text is unsigned, and the rest of its header is counted as
+    words. The dates 0186 and 9999 also load with no warning.
+14. **Should these be found?** Each is missed, even loosely. One is a word broken at a line's end
+    where the printer opens each line of a quotation with a quote, as in `kore-↵"ro`. The others come
+    from PDFs: ko¯rero, with the macron as a character of its own (U+00AF), and tı̄mata, with a
+    dotless i (U+0131).
+15. **Should a long sentence open at its use?** If the use is the 401st word, Enter on its line shows
+    the sentence's start, with the use off the screen, and so does the list of sentences. A waiata or
+    a scan with no full stops or blank lines is all one sentence.
