@@ -290,6 +290,43 @@ test "a sentence past a slip is marked as a reprint, and one that's all slip isn
   expect list_rows(screen_for(texts, "aue\rn\r\r")).last_items(2) == ["Aue.", "↺ Kua kā ahi."]
 }
 
+const opening = "Ka tu te kaumatua ki runga i te marae ki te kōrero."
+const gathering = "I haere mai nga tangata katoa o te motu ki Waitangi."
+
+test "an anthology takes no use from a writer that it quotes" {
+  texts = corpus_of([
+    ("1860", "Hēmi", opening),
+    ("1870", "Mere", "He pai tenei kōrero. {gathering}"),
+    ("1880", "Hone", "He kōrero pai tau, he kōrero roa taku, a he kōrero poto ta ratou."),
+    ("1900", "Ana", "{opening} {gathering}"),
+  ])
+  rows = panel_rows(screen_for(texts, "kōrero\r"))
+  expect rows[1..3] == ["found 6 0 6", "without reprints 5 0 5"]
+  expect rows[4] == "writers, of 3 3 0 3"
+  expect rows[6..8] == ["evenness 74% – 74%", "exact widespread"]
+  expect list_rows(screen_for(texts, "kōrero\rw")).has("Mere 15 1 0 66,667")
+  expect list_rows(screen_for(texts, "kōrero\rnnn\rw"))[2..]
+    == ["Hēmi 12 1 0 83,333", "Mere 11 0 0 0", "› Hēmi"]
+}
+
+test "an abridgment takes no use from its original" {
+  texts = corpus_of([
+    ("1860", "Hēmi", "{opening} Kahore ahau i rongo. He pai tenei kōrero. {gathering}"),
+    ("1900", "Ana", "{opening} {gathering}"),
+  ])
+  expect found_and_counted(texts, "kōrero") == ("3", "2")
+  expect list_rows(screen_for(texts, "kōrero\rw"))[2..] == ["Hēmi 31 2 0 64,516", "› Hēmi"]
+}
+
+test "a doubled word counts twice, though a reprint drops one" {
+  first = "Ka tu te kaumatua ki runga i te marae o te iwi: haere, haere, "
+    + "ki te korero mo te whenua o nga tupuna o mua."
+  texts = two_texts(first, first.replace("haere, haere", "haere"))
+  expect found_and_counted(texts, "haere") == ("3", "2")
+  expect list_rows(screen_for(texts, "haere\rw"))[2..] == ["Hēmi 25 2 0 80,000", "› Hēmi"]
+  expect list_rows(screen_for(texts, "haere\rn\rw"))[2..] == ["Hēmi 24 1 0 41,667", "› Hēmi"]
+}
+
 const vowel_rows = "ā,aa,ä\nē,ee,ë\nī,ii,ï\nō,oo,ö\nū,uu,ü\nwhenua,wenua"
 
 const printed_forms = [
