@@ -46,9 +46,23 @@ test "a misprint that's copied with its passage counts once" {
   expect first_printings_in(["1 2 3 4 5 6 7 8 9 10 h k m n", again, again]) == 15
 }
 
-// NOTES.md asks the owner whether this is wanted.
-test "a doubled word is one word if a reprint's single one agrees with each half" {
-  expect origins_in(["h k tino tino m n", "h k tino m n"])[..6] == [0, 1, 2, 2, 4, 5]
+test "a word that agrees with each half of a doubled word reprints just the first" {
+  expect origins_in(["h k tino tino m n", "h k tino m n"]) == [0, 1, 2, 3, 4, 5, 0, 1, 2, 4, 5]
+}
+
+test "of two runs, a word goes with the one that starts first, whichever was printed first" {
+  expect origins_in(["m n p", "h k m", "h k m n p"]) == [0, 1, 2, 3, 4, 5, 3, 4, 5, 1, 2]
+}
+
+test "an unbroken run beats agreement across a slip" {
+  expect origins_in(["1 2 3 4 h k m n", "k m n p", "1 2 3 4 k m n p"], length: 4)[8..]
+    == [8, 9, 10, 11, 0, 1, 2, 3, 8, 9, 10, 11]
+}
+
+test "of two words that agree across slips, the earlier is the one that's reprinted" {
+  (start, end, both) = ("1 2 3 4 h k m n", "k m n p 5 6 7 8", "1 2 3 4 k m n 5 6 7 8")
+  expect origins_in([start, end, both], length: 4)[20..23] == [5, 6, 7]
+  expect origins_in([end, start, both], length: 4)[20..23] == [0, 1, 2]
 }
 
 test "of two skips with as many words in all, a slip takes the one with fewer in the reprint" {
@@ -97,7 +111,7 @@ fn positions_before(texts: Corpus, passage: Span) -> List<Int> {
 }
 
 // Compares every passage with every other, follows each reprint both ways as far as it goes, and
-// passes the earliest position on until none changes.
+// gives each word the origin of the best earlier word that it agrees with.
 fn slow_origins(texts: Corpus, length: Int) -> List<Size> {
   plain = texts.words.map(word => texts.spellings[word].plain)
   var passages = List<Span>()
@@ -110,29 +124,35 @@ fn slow_origins(texts: Corpus, length: Int) -> List<Size> {
     }
   }
 
-  var pairs = Set<(Int, Int)>()
+  // For each word, the earlier ones that would do. Those in runs come with their run's start.
+  var in_runs = List.filled(plain.size, List<(Int, Int)>())
+  var across_slips = List.filled(plain.size, List<Int>())
   for later in passages {
-    same = passages.filter(other => plain[other.start..other.end] == plain[later.start..later.end])
+    same = passages.filter(
+      other => other.start < later.start
+        and plain[other.start..other.end] == plain[later.start..later.end]
+    )
     for other in same {
-      for offset in 0..later.size() { pairs.add((other.start + offset, later.start + offset)) }
+      for at in 0..later.size() {
+        in_runs[later.start + at].push((later.start, other.start + at))
+      }
     }
 
-    first = same[0]
-    if first == later { continue }
-    pairs.extend(slow_follow(plain, positions_after(texts, first), positions_after(texts, later)))
-    pairs.extend(slow_follow(plain, positions_before(texts, first), positions_before(texts, later)))
-  }
-
-  var origins: List<Size> = List.filled_by(plain.size, at => at)
-  loop {
-    before = copy origins
+    first = same.first() else continue
+    pairs = slow_follow(plain, positions_after(texts, first), positions_after(texts, later))
+      + slow_follow(plain, positions_before(texts, first), positions_before(texts, later))
     for (a, b) in pairs {
-      origins[a] = min(origins[a], origins[b])
-      origins[b] = origins[a]
+      if a != b { across_slips[max(a, b)].push(min(a, b)) }
     }
-
-    if origins == before { return origins }
   }
+
+  var origins = List<Size>()
+  for at in 0..plain.size {
+    best = in_runs[at].min().map(((_, earlier)) => earlier) else across_slips[at].min()
+    origins.push(if best is some(earlier) { origins[earlier] } else { at })
+  }
+
+  origins
 }
 
 test "finds what comparing every pair of passages finds" (drafts: Drafts) {
@@ -181,6 +201,19 @@ test "finds what following every reprint to its end finds, in copies of copies" 
   texts = copied_texts(edit rng)
   length = each(2, 4, 6, 10)
   expect Reprints.find(texts, Variants.empty(), length).origins == slow_origins(texts, length)
+}
+
+// Which words count, and for whom, goes by their origins alone.
+test "adding a text after all the others changes no earlier word's origin" (seed: u64) {
+  var rng = random.new(seed)
+  documents = copied_texts(edit rng).documents
+  length = each(2, 4, 6, 10)
+  var before = List<Size>()
+  for count in 1..=documents.size {
+    after = Reprints.find(Corpus(documents[..count]), Variants.empty(), length).origins
+    expect after[..before.size] == before
+    before = after
+  }
 }
 
 // A scan drops and adds up to two words, and then gets three or more right.
@@ -240,4 +273,11 @@ test "a book that keeps a reprint's slips and adds its own is followed quickly" 
 test "a long chant with a slip is followed quickly" {
   half = "hei ha ".repeat(100_000)
   expect first_printings_in(["{half} hī {half}", half]) == 3
+}
+
+test "so is one whose lines were printed before, each with words of its own" {
+  (line, turned) = ("hei ha ".repeat(5), "ha hei ".repeat(5))
+  chant = "hei ha ".repeat(100_000)
+  expect first_printings_in([line, chant]) == 10
+  expect first_printings_in(["ae {line} hī", "e {turned} hā", "{chant} aue {chant}"]) == 25
 }
