@@ -25,6 +25,8 @@
 12. A line is in its text's original spelling, and always shows its use.
 13. A lookup without a star finds only whole words, just as it did before there were stars.
 14. Adding a star never loses a match, and never makes an exact one loose.
+15. Adding a text after all the others never changes which earlier words count, or who is credited
+    with them.
 
 ## Other rules
 - One faulty text stops the load, and every faulty text is named. So is a link in the folder. Hidden
@@ -79,9 +81,6 @@
   same place, the reprint is followed no further.
 - A word that a slip skips is still a reprint if it agrees when the passage is followed the other
   way, or against another text. So a misprint that's copied along with 10 words in a row counts once.
-- An original's doubled word counts twice, whatever a reprint drops. **Known fault,** left for a later
-  ticket: if Hēmi has "tino tino", and Mere's reprint has one "tino" with an unbroken run on each
-  side, he has just one use. Hers agrees with his first going forward, and his second going backward.
 - A passage that's repeated within one text is a reprint too. So is a text that's too short to be a
   passage, if it's the whole of another.
 - If a reprint changes a word's vowel lengths, the first printing in view decides whether it counts

@@ -70,6 +70,11 @@ word. A row for a vowel alone applies to that vowel in every word.
   until no skip works or either text ends, and the words that agree are reprinted like any others.
   **The limit:** a passage still needs one unbroken run, and a slip's own words count for the later
   writer, unless they're a reprint in their own right.
+- A word reprints **one earlier word** at most, so a later text never makes two earlier uses one. If
+  several would do, an unbroken run beats agreement across a slip, and among runs, the one that starts
+  first in the later text wins. Any other tie goes to the earliest of the words. **That choice is a
+  guess,** since the texts can't show which was copied. It decides who is credited with the word when
+  only the reprint is in view.
 - **Evenness** is 100% if every writer in view uses the word at the same rate (1 minus Gries's DP).
 - A word is a writer's **favorite** if they have over half of its uses, at 3 times the other
   writers' rate or more. The others are allowed one more use between them, since they may have
@@ -86,9 +91,6 @@ word. A row for a vowel alone applies to that vowel in every word.
   and ↺ if it's a reprint.
 - A writer who's **set aside** is marked ×, and their words count nowhere below "found", even where
   others reprint them. That lasts until you bring them back, or quit.
-
-**A known fault:** if a reprint has one "tino" where the original has "tino tino", the original's
-may count once. It should count twice.
 
 Ten million words load in about 4 seconds, and take about 750 MB, even with a book printed twice or
 a notice printed a thousand times, with slips. A collection that's nothing but 1,000 printings of one
@@ -128,8 +130,8 @@ Proved:
   many texts and decades have the word, are only tested.
 - **A word is only taken for a reprint** of an earlier word that it agrees with. The rest of finding
   reprints is only tested: which spellings agree, that the passage around the word is repeated too,
-  that no reprint is missed, and that one is followed across slips but not into the next text. It has
-  a fault, which can credit one writer's own use to another (bug 1 in REVIEWS.md). Every figure below
+  that no reprint is missed, which earlier word is chosen, that a later text changes no earlier word's
+  credit, and that a reprint is followed across slips but not into the next text. Every figure below
   "found", and the writers and their lines, depend on which reprints were found.
 - **Each writer** with words in view has a row, with the words and the uses that are credited to
   them. Their rate is rounded to the nearest whole number, with halves going up. The uses of those who

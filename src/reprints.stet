@@ -1,7 +1,7 @@
 // Finds reprinted passages, and decides which printing of each word counts.
 import ./corpus { Corpus }
 import ./shortcuts { Shortcuts }
-import ./slips { Direction, Pair, Reading }
+import ./slips { Direction, Pair, Reading, Run }
 import ./spans { Division, Span }
 import ./variants { Variants }
 
@@ -72,8 +72,13 @@ pub fn Reprints.reprinted_in(self, span: Span) -> Size {
     - @reprinted.partition_point(at => at < span.start)
 }
 
-// A union-find forest over positions. Each links to an earlier printing, or else to itself.
-type Printings { keys: [Size], links: List<Size> }
+type Printings {
+  keys: [Size],
+  // For each position, the one earlier word that it reprints, or else itself.
+  links: List<Size>,
+  // Whether that link is part of an unbroken run.
+  is_in_run: List<Bool>,
+}
   claim link_alike(@keys, @links)
 
 // Says that each word links to itself, or to an earlier word that it agrees with.
@@ -81,31 +86,27 @@ spec fn link_alike(keys: [Size], links: [Size]) -> Bool {
   links.size == keys.size and every at, link in links { link <= at and keys[link] == keys[at] }
 }
 
-fn Printings.first(edit self, position: Size) -> Size {
-  claim result <= position < @keys.size and @keys[result] == @keys[position]
+type Agreement = in_run | across_slip
 
-  var at = position
-  while @links[at] != at {
-    invariant at <= position and @keys.get(at) == @keys.get(position)
+// Offers `later` an earlier word that it agrees with. It keeps the first that a run offers, or else
+// the earliest. So the runs have to come in order, and before any slips.
+fn Printings.offer(edit self, first: Size, later: Size, agreement: Agreement) {
+  proved require max(first, later) < @keys.size and @keys[first] == @keys[later]
 
-    @links[at] = @links[@links[at]]
-    at = @links[at]
-  }
-
-  at
+  if @is_in_run[later] { return }
+  @links[later] = min(@links[later], first)
+  @is_in_run[later] = agreement is :in_run
 }
 
-fn Printings.join(edit self, a: Size, b: Size) {
-  proved require max(a, b) < @keys.size and @keys[a] == @keys[b]
-
-  (first_a, first_b) = (@first(a), @first(b))
-  @links[max(first_a, first_b)] = min(first_a, first_b)
-}
-
-fn Printings.origins(edit self) -> List<Size> {
+fn Printings.origins(self) -> List<Size> {
   claim link_alike(@keys, result)
 
-  List.filled_by(@links.size, at => @first(at))
+  var origins = List<Size>()
+  for at, link in @links {
+    origins.push(if link == at { at } else { origins[link] })
+  }
+
+  origins
 }
 
 // Numbers the words so that they stay equal when a reprint modernizes their spelling.
@@ -120,9 +121,6 @@ fn respelling_keys(texts: Corpus, table: Variants) -> List<Size> {
   texts.words.map(word => keys[word])
 }
 
-// The words from `start` through `last` are a reprint with no slips, beside its first printing.
-data Run { start: Pair, last: Pair }
-
 // Says that the collection has this passage at this position.
 spec fn is_at(keys: [Size], passage: [Size], at: Size) -> Bool {
   at + passage.size <= keys.size and keys[at..at + passage.size] == passage
@@ -130,7 +128,7 @@ spec fn is_at(keys: [Size], passage: [Size], at: Size) -> Bool {
 
 // Wherever `length` words in a row come again, each is another printing of the same word. A text
 // that's shorter than that is a reprint if it's the whole of another.
-fn Printings.join_runs(edit self, documents: Division, length: PassageLength) -> List<Run> {
+fn Printings.link_runs(edit self, documents: Division, length: PassageLength) -> List<Run> {
   keys = @keys
   var first_seen = Map<[Size], Size>(), runs = List<Run>()
   for document in 0..documents.count() {
@@ -143,7 +141,7 @@ fn Printings.join_runs(edit self, documents: Division, length: PassageLength) ->
 
       first = first_seen.get_or_insert(keys[later..later + size], later)
       if first == later { continue }
-      for offset in 0..size { @join(first + offset, later + offset) }
+      for offset in 0..size { @offer(first + offset, later + offset, :in_run) }
 
       start = Pair { first, later }
       last = start.moved(size - 1)
@@ -158,20 +156,22 @@ fn Printings.join_runs(edit self, documents: Division, length: PassageLength) ->
   runs
 }
 
-// Follows a run from its end, and joins the words that agree.
+// Follows a run from its end, and links the words that agree.
 fn Printings.follow(edit self, reading: Reading, known: Shortcuts, end: Pair) {
   proved require reading.keys == @keys
 
   // No reprint is followed from one text into the next.
-  claim before Printings.join(_, a, b) { reading.first_text.has(a) and reading.later_text.has(b) }
+  claim before Printings.offer(_, a, b, _) {
+    reading.first_text.has(a) and reading.later_text.has(b)
+  }
 
   var at = end
   loop {
     at = reading.after(at) else return
-    if known.are_joined(at) {
-      at = reading.ahead(at, known.joined_after(at))
+    if known.is_same_passage(at) {
+      at = reading.ahead(at, known.settled_after(at))
     } else {
-      @join(at.first, at.later)
+      @offer(at.first, at.later, :across_slip)
     }
 
     // Another run takes over at its own end. And in a chant, a skip can bring both printings to one
@@ -186,12 +186,17 @@ pub fn Reprints.find(texts: Corpus, table: Variants, length: PassageLength) -> R
 
   keys = respelling_keys(texts, table)
   documents = texts.division(:document)
-  var printings = Printings { keys, links: List.filled_by(keys.size, at => at) }
-  runs = printings.join_runs(documents, length)
+  var printings = Printings {
+    keys,
+    links: List.filled_by(keys.size, at => at),
+    is_in_run: List.filled(keys.size, false),
+  }
+
+  runs = printings.link_runs(documents, length)
   for direction in Direction.all {
-    ends = runs.map(run => if direction is :forward { run.last } else { run.start })
-    known = Shortcuts(printings.origins(), documents, ends, direction)
-    for end in ends {
+    known = Shortcuts(runs, length, documents, direction)
+    for run in runs {
+      end = run.end(direction)
       (first_text, later_text) = (documents.span_at(end.first), documents.span_at(end.later))
       printings.follow(Reading { keys, first_text, later_text, direction }, known, end)
     }

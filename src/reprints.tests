@@ -279,5 +279,5 @@ test "so is one whose lines were printed before, each with words of its own" {
   (line, turned) = ("hei ha ".repeat(5), "ha hei ".repeat(5))
   chant = "hei ha ".repeat(100_000)
   expect first_printings_in([line, chant]) == 10
-  expect first_printings_in(["ae {line} hī", "e {turned} hā", "{chant} aue {chant}"]) == 25
+  expect first_printings_in(["ae {line} hī", "e {turned} hū", "{chant} aue {chant}"]) == 25
 }

@@ -13,6 +13,13 @@ pub table Direction | step: Int {
   backward          | -1
 }
 
+// The words from `start` through `last` are a reprint with no slips, beside its first printing.
+pub data Run { start: Pair, last: Pair }
+
+pub fn Run.end(self, direction: Direction) -> Pair {
+  if direction is :forward { @last } else { @start }
+}
+
 // The words that a slip may skip, best first: the fewest in all, and then in the later printing.
 const skips = [
   Pair { first: 1, later: 0 },
