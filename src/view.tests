@@ -327,6 +327,22 @@ test "a doubled word counts twice, though a reprint drops one" {
   expect list_rows(screen_for(texts, "haere\rn\rw"))[2..] == ["Hēmi 24 1 0 41,667", "› Hēmi"]
 }
 
+fn listed_spellings_for(word: Str) -> Text {
+  texts = one_text("ināianei nāianei naaianei naianei kuīni kwīnitanga kēke kekē")
+  table = "ā,aa\nināianei,nāianei,naianei\nkuīni,kwīni\nkēke,kekē"
+  screen_for(texts, "{word}\r", table).lines()[1].trim()
+}
+
+test "a listed spelling is exact though it drops a short vowel before a long one" {
+  expect listed_spellings_for(each("ināianei", "nāianei") + each("", "*"))
+    == "exact: ināianei 1 · nāianei 1 · naaianei 1   loose: naianei 1"
+  expect listed_spellings_for(each("kuīni*", "kwīni*")) == "exact: kuīni 1 · kwīnitanga 1"
+}
+
+test "a listed spelling is loose if another of its vowels is the long one" {
+  expect listed_spellings_for(each("kēke", "kēke*")) == "exact: kēke 1   loose: kekē 1"
+}
+
 const vowel_rows = "ā,aa,ä\nē,ee,ë\nī,ii,ï\nō,oo,ö\nū,uu,ü\nwhenua,wenua"
 
 const printed_forms = [
