@@ -178,3 +178,38 @@ test "the best start is found, and is no worse a match than the whole word" (row
     }
   }
 }
+
+// Returns every list of up to four vowels, as the beats in each.
+fn all_lengths() -> List<List<Int>> {
+  var lists: List<List<Int>> = [[]]
+  for _ in 0..4 {
+    lists = [[]] + lists.flat_map(list => [1, 2, 3].map(beats => list + [beats]))
+  }
+
+  lists
+}
+
+// Returns what's left after each way of leaving out short vowels, or none.
+fn shortenings(lengths: [Int]) -> List<List<Int>> {
+  var ways: List<List<Int>> = [[]]
+  for beats in lengths {
+    kept = ways.map(way => way + [beats])
+    ways = if beats == 1 { ways + kept } else { kept }
+  }
+
+  ways
+}
+
+test "listed spellings are exact just if leaving short vowels out of one gives the other's" {
+  ways = each(["a", "ā", "aā"], ["a", "aa", "aaa"])
+  for own in all_lengths() {
+    for other in all_lengths() {
+      wanted = "h" + own.map(beats => ["ko", "kō", "koō"][beats - 1]).join("")
+      found = "w" + other.map(beats => "k{ways[beats - 1]}").join("")
+      agree = shortenings(own).has(other) or shortenings(other).has(own)
+      kind: Match = if agree { :exact } else { :loose }
+      expect compared("{wanted},{found}", wanted, found) == kind
+      expect starred("{wanted},{found}", wanted, "{found}tāia") == kind
+    }
+  }
+}
