@@ -1,9 +1,7 @@
 # Notes
 
 ## Open questions
-1. Should whakaaro be exact for `whaka*`? It starts with those letters, but so does kaainga for `ka*`,
-   where aa is a long vowel, and rule 2 forbids calling that exact. Spelling can't tell the two apart,
-   so both are loose, and so is whakaāhua. `whakaa*` finds whakaaro exactly.
+None.
 
 ## Rules that always hold
 1. I see every text in its original spelling.
@@ -61,7 +59,8 @@
 - With a star, a word is exact if any start of it would be exact as a whole word, and otherwise loose
   if any would be loose. The whole word is the match, and is one use.
 - A start never ends inside a long vowel, however that's written, or between a letter and its accent.
-  So kāinga and kaainga are both loose for `ka*`, and `pin*` doesn't find piña.
+  So kāinga and kaainga are both loose for `ka*`, as whakaaro is for `whaka*` and haereere for
+  `haere*`. `whakaa*` finds whakaaro exactly, and `pin*` doesn't find piña.
 - The table is asked about the word before the star, and no other. With `whenua,wenua`, `whenua*`
   finds wenuatanga, but `when*` and `whenuatanga*` don't.
 - `w'*` is refused, as `w'` is. `wʼ*` is a word and a star, and finds w'enua with any apostrophe.

@@ -54,7 +54,9 @@ word. A row for a vowel alone applies to that vowel in every word.
 
 ## What the panel means
 - An **exact** match is your spelling, or one that your table equates with it and that has the same
-  vowel lengths. With the table above, *koorero* is exact for *kōrero*.
+  vowel lengths. With the table above, *koorero* is exact for *kōrero*. The lengths are the same if
+  they agree in order, once short vowels are left out of the spelling that has more vowels. So with
+  `ināianei,nāianei`, each is exact for the other, but with `kēke,kekē`, each is loose.
 - A **loose** match is found only by ignoring vowel length, as *korero* is. It may be another word.
 - With a **star**, a word's start is judged in the same way, and the whole word is one use. A long
   vowel is never split, so *kaainga* is loose for `ka*`, and so is *whakaaro* for `whaka*`.
@@ -112,10 +114,11 @@ texts, and where decades and sentences end. Nor is it proved that the program ne
 Proved:
 - **The collection** has each loaded text's words, in order, and no others. No word is put in the
   wrong text.
-- **Without a star, a match** is never exact if its vowel lengths differ from your word's, whatever
-  the table says. Every use of your own spelling is exact, and every use that differs only in vowel
-  length is found. No other word is found, unless the table lists it with yours. Which matches the
-  table adds or makes exact is only tested, and has a fault (bug 2 in REVIEWS.md).
+- **Without a star, a match** is never exact unless it has the same vowel lengths as your word, by the
+  rule above, whatever the table says. So its long vowels are as many and as long, and if it has as
+  many vowels, each is as long as yours. Every use of your own spelling is exact, and every use that
+  differs only in vowel length is found. No other word is found, unless the table lists it with yours.
+  Which matches the table adds or makes exact is only tested.
 - **Adding a star** never loses a match, and never makes an exact one loose. Vowel length aside, each
   match starts with your word or one that the table lists with it, and it's exact only if that start
   has your word's vowel lengths. It's only tested that every longer form is found, and is exact when

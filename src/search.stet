@@ -48,7 +48,7 @@ spec fn is_fair_start(
 ) -> Bool {
   found.starts_with(plain)
     and (plain == wanted.plain or table.lists_together(wanted.plain, plain))
-    and (kind is :loose or found.long_vowels_in(plain) == wanted.long_vowels)
+    and (kind is :loose or spelling.lengths_agree(found.beats_in(plain), wanted.beats))
 }
 
 // `word` may end in a star.
@@ -58,7 +58,7 @@ pub fn Search.new(texts: Corpus, table: Variants, word: Str) -> Search {
   // An exact match has the word's own vowel lengths.
   claim prose.is_starred(word) or every hit in result.hits {
     hit.kind is :loose
-      or texts.spellings[texts.words[hit.position]].long_vowels == wanted.long_vowels
+      or spelling.lengths_agree(texts.spellings[texts.words[hit.position]].beats, wanted.beats)
   }
 
   // Every use of the word is found, however its vowels are written, and its own spelling is exact.

@@ -3,16 +3,14 @@
 import unicode
 import ./prose
 
-// `position` counts the word's vowels from 0. A short vowel is one beat, ā and aa are two, and the
-// middle of whakaāhua is three.
-pub data LongVowel { position: Int, beats: Int }
-
 pub type Spelling {
   // The word without what never tells two words apart, such as capitals and Unicode's encodings.
   pub readonly text: Text,
   // The word with every vowel short.
   pub readonly plain: Text,
-  pub readonly long_vowels: List<LongVowel>,
+  // The length of each vowel. A short one is one beat, ā and aa are two, and the middle of
+  // whakaāhua is three.
+  pub readonly beats: List<Int>,
 }
 
 pub fn is_vowel(char: Char) -> Bool { char is 'a' | 'e' | 'i' | 'o' | 'u' }
@@ -38,23 +36,58 @@ fn without_breaks(word: Str) -> Text {
 pub fn Spelling.of(word: Str) -> Spelling {
   lower = unicode.lower(without_breaks(prose.without_invisibles(word)))
   text = unicode.nfc(prose.with_plain_apostrophes(lower))
-  var plain = "", vowel_beats = List<Int>(), open_vowel: Char? = none
+  var plain = "", beats = List<Int>(), open_vowel: Char? = none
   for char in unicode.nfd(text).chars {
     if open_vowel is some(vowel) and (char == vowel or is_length_mark(char)) {
-      vowel_beats[vowel_beats.size - 1] += 1
+      beats[beats.size - 1] += 1
     } else {
       plain.push_char(char)
       open_vowel = if is_vowel(char) { char } else { none }
-      if is_vowel(char) { vowel_beats.push(1) }
+      if is_vowel(char) { beats.push(1) }
     }
   }
 
-  var long_vowels = List<LongVowel>()
-  for position, beats in vowel_beats {
-    if beats > 1 { long_vowels.push(LongVowel { position, beats }) }
+  Spelling { text, plain, beats }
+}
+
+// Says that leaving some short vowels out of `more`, or none, gives `fewer`.
+spec fn shortens_to(more: [Int], fewer: [Int]) -> Bool {
+  claim if more == fewer { result }
+
+  // No long vowel is ever lost, gained or changed, and words with as many vowels agree in each.
+  claim if result {
+    more.filter(beats => beats > 1) == fewer.filter(beats => beats > 1)
   }
 
-  Spelling { text, plain, long_vowels }
+  claim if result { more.size > fewer.size or more == fewer }
+
+  first = more.first() else return fewer.is_empty()
+  (fewer.first() == first and shortens_to(more[1..], fewer[1..]))
+    or (first == 1 and shortens_to(more[1..], fewer))
+}
+
+pub spec fn lengths_agree(a: [Int], b: [Int]) -> Bool { shortens_to(a, b) or shortens_to(b, a) }
+
+proof fn one_more_can_go(more: [Int], fewer: [Int]) {
+  claim if fewer.first() == 1 and shortens_to(more, fewer) { shortens_to(more, fewer[1..]) }
+}
+
+// Takes two words' beats. They have the same vowel lengths if those agree in order, once short
+// vowels are left out of the word that has more.
+pub fn have_same_lengths(a: [Int], b: [Int]) -> Bool {
+  claim result == lengths_agree(a, b)
+
+  (more, fewer) = if a.size >= b.size { (a, b) } else { (b, a) }
+  var done: Size = 0
+  for at, beats in more {
+    invariant done <= fewer.size
+    invariant shortens_to(more[at..], fewer[done..]) == shortens_to(more, fewer)
+
+    proof one_more_can_go(more[at + 1..], fewer[done..])
+    if fewer.get(done) == beats { done += 1 } else if beats != 1 { return false }
+  }
+
+  done == fewer.size
 }
 
 // Returns the plain letters that follow `plain`, if the word starts with it. A ʼ at the end of a
@@ -85,10 +118,10 @@ pub spec fn Spelling.starts_with(self, plain: Str) -> Bool {
       and rest.starts_with("'"))
 }
 
-// The long vowels in the start that has this plain form, each as long as it is in the whole word.
-pub spec fn Spelling.long_vowels_in(self, plain: Str) -> [LongVowel] {
-  if plain == @plain { return @long_vowels }
-  @long_vowels.filter(vowel => vowel.position < plain.char_list().count(is_vowel))
+// The lengths in the start that has this plain form, each as long as it is in the whole word.
+pub spec fn Spelling.beats_in(self, plain: Str) -> [Int] {
+  if plain == @plain { return @beats }
+  @beats.first_items(plain.char_list().count(is_vowel))
 }
 
 // Returns the start of the word that has this plain form, as a word of its own. Its last vowel
@@ -96,7 +129,7 @@ pub spec fn Spelling.long_vowels_in(self, plain: Str) -> [LongVowel] {
 pub fn Spelling.start(self, plain: Str) -> Spelling? {
   claim if plain == @plain { result == self }
   claim if result is some(start) {
-    @starts_with(plain) and start.plain == plain and start.long_vowels == @long_vowels_in(plain)
+    @starts_with(plain) and start.plain == plain and start.beats == @beats_in(plain)
   }
 
   if plain == @plain { return self }
@@ -106,6 +139,6 @@ pub fn Spelling.start(self, plain: Str) -> Spelling? {
   Spelling {
     text: if text.strip_suffix("'") is some(letters) { "{letters}ʼ" } else { text },
     plain,
-    long_vowels: @long_vowels.filter(vowel => vowel.position < vowels),
+    beats: @beats[..vowels],
   }
 }

@@ -9,10 +9,9 @@ test "‘ and ʼ are kept unless they're between letters, and ¬ unless it ends 
 }
 
 test "it matters which vowel is long, and how long" {
-  expect Spelling.of("kēke").long_vowels == [LongVowel { position: 0, beats: 2 }]
-  expect Spelling.of("kekē").long_vowels == [LongVowel { position: 1, beats: 2 }]
-  expect Spelling.of(each("whakaāhua", "whakaaahua")).long_vowels
-    == [LongVowel { position: 1, beats: 3 }]
+  expect Spelling.of("kēke").beats == [2, 1]
+  expect Spelling.of("kekē").beats == [1, 2]
+  expect Spelling.of(each("whakaāhua", "whakaaahua")).beats == [1, 3, 1, 1]
 }
 
 test "marked and doubled vowels are equally long, and plain ones are short" (
@@ -28,9 +27,9 @@ test "marked and doubled vowels are equally long, and plain ones are short" (
   }
 
   expect Spelling.of(marked).plain == plain and Spelling.of(doubled).plain == plain
-  expect Spelling.of(marked).long_vowels == Spelling.of(doubled).long_vowels
-  expect Spelling.of(marked).long_vowels.size == syllables.count(syllable => syllable.1)
-  expect Spelling.of(plain).long_vowels.is_empty()
+  expect Spelling.of(marked).beats == Spelling.of(doubled).beats
+  expect Spelling.of(marked).beats == syllables.map(((_, is_long)) => if is_long { 2 } else { 1 })
+  expect Spelling.of(plain).beats == List.filled(syllables.size, 1)
 }
 
 test "a word's start is spelled as it would be by itself, and keeps all of its last vowel" {

@@ -33,8 +33,8 @@ fn link(edit groups: List<List<Text>>, ways: [Text]) {
 fn vowel_forms(entries: [List<Spelling>]) -> Map<Char, Text> {
   var groups = List<List<Text>>(), forms = Map<Char, Text>()
   for entry in entries {
-    long = entry.filter(word => is_lone_vowel(word) and not word.long_vowels.is_empty())
-    for _, equally_long in long.group_by(word => (word.plain, word.long_vowels[0].beats)) {
+    long = entry.filter(word => is_lone_vowel(word) and word.beats[0] > 1)
+    for _, equally_long in long.group_by(word => (word.plain, word.beats[0])) {
       link(edit groups, equally_long.map(word => word.text))
     }
   }
@@ -133,7 +133,7 @@ pub fn Variants.query(self, word: Spelling) -> Query {
 
 pub fn Variants.compare(self, query: Query, found: Spelling) -> Match? {
   // Whatever the table says, a word whose vowels differ in length is never an exact match.
-  claim if result == :exact { found.long_vowels == query.word.long_vowels }
+  claim if result == :exact { spelling.lengths_agree(found.beats, query.word.beats) }
   claim if found == query.word { result == :exact }
 
   // No way of writing the vowels' lengths hides a word.
@@ -142,7 +142,7 @@ pub fn Variants.compare(self, query: Query, found: Spelling) -> Match? {
 
   if found == query.word { return :exact }
   if found.plain != query.word.plain and not query.listed_plain.has(found.plain) { return none }
-  has_same_lengths = found.long_vowels == query.word.long_vowels
+  has_same_lengths = spelling.have_same_lengths(found.beats, query.word.beats)
   if has_same_lengths and query.vouched.has(@with_common_vowels(found)) { :exact } else { :loose }
 }
 
