@@ -3,6 +3,7 @@ import ./app { App }
 import ./corpus { Corpus }
 import ./document { Document }
 import ./reprints
+import ./screens { drawn_after, single_spaced }
 import ./variants { Variants }
 
 const files = embed "../sample/texts/"
@@ -34,4 +35,9 @@ test "kēkē is kept apart from keke" {
 
 test "particles don't head the neighbors of a common word" {
   expect looking_for("kōrero").summary.neighbors[0].word == "tawhito"
+}
+
+test "the strip labels the 1960s, which have the first exact uses of kōrero" {
+  shown = drawn_after(looking_for("kōrero"), "")
+  expect shown.lines().map(single_spaced).has("1840s 1860s 1880s 1960s 1990s")
 }

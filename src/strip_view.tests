@@ -86,6 +86,15 @@ test "a year is labeled once" {
   expect strip_lines(texts, 18, zooms: 1)[4] == "      1860        1861"
 }
 
+test "a long decade keeps its label after a short one" {
+  words = List.filled_by(8200, at => "kupu{at}")
+  (short, long, last) =
+    (words[..200].join(" "), words[200..6200].join(" "), words[6200..].join(" "))
+  texts = corpus_of([("1845", "", short), ("1855", "", long), ("1865", "", last)])
+  expect strip_lines(texts, 80 - gutter)[3..]
+    == ["      ┣├{"─".repeat(53)}├{"─".repeat(18)}", "       1850s{" ".repeat(49)}1860s"]
+}
+
 test "a column shows as a reprint if most of its words are" {
   (body, mark) = each(("h k m w ng wh", "─"), ("h k m n ng wh", "░"))
   expect strip_lines(
