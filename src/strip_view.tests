@@ -95,6 +95,56 @@ test "a long decade keeps its label after a short one" {
     == ["      ┣├{"─".repeat(53)}├{"─".repeat(18)}", "       1850s{" ".repeat(49)}1860s"]
 }
 
+// The columns from `start` up to `end` show words that have this label.
+data Labeled { label: Text, start: Int, end: Int }
+
+// Works out each word's label from its own text and sentence.
+fn labeled_in(state: App, columns: Size) -> List<Labeled> {
+  (view, sentences) = (state.view(), state.texts.division(:sentence))
+  labels = List.filled_by(view.size(), offset => {
+    at = view.start + offset
+    (year, text) =
+      (state.texts.document_at(at).date.year, state.texts.division(:document).span_at(at))
+    match state.level {
+      :collection => "{year - year % 10}s"
+      :decade => "{year}"
+      :document | :sentence => "{sentences.bounds.count(bound => text.start <= bound <= at)}"
+    }
+  })
+
+  var found = List<Labeled>(), done = 0
+  for alike in labels.chunks_by(label => copy label) {
+    start = done * columns / view.size()
+    done += alike.size
+    found.push(Labeled { label: alike[0], start, end: done * columns / view.size() })
+  }
+
+  found.filter(part => part.start < part.end)
+}
+
+fn Labeled.beats(self, other: Labeled) -> Bool {
+  collide = @start <= other.start + other.label.size and other.start <= @start + @label.size
+  collide and (@end - @start, -@start) > (other.end - other.start, -other.start)
+}
+
+test "a label is where its stretch starts, and only gives way to a wider one, at every zoom" (
+  drafts: Drafts,
+  width: u8,
+) {
+  texts = corpus_of_drafts(drafts)
+  (columns, zooms) = (Int(width) % 60 + 1, each(0..4))
+  row = strip_lines(texts, columns, zooms).get(4) else ""
+  line = row.pad_end(gutter + columns + 1)
+  parts = labeled_in(zoomed(texts, zooms), columns)
+  shown = parts.filter(part => line[gutter + part.start - 1..].starts_with(" {part.label} "))
+  expect line.words().count() == shown.size
+  for part in parts {
+    fits = part.start + part.label.size <= columns
+    expect shown.has(part) == (fits and not shown.any(other => other.beats(part)))
+    expect shown.has(part) or part.end - part.start <= part.label.size
+  }
+}
+
 test "a column shows as a reprint if most of its words are" {
   (body, mark) = each(("h k m w ng wh", "─"), ("h k m n ng wh", "░"))
   expect strip_lines(
