@@ -67,6 +67,10 @@ None.
 - A line of spellings that's too long drops whole spellings, with … for each kind that lost some. It
   keeps the commonest of each kind, and gives the room that's left to exact ones first. If those two
   don't fit, it's just cut at the screen's edge.
+- A label on the strip is where its stretch starts, and adjacent texts of one year are one stretch.
+  The stretches with the most columns are labeled first, and the earlier on a tie. A label is left out
+  if it would touch one that's there, or run off the screen. So a stretch with room for its label and
+  a space always has it.
 - Only LF or CR LF ends a line. A digit is part of its word, so kōrero1 isn't a use of kōrero.
 - A sentence ends at a blank line, or at . ! or ? before a space, but not after an initial.
 - Line breaks and runs of spaces are shown as one space. The panel and the list of spellings show

@@ -112,15 +112,34 @@ fn part_label(state: App, start: Size) -> Text {
   }
 }
 
-// A label is left out if it would repeat or run into the one before, or run off the screen.
-fn draw_labels(edit frame: Frame, row: Size, state: App, scale: Scale) {
-  var free_column = 0, previous = ""
+// Adjacent parts that have one label. A column that two share goes to the last that starts there.
+data Stretch { label: Text, columns: Span }
+
+fn stretches(state: App, scale: Scale) -> List<Stretch> {
+  var found = List<Stretch>()
   for column in 0..scale.columns {
     start = part_start(state, scale.words_in(column)) else continue
     label = part_label(state, start)
-    if label == previous or column < free_column or column + label.size > scale.columns { continue }
-    frame.put(gutter + column, row, label, look.muted)
-    free_column = column + label.size + 1
-    previous = label
+    if edit found.last() is some(previous) {
+      if previous.label == label { continue }
+      previous.columns.end = column
+    }
+
+    found.push(Stretch { label, columns: Span { start: column, end: scale.columns } })
+  }
+
+  found
+}
+
+// The widest stretches are labeled first, and the earlier on a tie. A label is left out if it would
+// run into one of theirs, or off the screen.
+fn draw_labels(edit frame: Frame, row: Size, state: App, scale: Scale) {
+  var taken = List<Span>()
+  for stretch in stretches(state, scale).sorted_by(each => -each.columns.size()) {
+    (start, size) = (stretch.columns.start, stretch.label.size)
+    with_space = Span { start, end: start + size + 1 }
+    if start + size > scale.columns or taken.any(other => other.overlaps(with_space)) { continue }
+    frame.put(gutter + start, row, stretch.label, look.muted)
+    taken.push(with_space)
   }
 }
