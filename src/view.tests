@@ -1,6 +1,6 @@
 import ./document { Document }
 import ./fixtures { corpus_of }
-import ./screens { drawn_after, list_rows, panel_rows }
+import ./screens { drawn_after, line_rows, list_rows, panel_rows }
 import ./variants { Variants }
 
 fn screen_after(keys: Str, size: (Int, Int) = (80, 24)) -> Text {
@@ -341,6 +341,19 @@ test "a listed spelling is exact though it drops a short vowel before a long one
 
 test "a listed spelling is loose if another of its vowels is the long one" {
   expect listed_spellings_for(each("kēke", "kēke*")) == "exact: kēke 1   loose: kekē 1"
+}
+
+test "a stop before a comma or a semicolon cuts neither a sentence nor its line" {
+  sentences = [
+    "Na H. T., o Waikato, tenei kōrero.",
+    "He huka, &c.; he ti.",
+    `"Kei hea?", ka ui ia.`,
+    `"Kei konei."`,
+    "Ka mutu.",
+  ]
+  texts = one_text(sentences.join(" "))
+  expect list_rows(screen_for(texts, "kōrero\r\r\r"))[1..].join("|") == sentences.join("|")
+  expect line_rows(screen_for(texts, "kōrero\rl"))[1] == "1860 ● {sentences[0]}"
 }
 
 const vowel_rows = "ā,aa,ä\nē,ee,ë\nī,ii,ï\nō,oo,ö\nū,uu,ü\nwhenua,wenua"
