@@ -45,6 +45,26 @@ test "no other punctuation ends a sentence" {
   expect sentences("Ae, kāo; he aha: koia — (nei) “rā” anō").size == 1
 }
 
+const gap_chars: [Char] = ['.', '!', '?', ',', ';', ':', ' ', '\u{a0}', '\n', '”', ')', '\u{200b}']
+
+type Gap = List<u8> where it.size <= 8
+
+test "a sentence ends just at a blank line, or a stop with no , ; or : before its space" (
+  gap: Gap,
+) {
+  chars = gap.map(choice => gap_chars[choice % gap_chars.size]) + each([' '], ['“'])
+  var ends = chars.count(char => char == '\n') >= 2
+  for at, char in chars {
+    space = chars[at..].find_where(other => other.is_space()) else break
+    if char is '.' | '!' | '?'
+        and chars[at..at + space].all(other => other is not ',' | ';' | ':') {
+      ends = true
+    }
+  }
+
+  expect sentences("ae{chars.map(char => "{char}").join("")}kāo").size == if ends { 2 } else { 1 }
+}
+
 const pieces = [
   "a",
   "Ā",
