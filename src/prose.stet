@@ -104,7 +104,19 @@ fn is_initial(word: Str) -> Bool {
     and word.chars.any(char => unicode.is_upper(char))
 }
 
-const stops = ascii_set(".!?")
+// A stop counts at the next space, unless a comma, semicolon or colon comes first, as in "&c., ".
+fn has_final_stop(gap: Str) -> Bool {
+  var is_stopped = false
+  for char in gap.chars {
+    match char {
+      '.' | '!' | '?' => is_stopped = true
+      ',' | ';' | ':' => is_stopped = false
+      else => if is_stopped and char.is_space() { return true }
+    }
+  }
+
+  false
+}
 
 // `gap` is what lies between `word` and the next word. If a sentence ends there, this returns where
 // in the gap the next one starts. That's after the last space, so an opening quote goes with it.
@@ -113,7 +125,7 @@ fn sentence_break(word: Str, gap: Str) -> Size? {
   (through_space, _) = unicode.split_suffix_where(gap, char => not char.is_space())
   follows_initial =
     trimmed(gap) == "." and is_initial(word) and without_invisibles(gap).starts_with(".")
-  has_stop = through_space.find_in(stops) is not none and not follows_initial
+  has_stop = has_final_stop(gap) and not follows_initial
   if has_stop or gap.count("\n") >= 2 { through_space.size } else { none }
 }
 
