@@ -356,6 +356,14 @@ test "a stop before a comma or a semicolon cuts neither a sentence nor its line"
   expect line_rows(screen_for(texts, "kōrero\rl"))[1] == "1860 ● {sentences[0]}"
 }
 
+test "a neighbor at one place comes late, though it's near both kinds of match" {
+  body = "Kōrero, ara, korero. Ka mutu i konei. Kōrero pai. Kōrero pai. Ka mutu i konei, ka pai."
+  state = App(one_text(body), Variants.empty(), 10)
+  first_three = neighbor_rows(drawn_after(state, "kōrero\r"))[..3]
+  expect first_three.map(row => copy row.cut(' ').0).sorted() == ["ka", "mutu", "pai"]
+  expect neighbor_rows(drawn_after(state, "kōrero\r", (80, 40))).has("ara 1 1")
+}
+
 const vowel_rows = "ā,aa,ä\nē,ee,ë\nī,ii,ï\nō,oo,ö\nū,uu,ü\nwhenua,wenua"
 
 const printed_forms = [
