@@ -355,11 +355,13 @@ fn Model.neighbor_rows(self) -> List<Text> {
   rows.sorted()
 }
 
-// Returns a key for each of these rows of neighbors. Words that were seen once come last, and
-// otherwise those that chance explains least come first.
+// Returns a key for each of these rows of neighbors. Words that were seen at one place come last,
+// and otherwise those that chance explains least come first.
 fn Model.ranks(self, rows: [Text]) -> List<(Bool, F64)> {
   all = @counted()
-  seen = rows.map(row => row.words().filter_map(cell => cell.to_int()).sum())
+  uses = @uses(none)
+  places = @view().filter(word => is_near(word, uses))
+  seen = rows.map(row => places.count(word => word.text == row.cut(' ').0))
   List.filled_by(rows.size, at => {
     in_view = max(all.count(word => word.text == rows[at].cut(' ').0), 1)
     (observed, by_chance) = (F64(seen[at]), F64(seen.sum() * in_view) / F64(all.size))
