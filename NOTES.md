@@ -25,6 +25,8 @@ None.
 14. Adding a star never loses a match, and never makes an exact one loose.
 15. Adding a text after all the others never changes which earlier words count, or who is credited
     with them.
+16. With loose matches taken in, a neighbor that's seen at one place never comes before one that's
+    seen at two.
 
 ## Other rules
 - One faulty text stops the load, and every faulty text is named. So is a link in the folder. Hidden

@@ -86,7 +86,9 @@ word. A row for a vowel alone applies to that vowel in every word.
   or more, or none of them has over a third of its uses. Otherwise it's **patchy**. There's no
   verdict on fewer than five uses, or with only one writer in view.
 - **Neighbors** stand within three words of a match. Those that chance explains least come first, and
-  those seen just once come last. A match, even a loose one, is never listed as a neighbor.
+  those seen at just one place come last. A place that's near both an exact match and a loose one is
+  in both counts, but counts once for the order. A match, even a loose one, is never listed as a
+  neighbor.
 - A **writer's row** has their words, their exact and loose uses, and their **rate**, in uses per
   million words. It counts as the panel does, so a writer can be in view through another's reprint.
 - A **line** is one of those uses in its sentence, with its text's date, ● for exact or ○ for loose,
@@ -149,7 +151,8 @@ Proved:
 - **A neighbor's** exact count is how often it stands within three words of an exact match that
   counts, in the same text and in view. Its loose count goes by loose matches in the same way, unless
   `v` has left them out. Every such word is a neighbor unless it's a match itself, and no other word
-  is. The panel shows only as many as fit, and which come first is only tested.
+  is. One that's seen at one place never comes before one that's seen at more. The rest of their
+  order is only tested, and the panel shows only as many as fit.
 - **Each verdict** is given just when its rule above says so, and evenness is 1 minus Gries's DP, to
   the nearest percent.
 - **The panel's figures, the writers and the lines** are always those of the current word and view.

@@ -132,8 +132,9 @@ spec fn tallied(tallies: Map<Size, Tally>, word: Size, kind: Match) -> Int {
   if kind is :exact { tally.exact } else { tally.loose }
 }
 
-// `near` says how often it stands by an exact match, and by a loose one.
-pub data Neighbor { word: Text, near: Tally }
+// `near` says how often it stands by an exact match, and by a loose one. A place that's by both
+// counts once in `places`.
+pub data Neighbor { word: Text, near: Tally, places: Int }
 
 // This is the log-likelihood ratio, made negative for words that avoid each other. It's near 0 for
 // a particle such as "te", which is no commoner beside the word than anywhere else.
@@ -145,8 +146,8 @@ fn attraction(together: Int, all_near: Int, in_view: Size, all_in_view: Size) ->
   if observed < expected { -surprise } else { surprise }
 }
 
-// Ranks the neighbors of `counted`, which are hits in the view, in order. Words that were seen just
-// once come last, since that may be chance.
+// Ranks the neighbors of `counted`, which are hits in the view, in order. Words that were seen at
+// just one place come last, since that may be chance.
 pub fn ranked(
   texts: Corpus,
   view: Span,
@@ -165,7 +166,13 @@ pub fn ranked(
         and is_other_word(found, word)
         and neighbor.near.exact == times_near(texts, exact, word, view.start, view.end)
         and neighbor.near.loose == times_near(texts, loose, word, view.start, view.end)
+        and neighbor.places == times_near(texts, counted, word, view.start, view.end)
     }
+  }
+
+  // A word that's seen at one place never comes before one that's seen at more.
+  claim every later in 0..result.size {
+    every earlier in 0..later { result[earlier].places != 1 or result[later].places == 1 }
   }
 
   // So no word is listed that stands only in another text, or out of view.
@@ -207,16 +214,24 @@ pub fn ranked(
     tallies.has(word) or tallied(tallies, word, :exact) + tallied(tallies, word, :loose) == 0
   }
 
+  places = count_near(texts, view, counted)
   var entries = tallies.entry_list()
-  all_near = entries.sum(entry => entry.value.total())
-  entries.sort_by(entry => {
-    together = entry.value.total()
-    (together == 1, -attraction(together, all_near, totals.by_spelling[entry.key], totals.words))
-  })
+  all_near = entries.sum(entry => places[entry.key])
+  entries.sort_by(
+    entry => -attraction(places[entry.key], all_near, totals.by_spelling[entry.key], totals.words)
+  )
+
+  // This keeps that order within each group. It's a sort of its own so that the proof needs no
+  // floats.
+  entries.sort_by(entry => Int(places.get(entry.key) == 1))
 
   prove every word, _ in tallies {
     any entry in entries { entry.key == word }
   }
 
-  entries.map(entry => Neighbor { word: texts.spellings[entry.key].text, near: entry.value })
+  entries.map(entry => Neighbor {
+    word: texts.spellings[entry.key].text,
+    near: entry.value,
+    places: places[entry.key],
+  })
 }
