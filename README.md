@@ -100,13 +100,31 @@ Ten million words load in about 4 seconds, and take about 750 MB, even with a bo
 a notice printed a thousand times, with slips. A collection that's nothing but 1,000 printings of one
 text, with a slip every 20 words, takes up to 8 seconds. Keep each printing in a file of its own,
 since repeats with slips within one file take time that grows with the square of their number. In one
-file, those 1,000 take 25 seconds.
+file, those 1,000 take about 30 seconds.
 
 On ten million words, a key takes under half a second, even for a word with over a million matches.
 A starred lookup is about as quick as a plain one with as many matches, though one that matches most
 of the collection takes a second or two. The other exception is reading an enormous sentence: zooming
 in to a million words with no full stop or blank line takes about a second, though its lines are as
 quick as any.
+
+## Limits that could mislead you
+- **A star can count a reprint's misread or respelled form again.** If a reprint has *whenuatauga* or
+  *wenuatanga* for *whenuatanga*, that's a slip, even with `whenua,wenua` in the table. So `whenua*`
+  counts it for the later writer too.
+- **Only five marks show length:** the macron, diaeresis, circumflex, acute and grave. The table can't
+  add another, so even with `ō,õ`, *kōrero* doesn't find *kõrero*.
+- **A text that's dated by its year alone comes first in that year.** So a reprint dated 1863 is taken
+  for the original of a text dated 1863-05-12.
+- **A short text that's the whole of another is a reprint,** however few its words. Five texts that
+  each say just "Tena koe." give one use, by one writer.
+- **Names are one writer** if they differ only in capitals, hyphens or vowel length, as "Moore" and
+  "More" do. But "H. Kara" and "H Kara" are two, and so are "Te Rangi-kāheke" and "Te Rangi kāheke".
+- **Files are passed over,** with no warning, if their names don't end in `.txt`, or if they or their
+  folders have names that start with a dot.
+- **A header ends at the first blank line.** A `writer:` line below that is counted as words, and
+  leaves the text unsigned.
+- **`--reprint-words` in the thousands loads slowly,** and a larger number can take minutes.
 
 ## What's proved, and what's only tested
 The proofs start from what has been read from your files and keys. That reading is only tested: what
@@ -170,11 +188,12 @@ No proof reaches the screen, so all drawing is only tested:
   uses start in one column. A use that's wider than the line shows its start.
 - src/view.tests reads texts back from the list of sentences and from each sentence's page, to see
   that they're in their original spelling.
-- src/strip_view.tests checks that each match is marked, at every zoom.
+- src/strip_view.tests checks that each match is marked, and which labels are kept, at every zoom.
 
 src/reprints.tests compares the reprints that are found with a slow model that follows each one to
-its end, on generated copies of copies. src/variants.tests compares a starred match with trying
-every start of the word as a whole word.
+its end, on generated copies of copies. It also checks that adding a last text changes no earlier
+word's first printing. src/variants.tests compares a starred match with trying every start of the
+word as a whole word.
 
 Also only tested: that a word broken at a line's end is read whole, that invisible characters, the
 kind of apostrophe, and spaces and tabs around a text's lines, change no count, verdict or neighbor,

@@ -1,5 +1,8 @@
 # Reviews
 
+Nothing below is still open. Bugs 1 to 4 are fixed, and so is question 10. The owner keeps the rest as
+built, and README.md gives the limits that could mislead an editor.
+
 ## 2027-01-08, at cca8131
 I ran the built program in a terminal, and found two bugs. I tried stars against tables and doubled
 vowels, anthologies and abridgments, odd tables and names, files that are cut short, linked or oddly
