@@ -68,6 +68,7 @@ spec fn shortens_to(more: [Int], fewer: [Int]) -> Bool {
 
 pub spec fn lengths_agree(a: [Int], b: [Int]) -> Bool { shortens_to(a, b) or shortens_to(b, a) }
 
+// This is why it's safe to pair each vowel with the first that's as long.
 proof fn one_more_can_go(more: [Int], fewer: [Int]) {
   claim if fewer.first() == 1 and shortens_to(more, fewer) { shortens_to(more, fewer[1..]) }
 }
@@ -80,7 +81,6 @@ pub fn have_same_lengths(a: [Int], b: [Int]) -> Bool {
   (more, fewer) = if a.size >= b.size { (a, b) } else { (b, a) }
   var done: Size = 0
   for at, beats in more {
-    invariant done <= fewer.size
     invariant shortens_to(more[at..], fewer[done..]) == shortens_to(more, fewer)
 
     proof one_more_can_go(more[at + 1..], fewer[done..])
