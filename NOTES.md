@@ -29,13 +29,12 @@ None.
     seen at two.
 
 ## Other rules
-- One faulty text stops the load, and every faulty text is named. So is a link in the folder. Hidden
-  files, and files that don't end in .txt, aren't texts. A text with no letters is faulty.
-- A text that's dated by its year alone comes before that year's others. Ties go by file name.
-- Writers' names that differ only in capitals, hyphens or vowel length are one writer.
+- One faulty text stops the load, and every faulty text is named. So is a link in the folder. A text
+  with no letters is faulty.
+- Texts with the same date go by file name.
 - Unsigned texts count as one writer between them, so they can't make one person's word look
   widespread. A text with `writer: unsigned`, in any capitals, is one of them.
-- Capitals never tell words apart. A macron, diaeresis, circumflex, acute or grave marks a long vowel.
+- Capitals never tell words apart.
 - A doubled vowel or another mark is only a loose match for a macron until the table equates them.
 - A plain spelling stays a loose match even if the table lists it, as in `kēkē,keke`, since it may
   be another word.
@@ -87,8 +86,7 @@ None.
   same place, the reprint is followed no further.
 - A word that a slip skips is still a reprint if it agrees when the passage is followed the other
   way, or against another text. So a misprint that's copied along with 10 words in a row counts once.
-- A passage that's repeated within one text is a reprint too. So is a text that's too short to be a
-  passage, if it's the whole of another.
+- A passage that's repeated within one text is a reprint too.
 - If a reprint changes a word's vowel lengths, the first printing in view decides whether it counts
   as exact or loose. A text that's all reprinted from within the view isn't among its totals.
 - A match, even a loose one, is never a neighbor, whether or not `v` is on.
