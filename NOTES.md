@@ -73,8 +73,11 @@ None.
   if it would touch one that's there, or run off the screen. So a stretch with room for its label and
   a space always has it.
 - Only LF or CR LF ends a line. A digit is part of its word, so kōrero1 isn't a use of kōrero.
-- A sentence ends at a blank line, or at . ! or ? before a space, but not after an initial. Nor does
-  it end if a comma, semicolon or colon comes between that mark and the space.
+- A sentence ends at a blank line, or at . ! or ? before a space, unless a comma, semicolon or colon
+  comes between that mark and the space.
+- An initial's full stop doesn't end a sentence if only spaces lie between it and the next word, as in
+  `H. Kara`. It does if another mark follows the space, as in `H. "Kara"`, since the text can't show
+  whether a sentence ends there.
 - Line breaks and runs of spaces are shown as one space. The panel and the list of spellings show
   words in lower case, and never merge two spellings.
 - A reprint is 10 words in a row, unless `--reprint-words` changes that, so greetings and set
