@@ -1,14 +1,12 @@
-import ./app { App }
 import ./fixtures { corpus_of }
-import ./screens { case_after, drawn_after, line_rows, list_rows, panel_rows }
-import ./variants { Variants }
+import ./screens { Viewer, four_writers, line_rows, list_rows, panel_rows }
 
 const without_hemi = "wx-"
 const without_mere = "w\x1b[B\x1b[Bx-"
 const to_1880s = "n\r"
 
 test "a writer who's set aside counts nowhere below found" {
-  panel = panel_rows(case_after("wx"))
+  panel = panel_rows(four_writers().after("wx"))
   expect panel[1..7] == [
     "found 3 3 6",
     "without reprints 1 1 2",
@@ -21,53 +19,56 @@ test "a writer who's set aside counts nowhere below found" {
 }
 
 test "their row stays in place, marked, and still opens their lines" {
-  expect list_rows(case_after("wx"))[2..] == [
+  expect list_rows(four_writers().after("wx"))[2..] == [
     "× Hēmi 20 2 1 150,000",
     "Ana 8 0 1 125,000",
     "Mere 4 1 0 250,000",
     "unsigned 3 0 0 0",
     "› Hēmi",
   ]
-  expect line_rows(case_after("wx\r"))[0] == "Lines of Hēmi 3 lines, exact and loose"
-  expect case_after("wx\r").lines()[1..] == case_after("w\r").lines()[1..]
+  expect line_rows(four_writers().after("wx\r"))[0] == "Lines of Hēmi 3 lines, exact and loose"
+  expect four_writers().after("wx\r").lines()[1..] == four_writers().after("w\r").lines()[1..]
 }
 
 test "l leaves out their lines, until they're brought back" {
-  expect line_rows(case_after("wxl")) == [
+  expect line_rows(four_writers().after("wxl")) == [
     "Lines of all writers who aren't set aside 2 lines, exact and loose",
     "1885 ● Tino KOORERO nui tenei.",
     "1886 ○ Kua rongo au ki taua ko- rero inanahi nei.",
     "› Mere · text 2",
   ]
-  expect case_after("wxlX") == case_after("l" + "\x1b[B".repeat(3))
+  expect four_writers().after("wxlX") == four_writers().after("l" + "\x1b[B".repeat(3))
 }
 
 test "the top line says how many are set aside, in view or not, whatever else it has" {
   keys = each("", "nn\r", "\r\r\r", "l", "/{"k".repeat(90)}\r")
-  expect case_after(without_hemi + keys).lines()[0].ends_with(" 1 writer set aside")
-  expect case_after(without_hemi + without_mere).lines()[0].ends_with(" 2 writers set aside")
-  expect not case_after(keys).lines()[0].contains("aside")
+  expect four_writers().after(without_hemi + keys).lines()[0].ends_with(" 1 writer set aside")
+  expect four_writers()
+    .after(without_hemi + without_mere)
+    .lines()[0]
+    .ends_with(" 2 writers set aside")
+  expect not four_writers().after(keys).lines()[0].contains("aside")
 }
 
 test "found, the spellings, the strip, the jumps, the rows and the texts don't change" {
   keys = "\r".repeat(each(0..4)) + each("", "n", "nnN")
-  (before, after) = (case_after(keys), case_after(without_hemi + keys))
+  (before, after) = (four_writers().after(keys), four_writers().after(without_hemi + keys))
   expect after.lines()[1..7] == before.lines()[1..7] and list_rows(after) == list_rows(before)
   expect panel_rows(after)[1] == panel_rows(before)[1]
 }
 
 test "another's reprint of their passage doesn't count, even with the original out of view" {
-  shown = case_after("{without_hemi}{to_1880s}w")
+  shown = four_writers().after("{without_hemi}{to_1880s}w")
   expect panel_rows(shown)[1..3] == ["found 1 2 3", "without reprints 1 1 2"]
   expect panel_rows(shown)[4] == "writers, of 2 1 1 2"
   expect list_rows(shown).has("Mere 4 1 0 250,000")
 
-  back = panel_rows(case_after("{without_hemi}{to_1880s}X"))
+  back = panel_rows(four_writers().after("{without_hemi}{to_1880s}X"))
   expect back[2] == "without reprints 1 2 3" and back[4] == "writers, of 3 1 2 3"
 }
 
 test "their own reprint still counts for its first writer" {
-  expect panel_rows(case_after(without_mere + to_1880s))[2..7] == [
+  expect panel_rows(four_writers().after(without_mere + to_1880s))[2..7] == [
     "without reprints 0 2 2",
     "texts, of 2 0 2 2",
     "writers, of 2 0 2 2",
@@ -77,20 +78,21 @@ test "their own reprint still counts for its first writer" {
 }
 
 test "a view of just their words has nothing to count, but can be read" {
-  expect panel_rows(case_after("{without_hemi}\r"))[1..].filter(row => not row.is_empty()) == [
-    "found 2 1 3",
-    "without reprints 0 0 0",
-    "texts, of 0 0 0 0",
-    "writers, of 0 0 0 0",
-    "decades, of 0 0 0 0",
-    "evenness – – –",
-    "exact no uses to count",
-    "loose no uses to count",
-    "both no uses to count",
-    "Neighbors exact loose",
-  ]
-  expect case_after("{without_hemi}\r\r").contains("He kōrero pai, he korero roa.")
-  expect panel_rows(case_after("{without_hemi}\r-/marae\r"))[1..3]
+  expect panel_rows(four_writers().after("{without_hemi}\r"))[1..].filter(row => not row.is_empty())
+    == [
+      "found 2 1 3",
+      "without reprints 0 0 0",
+      "texts, of 0 0 0 0",
+      "writers, of 0 0 0 0",
+      "decades, of 0 0 0 0",
+      "evenness – – –",
+      "exact no uses to count",
+      "loose no uses to count",
+      "both no uses to count",
+      "Neighbors exact loose",
+    ]
+  expect four_writers().after("{without_hemi}\r\r").contains("He kōrero pai, he korero roa.")
+  expect panel_rows(four_writers().after("{without_hemi}\r-/marae\r"))[1..3]
     == ["found 2 0 2", "without reprints 0 0 0"]
 }
 
@@ -102,10 +104,10 @@ test "a favorite may be widespread among the other writers" {
   })
 
   texts = corpus_of(List.filled_by(4, at => ("1860", names[at], bodies[at][..])))
-  state = App(texts, Variants.empty(), 10)
-  expect panel_rows(drawn_after(state, "otirā\r"))[6..8]
+  viewer = Viewer(texts)
+  expect panel_rows(viewer.after("otirā\r"))[6..8]
     == ["evenness 58% – 58%", "exact favorite of Hēmi"]
-  expect panel_rows(drawn_after(state, "otirā\rwx"))[1..8] == [
+  expect panel_rows(viewer.after("otirā\rwx"))[1..8] == [
     "found 18 0 18",
     "without reprints 6 0 6",
     "texts, of 3 3 0 3",
@@ -117,15 +119,16 @@ test "a favorite may be widespread among the other writers" {
 }
 
 test "x brings one writer back, and works only in the list of writers" {
-  expect case_after("{without_mere}wxx") == case_after("{without_mere}w")
+  expect four_writers().after("{without_mere}wxx") == four_writers().after("{without_mere}w")
   keys = each("", "l", "w\r")
-  expect case_after("{keys}x") == case_after(keys)
+  expect four_writers().after("{keys}x") == four_writers().after(keys)
 }
 
 test "X brings everyone back anywhere, even in the help, but not while a word is typed" {
   (before, after) = each(("", ""), ("\r\r\r", ""), ("w", ""), ("w\r", "-"), ("?", "\x1b"))
-  expect case_after("{without_hemi}{without_mere}{before}X{after}") == case_after(before + after)
+  expect four_writers().after("{without_hemi}{without_mere}{before}X{after}")
+    == four_writers().after(before + after)
 
-  typed = case_after("{without_hemi}/Xxwl\r").lines()[0]
+  typed = four_writers().after("{without_hemi}/Xxwl\r").lines()[0]
   expect typed.starts_with(" Xxwl") and typed.ends_with("1 writer set aside")
 }

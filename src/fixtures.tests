@@ -12,6 +12,17 @@ pub fn corpus_of(texts: [(Str, Str, Str)]) -> Corpus {
   Corpus(documents)
 }
 
+// The texts are unsigned and have one date, so they stay in this order.
+pub fn corpus_of_bodies(bodies: [Text]) -> Corpus {
+  corpus_of(bodies.map(body => ("1900", "", body[..])))
+}
+
+pub fn one_text(body: Str) -> Corpus { corpus_of([("1860", "Hēmi", body)]) }
+
+pub fn two_texts(first: Str, second: Str) -> Corpus {
+  corpus_of([("1860", "Hēmi", first), ("1885", "Mere", second)])
+}
+
 // The makings of a generated text. It has so few different words that passages often repeat.
 pub data Draft { year: u8, writer: u8, words: Words }
 pub type Words = List<u8> where 1 <= it.size <= 30

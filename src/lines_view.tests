@@ -1,14 +1,11 @@
 import ./corpus { Corpus }
 import ./fixtures { corpus_of }
-import ./screens {
-  case_after, case_app, drawn_after, frame_after, highlights, line_rows, list_rows,
-}
-import ./variants { Variants }
+import ./screens { Viewer, four_writers, highlights, line_rows, list_rows }
 
 const down = "\x1b[B"
 
 test "l lists each use that counts, in the panel's room too" {
-  expect case_after(each("l", "wl", "w\rl")).lines()[7..14] == [
+  expect four_writers().after(each("l", "wl", "w\rl")).lines()[7..14] == [
     "Lines of all writers                                    5 lines, exact and loose",
     "1860 ●   …ua ki runga i te marae ki te kōrero.",
     "1860 ●                              He kōrero pai, he korero roa.",
@@ -17,48 +14,49 @@ test "l lists each use that counts, in the panel's room too" {
     "1886 ○            Kua rongo au ki taua ko- rero inanahi nei.",
     "",
   ]
-  expect case_after("l").lines()[..7] == case_after("").lines()[..7]
+  expect four_writers().after("l").lines()[..7] == four_writers().after("").lines()[..7]
 }
 
 test "a line highlights just its own use" {
-  expect highlights(frame_after(case_app(), "kōrero\rl"))
+  expect highlights(four_writers().frame_after("l"))
     == [(39, "kōrero"), (39, "kōrero"), (39, "korero"), (39, "KOORERO"), (39, "ko- rero")]
 }
 
 test "Enter closes the lists, and zooms to the line's sentence" {
   keys = "{each("l", "wl")}{down.repeat(3)}{each("\r", "+")}"
-  expect list_rows(case_after(keys)) == ["1885 · Mere · text 2", "Tino KOORERO nui tenei."]
-  expect case_after("{keys}-").lines()[0].ends_with("All texts › 1880s › text 2")
+  expect list_rows(four_writers().after(keys))
+    == ["1885 · Mere · text 2", "Tino KOORERO nui tenei."]
+  expect four_writers().after("{keys}-").lines()[0].ends_with("All texts › 1880s › text 2")
 }
 
 test "Enter closes the lists even if that sentence is the view" {
-  expect case_after("\r\r\r{each("l", "w\r")}\r") == case_after("\r\r\r")
+  expect four_writers().after("\r\r\r{each("l", "w\r")}\r") == four_writers().after("\r\r\r")
 }
 
 test "v leaves out the loose lines, and the same use stays chosen" {
-  rows = line_rows(case_after("l{down.repeat(3)}v"))
+  rows = line_rows(four_writers().after("l{down.repeat(3)}v"))
   expect rows[0] == "Lines of all writers 3 lines, exact only"
   expect rows[2..]
     == ["1860 ● He kōrero pai, he korero roa.", "1885 ● Tino KOORERO nui tenei.", "› Mere · text 2"]
 }
 
 test "if the chosen line goes, the next is chosen, or else the last, but a lookup starts at the top" {
-  expect line_rows(case_after("l{down.repeat(each(2, 4))}v")).last() == "› Mere · text 2"
-  expect line_rows(case_after("l\x1b[F/ki\r")).last() == "› Hēmi · text 1"
+  expect line_rows(four_writers().after("l{down.repeat(each(2, 4))}v")).last() == "› Mere · text 2"
+  expect line_rows(four_writers().after("l\x1b[F/ki\r")).last() == "› Hēmi · text 1"
 }
 
 test "an empty list says so, and Enter does nothing" {
   keys = each("l/moana\r", "/moana\rl", "w\x1b[F\r")
-  expect line_rows(case_after(keys))[1..] == ["This list is empty."]
-  expect case_after("{keys}{down}\r") == case_after(keys)
+  expect line_rows(four_writers().after(keys))[1..] == ["This list is empty."]
+  expect four_writers().after("{keys}{down}\r") == four_writers().after(keys)
 }
 
 test "a list that was empty takes keys again once it has lines" {
-  expect case_after("l/moana\r/kōrero\r\x1b[F") == case_after("l\x1b[F")
+  expect four_writers().after("l/moana\r/kōrero\r\x1b[F") == four_writers().after("l\x1b[F")
 }
 
 test "a writer's line may be in another's reprint" {
-  expect line_rows(case_after("n\rw{each("\r", "+")}")) == [
+  expect line_rows(four_writers().after("n\rw{each("\r", "+")}")) == [
     "Lines of Hēmi 1 line, exact and loose",
     "1885 ○ ↺ …ua ki runga i te marae ki te korero.",
     "› Mere · text 2",
@@ -67,23 +65,24 @@ test "a writer's line may be in another's reprint" {
 
 test "Esc goes back one list, and then to the row that was chosen" {
   (place, back) = ("n\r{down}", each("\x1b\x1b", "--"))
-  expect case_after("{place}w{down}{each("\r", "l", "\rl")}{down}-") == case_after("{place}w{down}")
-  expect case_after("{place}w{down}\rw") == case_after("{place}w{down}")
-  expect case_after("{place}w\r{back}") == case_after(place)
-  expect case_after("{place}l\x1b[H-\r") == case_after("{place}\r")
+  expect four_writers().after("{place}w{down}{each("\r", "l", "\rl")}{down}-")
+    == four_writers().after("{place}w{down}")
+  expect four_writers().after("{place}w{down}\rw") == four_writers().after("{place}w{down}")
+  expect four_writers().after("{place}w\r{back}") == four_writers().after(place)
+  expect four_writers().after("{place}l\x1b[H-\r") == four_writers().after("{place}\r")
 }
 
 test "choosing a line doesn't change the view, and the keys that move along the strip do nothing" {
-  expect case_after("n\rl\x1b[F").lines()[..7] == case_after("n\r").lines()[..7]
-  expect case_after("n\rl{down}{each("\x1b[C", "\x1b[D", "n", "N", "l", "?\x1b", "/\x1b")}")
-    == case_after("n\rl{down}")
-  expect case_after("n\rl\x1b[Fl") == case_after("n\rl\x1b[F")
+  expect four_writers().after("n\rl\x1b[F").lines()[..7] == four_writers().after("n\r").lines()[..7]
+  expect four_writers()
+      .after("n\rl{down}{each("\x1b[C", "\x1b[D", "n", "N", "l", "?\x1b", "/\x1b")}")
+    == four_writers().after("n\rl{down}")
+  expect four_writers().after("n\rl\x1b[Fl") == four_writers().after("n\rl\x1b[F")
 }
 
-fn app_of(texts: [(Str, Str, Str)]) -> App { App(corpus_of(texts), Variants.empty(), 1000) }
-
 test "uses line up under dates of any length" {
-  frame = frame_after(app_of([("1860", "", "Kua kā."), ("1861-02-03", "", "Kā.")]), "kā\rl")
+  frame =
+    Viewer(corpus_of([("1860", "", "Kua kā."), ("1861-02-03", "", "Kā.")])).frame_after("kā\rl")
   expect line_rows(frame.text())[1..]
     == ["1860 ● Kua kā.", "1861-02-03 ● Kā.", "› unsigned · text 1"]
   expect highlights(frame) == [(44, "kā"), (44, "Kā")]
@@ -92,22 +91,22 @@ test "uses line up under dates of any length" {
 test "a long word is shown whole, and one that's wider than the line shows its start" {
   word = "Taumatawhakatangihangakoauauotamateapokaiwhenuakitanatahu"
   broken = word.replace("ngako", "nga-\nko")
-  state = app_of([("1860-01-02", "", "I haere ki {broken} inanahi. I {word}{word} inanahi.")])
-  expect line_rows(drawn_after(state, "{word}\rl"))[1]
-    == "1860-01-02 ● … {broken.replace("\n", " ")} i…"
-  expect highlights(frame_after(state, "{word}{word}\rl")) == [(16, "{word}Tauma…")]
+  viewer =
+    Viewer(corpus_of([("1860-01-02", "", "I haere ki {broken} inanahi. I {word}{word} inanahi.")]))
+  expect line_rows(viewer.after("{word}\rl"))[1] == "1860-01-02 ● … {broken.replace("\n", " ")} i…"
+  expect highlights(viewer.frame_after("{word}{word}\rl")) == [(16, "{word}Tauma…")]
 }
 
 test "a starred lookup's uses line up, with room for its longest form" {
   word = "Taumatawhakatangihangakoauauotamateapokaiwhenua"
-  state = app_of([("1860", "", "He taumata tonu a {word} ki a ia.")])
-  expect highlights(frame_after(state, "taumata*\rl")) == [(19, "taumata"), (19, word)]
+  viewer = Viewer(corpus_of([("1860", "", "He taumata tonu a {word} ki a ia.")]))
+  expect highlights(viewer.frame_after("taumata*\rl")) == [(19, "taumata"), (19, word)]
 }
 
 test "a long name leaves room for the count and the title" {
   header = "date: 1860\nwriter: {"Wiremu ".repeat(20)}\ntitle: He reta"
-  state = App(Corpus([Document.parse("a", "{header}\n\nKā.")]), Variants.empty(), 10)
-  rows = line_rows(drawn_after(state, "kā\rw\r"))
+  viewer = Viewer(Corpus([Document.parse("a", "{header}\n\nKā.")]))
+  rows = line_rows(viewer.after("kā\rw\r"))
   expect rows[0].ends_with("… 1 line, exact and loose") and rows[2].ends_with("… · He reta")
 }
 
@@ -137,7 +136,8 @@ test "a line is its sentence as printed, with … just where it's cut" (
     (before.map(at => forms[at % forms.size]), after.map(at => forms[at % forms.size]))
   body = (first + [use] + last).map(form => form.0).join(" ")
   width = 80 + Int(extra_columns) % 40
-  frame = frame_after(app_of([("1860", "", "Ka. {body}.\n\nKāti.")]), "kā\rl", (width, 24))
+  frame = Viewer(corpus_of([("1860", "", "Ka. {body}.\n\nKāti.")]), reprint_words: 1000)
+    .frame_after("kā\rl", (width, 24))
   [(column, "Ka"), highlight] = highlights(frame) else panic("there are two uses")
   expect highlight.0 == column and highlight.1 == use.1
 

@@ -2,10 +2,8 @@
 // model reads the texts as they were written. All that it takes from the program is which words are
 // reprints of which, and reprints.tests checks that.
 import random
-import ./app { App }
 import ./fixtures { corpus_of }
-import ./screens { drawn_after, line_rows, list_rows, panel_rows }
-import ./variants { Variants }
+import ./screens { Viewer, line_rows, list_rows, panel_rows }
 
 data Source { year: Int, writer: Text, body: Text }
 
@@ -438,14 +436,14 @@ fn checked_screen(seed: u64, presses: [Press]) -> Text {
       at => (dates[at][..], sources[at].writer[..], sources[at].body[..]),
     )
   )
-  state = App(texts, Variants.parse("ā,aa"), 5)
-  var model = Model { words: words_of(sources, state.copies.origins) }
+  viewer = Viewer(texts, "ā,aa", reprint_words: 5)
+  var model = Model { words: words_of(sources, viewer.state.copies.origins) }
   model.press(:find_long)
   for key in presses { model.press(key) }
 
   // The lines get a screen on which none is cut or out of sight.
   size = if model.lines is none { (100, 32) } else { (400, 200) }
-  screen = drawn_after(state, "kā\r" + presses.map(key => key.keys).join(""), size)
+  screen = viewer.after("kā\r" + presses.map(key => key.keys).join(""), size)
   if model.lines is some(open) {
     model.expect_lines(screen, open)
   } else {

@@ -1,10 +1,10 @@
 import ./aside { Aside }
-import ./fixtures { corpus_of }
+import ./fixtures { corpus_of_bodies }
 import ./reprints { Reprints }
 import ./variants { Variants }
 
-fn neighbors_in(bodies: [Str], part: Span? = none) -> Text {
-  texts = corpus_of(bodies.map(body => ("1900", "", body)))
+fn neighbors_in(bodies: [Text], part: Span? = none) -> Text {
+  texts = corpus_of_bodies(bodies)
   view = part else texts.whole()
   found = Search(texts, Variants.empty(), "kā")
   totals = Census.of(texts, Reprints.find(texts, Variants.empty(), 10), Aside.nobody(), view)

@@ -1,9 +1,8 @@
 import random
-import ./fixtures { Drafts, corpus_of, corpus_of_drafts }
+import ./fixtures { Drafts, corpus_of_bodies, corpus_of_drafts }
 
-fn origins_in(bodies: [Str], rows: Str = "", length: PassageLength = 3) -> List<Size> {
-  texts = corpus_of(bodies.map(body => ("1900", "", body)))
-  Reprints.find(texts, Variants.parse(rows), length).origins
+fn origins_in(bodies: [Text], rows: Str = "", length: PassageLength = 3) -> List<Size> {
+  Reprints.find(corpus_of_bodies(bodies), Variants.parse(rows), length).origins
 }
 
 test "a quoted passage is a reprint, and the words around it aren't" {
@@ -192,8 +191,7 @@ fn copied_texts(edit rng: random.Rng) -> Corpus {
     }
   }
 
-  bodies = texts.map(words => words.map(word => "k{word}").join(" "))
-  corpus_of(bodies.map(body => ("1900", "", body[..])))
+  corpus_of_bodies(texts.map(words => words.map(word => "k{word}").join(" ")))
 }
 
 test "finds what following every reprint to its end finds, in copies of copies" (seed: u64) {
@@ -241,14 +239,14 @@ test "however an article is misread, each of its words counts once, and so does 
   }
 
   // No two words of the article are alike, and nor are any two misprints.
-  texts = corpus_of(bodies.map(body => ("1900", "", body[..])))
+  texts = corpus_of_bodies(bodies)
   for at, origin in Reprints.find(texts, Variants.empty(), usual_passage_length).origins {
     expect texts.words.find(texts.words[at]) == origin
   }
 }
 
-fn first_printings_in(bodies: [Str]) -> Int {
-  texts = corpus_of(bodies.map(body => ("1900", "", body)))
+fn first_printings_in(bodies: [Text]) -> Int {
+  texts = corpus_of_bodies(bodies)
   copies = Reprints.find(texts, Variants.empty(), usual_passage_length)
   texts.words.size - copies.reprinted_in(texts.whole())
 }

@@ -3,16 +3,19 @@ import ./app { App }
 import ./corpus { Corpus }
 import ./document { Document }
 import ./reprints
-import ./screens { drawn_after, single_spaced }
-import ./variants { Variants }
+import ./screens { Viewer, single_spaced }
 
 const files = embed "../sample/texts/"
 const table_rows: Str = embed "../sample/variants.csv"
 
-fn looking_for(word: Str) -> App {
+fn sample() -> Viewer {
   documents =
     files.map(((name, bytes)) => Document.parse(name, bytes.utf8() else panic("not UTF-8")))
-  var state = App(Corpus(documents), Variants.parse(table_rows), reprints.usual_passage_length)
+  Viewer(Corpus(documents), table_rows, reprints.usual_passage_length)
+}
+
+fn looking_for(word: Str) -> App {
+  var state = sample().state
   state.look_up(word)
   state
 }
@@ -38,6 +41,6 @@ test "particles don't head the neighbors of a common word" {
 }
 
 test "the strip labels the 1960s, which have the first exact uses of kōrero" {
-  shown = drawn_after(looking_for("kōrero"), "")
+  shown = sample().after("kōrero\r")
   expect shown.lines().map(single_spaced).has("1840s 1860s 1880s 1960s 1990s")
 }

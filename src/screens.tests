@@ -2,22 +2,36 @@
 import extra/term_ui as ui
 import extra/tui { Frame }
 import ./app { App }
+import ./corpus { Corpus }
 import ./fixtures { corpus_of }
+import ./reprints { PassageLength }
 import ./variants { Variants }
 import ./view { Screen }
 
-pub fn frame_after(take state: App, keys: Str, size: (Int, Int) = (80, 24)) -> Frame {
-  var screen = Screen(state), session = ui.Session.new(size)
-  session.send_keys(keys, uses_alt: false)
+// The program with a collection loaded. Each drawing starts afresh, and types `first_keys` first.
+pub data Viewer { state: App, first_keys: Text }
+
+pub fn Viewer.new(
+  take texts: Corpus,
+  table: Str = "",
+  reprint_words: PassageLength = 10,
+  first_keys: Str = "",
+) -> Viewer {
+  Viewer { state: App(texts, Variants.parse(table), reprint_words), first_keys }
+}
+
+pub fn Viewer.frame_after(self, keys: Str, size: (Int, Int) = (80, 24)) -> Frame {
+  var screen = Screen(@state), session = ui.Session.new(size)
+  session.send_keys(@first_keys + keys, uses_alt: false)
   session.render((edit provider) => with ui.View = edit provider { view.show(edit screen) })
 }
 
-pub fn drawn_after(take state: App, keys: Str, size: (Int, Int) = (80, 24)) -> Text {
-  frame_after(state, keys, size).text()
+pub fn Viewer.after(self, keys: Str, size: (Int, Int) = (80, 24)) -> Text {
+  @frame_after(keys, size).text()
 }
 
-// The owner's cases for writers and lines. Mere reprints Hēmi's first sentence.
-pub fn case_app() -> App {
+// Kōrero is looked up, and Mere reprints Hēmi's first sentence.
+pub fn four_writers() -> Viewer {
   speech = "Ka tu te kaumatua ki runga i te marae ki te"
   texts = corpus_of([
     ("1860", "Hēmi", "{speech} kōrero. He kōrero pai, he korero roa. Ka mutu."),
@@ -25,10 +39,8 @@ pub fn case_app() -> App {
     ("1886", "Ana", "Kua rongo au ki taua ko-\nrero inanahi nei."),
     ("1890", "", "Kahore he kupu."),
   ])
-  App(texts, Variants.parse("ō,oo"), 10)
+  Viewer(texts, "ō,oo", first_keys: "kōrero\r")
 }
-
-pub fn case_after(keys: Str) -> Text { drawn_after(case_app(), "kōrero\r{keys}") }
 
 pub fn single_spaced(line: Str) -> Text { line.words().list().join(" ") }
 

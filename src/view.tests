@@ -1,59 +1,61 @@
 import ./document { Document }
-import ./fixtures { corpus_of }
-import ./screens { drawn_after, line_rows, list_rows, panel_rows }
-import ./variants { Variants }
+import ./fixtures { corpus_of, one_text, two_texts }
+import ./screens { Viewer, line_rows, list_rows, panel_rows }
 
-fn screen_after(keys: Str, size: (Int, Int) = (80, 24)) -> Text {
+// The unsigned text reprints Mere's second sentence.
+fn three_texts(first_keys: Str = "kōrero\r") -> Viewer {
   texts = corpus_of([
     ("1990", "Hone", "Kāo. He kōrero pai. He koorero roa."),
     ("1860", "Mere", "Ae. Tena te korero pai."),
     ("1995", "", "Tēnā te kōrero pai."),
   ])
-  drawn_after(App(texts, Variants.parse("ō,oo"), 4), keys, size)
+  Viewer(texts, "ō,oo", reprint_words: 4, first_keys: first_keys)
 }
 
-fn after_lookup(keys: Str) -> Text { screen_after("kōrero\r{keys}") }
-
 test "it starts by asking for a word, and counts each spelling that it finds" {
-  expect screen_after("").contains("Look up a word")
-  expect screen_after(each("kōrero\r", " KO_RERO \r"))
+  expect three_texts(first_keys: "").after("").contains("Look up a word")
+  expect three_texts(first_keys: "")
+    .after(each("kōrero\r", " KO_RERO \r"))
     .contains("exact: kōrero 2 · koorero 1   loose: korero 1")
 }
 
 test "it says why there's nothing to show" {
-  expect screen_after("\x1b").contains("Press / to look up a word.")
-  expect screen_after(each("\r", "te reo\r")).contains("Type one word")
-  expect screen_after("quin\r").contains("“quin” isn't in the collection.")
-  expect after_lookup("\r/roa\r").contains("“roa” isn't in this view.")
+  expect three_texts(first_keys: "").after("\x1b").contains("Press / to look up a word.")
+  expect three_texts(first_keys: "").after(each("\r", "te reo\r")).contains("Type one word")
+  expect three_texts(first_keys: "").after("quin\r").contains("“quin” isn't in the collection.")
+  expect three_texts().after("\r/roa\r").contains("“roa” isn't in this view.")
 }
 
 test "Enter zooms from decades to documents to sentences, and Esc zooms back" {
-  expect after_lookup("").contains("1860s") and after_lookup("").contains("1990s")
-  expect after_lookup("\r").contains("Mere") and not after_lookup("\r").contains("Hone")
-  expect after_lookup("\r\r").contains("Ae.")
-  expect after_lookup("\r\r\r").contains("Tena te korero pai.")
-  expect after_lookup("\r\r\r").contains("All texts › 1860s › text 2 › sentence")
-  expect not after_lookup("\r\r\r").contains("Ae.")
-  expect after_lookup("\r\r\r\x7f-\x1b") == after_lookup("")
+  expect three_texts().after("").contains("1860s") and three_texts().after("").contains("1990s")
+  expect three_texts().after("\r").contains("Mere")
+    and not three_texts().after("\r").contains("Hone")
+  expect three_texts().after("\r\r").contains("Ae.")
+  expect three_texts().after("\r\r\r").contains("Tena te korero pai.")
+  expect three_texts().after("\r\r\r").contains("All texts › 1860s › text 2 › sentence")
+  expect not three_texts().after("\r\r\r").contains("Ae.")
+  expect three_texts().after("\r\r\r\x7f-\x1b") == three_texts().after("")
 }
 
 test "each decade's row has a strip of its own" {
-  expect after_lookup("").contains("1860s  ············○········     0     1")
-  expect list_rows(after_lookup(""))[2] == "1990s ···●·····●·······●··· 3 0"
+  expect three_texts().after("").contains("1860s  ············○········     0     1")
+  expect list_rows(three_texts().after(""))[2] == "1990s ···●·····●·······●··· 3 0"
 }
 
 test "the arrows and n move to another decade" {
-  expect after_lookup(each("\x1b[B\r", "\x1b[C\r", "n\r", "\rn")).contains("All texts › 1990s")
+  expect three_texts()
+    .after(each("\x1b[B\r", "\x1b[C\r", "n\r", "\rn"))
+    .contains("All texts › 1990s")
 }
 
 test "a jump that finds nothing says so, until the next key" {
-  expect after_lookup("nn").contains("There's no later match.")
-  expect after_lookup("nvN").contains("There's no earlier exact match.")
-  expect not after_lookup("nn\r").contains("There's no")
+  expect three_texts().after("nn").contains("There's no later match.")
+  expect three_texts().after("nvN").contains("There's no earlier exact match.")
+  expect not three_texts().after("nn\r").contains("There's no")
 }
 
 test "a reprint keeps its own spelling, and names its source" {
-  shown = after_lookup("n\rn\r\r")
+  shown = three_texts().after("n\rn\r\r")
   expect shown.contains("Tēnā te kōrero pai.") and shown.contains("first printed in 1860")
 }
 
@@ -64,14 +66,14 @@ test "just the reprinted sentence is marked, and its source is its first printin
     ("1870", "Hone", "Kua kā te ahi."),
     ("1880", "Pita", "Titiro. Kua kā te ahi."),
   ])
-  state = App(texts, Variants.empty(), 4)
-  expect list_rows(drawn_after(state, "titiro\rn\r\r"))[1..] == ["Titiro.", "↺ Kua kā te ahi."]
-  expect list_rows(drawn_after(state, "titiro\rn\r\r\x1b[B\r"))[2..].join(" ")
+  viewer = Viewer(texts, reprint_words: 4)
+  expect list_rows(viewer.after("titiro\rn\r\r"))[1..] == ["Titiro.", "↺ Kua kā te ahi."]
+  expect list_rows(viewer.after("titiro\rn\r\r\x1b[B\r"))[2..].join(" ")
     == "↺ Has words first printed in 1860 · Mere · text 2"
 }
 
 test "the panel keeps exact and loose matches apart, and counts a reprint once" {
-  expect panel_rows(after_lookup(""))[..13] == [
+  expect panel_rows(three_texts().after(""))[..13] == [
     "In view exact loose both",
     "found 3 1 4",
     "without reprints 2 1 3",
@@ -88,11 +90,7 @@ test "the panel keeps exact and loose matches apart, and counts a reprint once" 
   ]
 }
 
-fn screen_for(take texts: corpus.Corpus, keys: Str, table: Str = "") -> Text {
-  drawn_after(App(texts, Variants.parse(table), 10), keys)
-}
-
-fn panel_for_ka(take texts: corpus.Corpus) -> List<Text> { panel_rows(screen_for(texts, "kā\r")) }
+fn panel_for_ka(take texts: corpus.Corpus) -> List<Text> { panel_rows(Viewer(texts).after("kā\r")) }
 
 test "the panel names a favorite's writer, but doesn't take unsigned texts for a person" {
   (writer, verdict) = each(("Mere", "favorite of Mere"), ("", "mostly in unsigned texts"))
@@ -123,19 +121,13 @@ test "large counts don't crowd out the panel's row names" {
 }
 
 test "the panel follows the view" {
-  expect panel_rows(after_lookup("\r"))[1] == "found 0 1 1"
-  expect panel_rows(after_lookup("\rn"))[2] == "without reprints 3 0 3"
+  expect panel_rows(three_texts().after("\r"))[1] == "found 0 1 1"
+  expect panel_rows(three_texts().after("\rn"))[2] == "without reprints 3 0 3"
 }
 
 test "v leaves out the neighbors of loose matches" {
-  expect panel_rows(after_lookup("")).has("ae 0 1")
-  expect panel_rows(after_lookup("v"))[11..] == ["he 2", "kāo 1", "roa 1", "pai 1", ""]
-}
-
-fn one_text(body: Str) -> corpus.Corpus { corpus_of([("1860", "Hēmi", body)]) }
-
-fn two_texts(first: Str, second: Str) -> corpus.Corpus {
-  corpus_of([("1860", "Hēmi", first), ("1885", "Mere", second)])
+  expect panel_rows(three_texts().after("")).has("ae 0 1")
+  expect panel_rows(three_texts().after("v"))[11..] == ["he 2", "kāo 1", "roa 1", "pai 1", ""]
 }
 
 fn neighbor_rows(screen: Str) -> List<Text> {
@@ -143,74 +135,77 @@ fn neighbor_rows(screen: Str) -> List<Text> {
 }
 
 test "a loose match isn't an exact one's neighbor, even after v" {
-  rows = neighbor_rows(screen_for(one_text("Ka kā te ahi."), each("kā\r", "kā\rv")))
+  rows = neighbor_rows(Viewer(one_text("Ka kā te ahi.")).after(each("kā\r", "kā\rv")))
   expect rows.map(row => copy row.cut(' ').0) == ["te", "ahi"]
 }
 
 test "a word that's broken at a line's end is whole, even with spaces by the break" {
   gap = each("-\n", "- \n", "-\n    ", "-\t\r\n\t", "\u{ad} \n")
   texts = one_text("He pai te kore{gap}ro nei.")
-  shown = screen_for(texts, "korero\r")
+  shown = Viewer(texts).after("korero\r")
   expect shown.lines()[1].trim() == "exact: korero 1"
   expect neighbor_rows(shown) == ["he 1 0", "pai 1 0", "te 1 0", "nei 1 0"]
-  expect screen_for(texts, "kore\r").contains("“kore” isn't in the collection.")
+  expect Viewer(texts).after("kore\r").contains("“kore” isn't in the collection.")
 }
 
 test "a broken word is shown whole among the spellings and neighbors, but not in its sentence" {
   texts = one_text("Te kō- \nrero, te ko-\n  orero, te kore- \n ro.")
-  expect screen_for(texts, "kōrero\r", "ō,oo").lines()[1].trim()
+  expect Viewer(texts, "ō,oo").after("kōrero\r").lines()[1].trim()
     == "exact: kōrero 1 · koorero 1   loose: korero 1"
-  expect neighbor_rows(screen_for(one_text("Te kau- \n  matua nei."), "nei\r"))
+  expect neighbor_rows(Viewer(one_text("Te kau- \n  matua nei.")).after("nei\r"))
     == ["te 1 0", "kaumatua 1 0"]
-  expect screen_for(one_text("He pai te kore- \nro nei."), "korero\r\r\r\r")
+  expect Viewer(one_text("He pai te kore- \nro nei."))
+    .after("korero\r\r\r\r")
     .contains("He pai te kore- ro nei.")
 }
 
 test "a broken word doesn't hide a reprint" {
   first = "Ka tu te kaumatua ki te korero mo te whenua o nga tupuna."
   texts = two_texts(first, first.replace("kaumatua", "kau- \nmatua"))
-  expect panel_rows(screen_for(texts, "korero\r"))[1..5]
+  expect panel_rows(Viewer(texts).after("korero\r"))[1..5]
     == ["found 2 0 2", "without reprints 1 0 1", "texts, of 1 1 0 1", "writers, of 1 1 0 1"]
 }
 
 test "a broken word is whole with Unicode's own hyphen, or a no-break space by the break" {
   first = "Ka tu te kaumatua ki te korero mo te whenua o nga tupuna."
   gap = each("-\u{a0}\n", "-\n\u{a0}\u{a0}", "\u{2010}\n")
-  shown = screen_for(two_texts(first, first.replace("korero", "kore{gap}ro")), "korero\r")
+  shown = Viewer(two_texts(first, first.replace("korero", "kore{gap}ro"))).after("korero\r")
   expect shown.lines()[1].trim() == "exact: korero 2"
   expect panel_rows(shown)[2] == "without reprints 1 0 1"
 }
 
 test "a ¬ joins a word's halves at a line's end, but not in mid-line" {
   texts = one_text("He pai te kore¬ \n ro nei.")
-  expect screen_for(texts, "korero\r").lines()[1].trim() == "exact: korero 1"
-  expect screen_for(texts, "korero\r\r\r\r").contains("He pai te kore¬ ro nei.")
-  expect screen_for(one_text("He pai te kore¬ro nei."), "korero\r")
+  expect Viewer(texts).after("korero\r").lines()[1].trim() == "exact: korero 1"
+  expect Viewer(texts).after("korero\r\r\r\r").contains("He pai te kore¬ ro nei.")
+  expect Viewer(one_text("He pai te kore¬ro nei."))
+    .after("korero\r")
     .contains("“korero” isn't in the collection.")
 }
 
 test "a blank line parts the halves, as does a hyphen in mid-line or after a space" {
   gap = each("- \n \n", "- ", " -\n").replace("-", each("-", "\u{ad}"))
   texts = one_text("He pai te kore{gap}ro nei.")
-  expect screen_for(texts, "kore\r").lines()[1].trim() == "exact: kore 1"
-  expect screen_for(texts, "korero\r").contains("“korero” isn't in the collection.")
+  expect Viewer(texts).after("kore\r").lines()[1].trim() == "exact: kore 1"
+  expect Viewer(texts).after("korero\r").contains("“korero” isn't in the collection.")
 }
 
 test "a word doesn't run on into the next text" {
-  expect screen_for(two_texts("He pai te kore- \n", "ro nei."), "korero\r")
+  expect Viewer(two_texts("He pai te kore- \n", "ro nei."))
+    .after("korero\r")
     .contains("“korero” isn't in the collection.")
 }
 
 test "each kind of apostrophe is found, and shown as it's written" {
   body = "Te w‘enua, te wʼenua, te w’enua, te ‘whenua’."
-  shown = screen_for(one_text(body), "whenua\r\r\r\r", "whenua,w'enua")
+  shown = Viewer(one_text(body), "whenua,w'enua").after("whenua\r\r\r\r")
   expect shown.lines()[1].trim() == "exact: w'enua 3 · whenua 1"
   expect panel_rows(shown)[1] == "found 4 0 4"
   expect list_rows(shown)[1..].join(" ") == body
 }
 
 test "a word that looks whole is found, though it holds a zero-width space" {
-  shown = screen_for(one_text("He pai te kore\u{200b}ro nei."), "korero\r\r\r")
+  shown = Viewer(one_text("He pai te kore\u{200b}ro nei.")).after("korero\r\r\r")
   expect shown.contains("He pai te korero nei.")
   expect shown.lines()[1].trim() == "exact: korero 1"
 }
@@ -228,19 +223,19 @@ const speech = "Ka tu te kaumatua ki runga i te marae o te iwi ki te korero mo t
 
 // Returns the exact uses that are found, and those that are counted.
 fn found_and_counted(take texts: corpus.Corpus, word: Str) -> (Text, Text) {
-  rows = panel_rows(screen_for(texts, "{word}\r"))
+  rows = panel_rows(Viewer(texts).after("{word}\r"))
   (rows[1].words().list()[1], rows[2].words().list()[2])
 }
 
 test "the words after a misprint count once, and the misprint counts for its own writer" {
   texts = two_texts(speech, speech.replace("iwi", "hapu"))
-  expect panel_rows(screen_for(texts, "korero\r"))[1..5]
+  expect panel_rows(Viewer(texts).after("korero\r"))[1..5]
     == ["found 2 0 2", "without reprints 1 0 1", "texts, of 2 1 0 1", "writers, of 2 1 0 1"]
-  expect neighbor_rows(screen_for(texts, "korero\r")).sorted()
+  expect neighbor_rows(Viewer(texts).after("korero\r")).sorted()
     == ["iwi 1 0", "ki 1 0", "mo 1 0", "te 2 0", "whenua 1 0"]
   expect found_and_counted(texts, each("iwi", "hapu")) == ("1", "1")
 
-  zoomed = screen_for(texts, "korero\rn\r")
+  zoomed = Viewer(texts).after("korero\rn\r")
   expect zoomed.contains("All texts › 1880s")
   expect panel_rows(zoomed)[1..3] == ["found 1 0 1", "without reprints 1 0 1"]
 }
@@ -248,7 +243,7 @@ test "the words after a misprint count once, and the misprint counts for its own
 test "a reprint may drop a word, or add two, but not three" {
   (printed, counted, in_all) = each(("", 1, 1), ("iwi nui rawa", 1, 2), ("iwi nui rawa atu", 2, 2))
   texts = two_texts(speech, speech.replace("iwi", printed))
-  expect panel_rows(screen_for(texts, "korero\r"))[1..5] == [
+  expect panel_rows(Viewer(texts).after("korero\r"))[1..5] == [
     "found 2 0 2",
     "without reprints {counted} 0 {counted}",
     "texts, of {in_all} {counted} 0 {counted}",
@@ -265,7 +260,7 @@ test "a reprint is followed backward, if three words agree before the slip" {
 test "a reprint is followed across several slips, and may change vowel lengths after them" {
   first = speech.replace("whenua", "whenua o nga tupuna")
   again = first.replace("tupuna", "tūpuna").replace("iwi", "hapu").replace(" mo ", " i ")
-  expect panel_rows(screen_for(two_texts(first, again), "tūpuna\r"))[1..3]
+  expect panel_rows(Viewer(two_texts(first, again)).after("tūpuna\r"))[1..3]
     == ["found 1 1 2", "without reprints 0 1 1"]
 }
 
@@ -281,13 +276,13 @@ test "a reprint isn't followed into the next text" {
     ("1885", "Mere", "Ka tu te kaumatua ki runga i te marae o te hapu ki te"),
     ("1890", "Ana", "korero mo te whenua."),
   ])
-  expect panel_rows(screen_for(texts, "korero\r"))[1..5]
+  expect panel_rows(Viewer(texts).after("korero\r"))[1..5]
     == ["found 2 0 2", "without reprints 2 0 2", "texts, of 3 2 0 2", "writers, of 3 2 0 2"]
 }
 
 test "a sentence past a slip is marked as a reprint, and one that's all slip isn't" {
   texts = two_texts("{speech} Ae. Kua ka ahi.", "{speech} Aue. Kua kā ahi.")
-  expect list_rows(screen_for(texts, "aue\rn\r\r")).last_items(2) == ["Aue.", "↺ Kua kā ahi."]
+  expect list_rows(Viewer(texts).after("aue\rn\r\r")).last_items(2) == ["Aue.", "↺ Kua kā ahi."]
 }
 
 const opening = "Ka tu te kaumatua ki runga i te marae ki te kōrero."
@@ -300,12 +295,12 @@ test "an anthology takes no use from a writer that it quotes" {
     ("1880", "Hone", "He kōrero pai tau, he kōrero roa taku, a he kōrero poto ta ratou."),
     ("1900", "Ana", "{opening} {gathering}"),
   ])
-  rows = panel_rows(screen_for(texts, "kōrero\r"))
+  rows = panel_rows(Viewer(texts).after("kōrero\r"))
   expect rows[1..3] == ["found 6 0 6", "without reprints 5 0 5"]
   expect rows[4] == "writers, of 3 3 0 3"
   expect rows[6..8] == ["evenness 74% – 74%", "exact widespread"]
-  expect list_rows(screen_for(texts, "kōrero\rw")).has("Mere 15 1 0 66,667")
-  expect list_rows(screen_for(texts, "kōrero\rnnn\rw"))[2..]
+  expect list_rows(Viewer(texts).after("kōrero\rw")).has("Mere 15 1 0 66,667")
+  expect list_rows(Viewer(texts).after("kōrero\rnnn\rw"))[2..]
     == ["Hēmi 12 1 0 83,333", "Mere 11 0 0 0", "› Hēmi"]
 }
 
@@ -315,7 +310,7 @@ test "an abridgment takes no use from its original" {
     ("1900", "Ana", "{opening} {gathering}"),
   ])
   expect found_and_counted(texts, "kōrero") == ("3", "2")
-  expect list_rows(screen_for(texts, "kōrero\rw"))[2..] == ["Hēmi 31 2 0 64,516", "› Hēmi"]
+  expect list_rows(Viewer(texts).after("kōrero\rw"))[2..] == ["Hēmi 31 2 0 64,516", "› Hēmi"]
 }
 
 test "a doubled word counts twice, though a reprint drops one" {
@@ -323,14 +318,14 @@ test "a doubled word counts twice, though a reprint drops one" {
     + "ki te korero mo te whenua o nga tupuna o mua."
   texts = two_texts(first, first.replace("haere, haere", "haere"))
   expect found_and_counted(texts, "haere") == ("3", "2")
-  expect list_rows(screen_for(texts, "haere\rw"))[2..] == ["Hēmi 25 2 0 80,000", "› Hēmi"]
-  expect list_rows(screen_for(texts, "haere\rn\rw"))[2..] == ["Hēmi 24 1 0 41,667", "› Hēmi"]
+  expect list_rows(Viewer(texts).after("haere\rw"))[2..] == ["Hēmi 25 2 0 80,000", "› Hēmi"]
+  expect list_rows(Viewer(texts).after("haere\rn\rw"))[2..] == ["Hēmi 24 1 0 41,667", "› Hēmi"]
 }
 
 fn listed_spellings_for(word: Str) -> Text {
   texts = one_text("ināianei nāianei naaianei naianei kuīni kwīnitanga kēke kekē")
   table = "ā,aa\nināianei,nāianei,naianei\nkuīni,kwīni\nkēke,kekē"
-  screen_for(texts, "{word}\r", table).lines()[1].trim()
+  Viewer(texts, table).after("{word}\r").lines()[1].trim()
 }
 
 test "a listed spelling is exact though it drops a short vowel before a long one" {
@@ -352,16 +347,16 @@ test "a stop before a comma or a semicolon cuts neither a sentence nor its line"
     "Ka mutu.",
   ]
   texts = one_text(sentences.join(" "))
-  expect list_rows(screen_for(texts, "kōrero\r\r\r"))[1..].join("|") == sentences.join("|")
-  expect line_rows(screen_for(texts, "kōrero\rl"))[1] == "1860 ● {sentences[0]}"
+  expect list_rows(Viewer(texts).after("kōrero\r\r\r"))[1..].join("|") == sentences.join("|")
+  expect line_rows(Viewer(texts).after("kōrero\rl"))[1] == "1860 ● {sentences[0]}"
 }
 
 test "a neighbor at one place comes late, though it's near both kinds of match" {
   body = "Kōrero, ara, korero. Ka mutu i konei. Kōrero pai. Kōrero pai. Ka mutu i konei, ka pai."
-  state = App(one_text(body), Variants.empty(), 10)
-  first_three = neighbor_rows(drawn_after(state, "kōrero\r"))[..3]
+  viewer = Viewer(one_text(body))
+  first_three = neighbor_rows(viewer.after("kōrero\r"))[..3]
   expect first_three.map(row => copy row.cut(' ').0).sorted() == ["ka", "mutu", "pai"]
-  expect neighbor_rows(drawn_after(state, "kōrero\r", (80, 40))).has("ara 1 1")
+  expect neighbor_rows(viewer.after("kōrero\r", (80, 40))).has("ara 1 1")
 }
 
 const vowel_rows = "ā,aa,ä\nē,ee,ë\nī,ii,ï\nō,oo,ö\nū,uu,ü\nwhenua,wenua"
@@ -389,14 +384,14 @@ const printed_forms = [
 // Checks the list of a text's sentences, and then the page of each sentence.
 fn expect_shown_as_printed(words: [Str]) {
   body = words.join(" ")
-  state = App(one_text(body), Variants.parse(vowel_rows), 100)
+  viewer = Viewer(one_text(body), vowel_rows, reprint_words: 100)
   to_text = each("\x1b\r\r", "kōrero\r\r\r")
-  expect list_rows(drawn_after(state, to_text, (80, 40)))[1..].join(" ") == body
+  expect list_rows(viewer.after(to_text, (80, 40)))[1..].join(" ") == body
 
   var rows = List<Text>()
-  for sentence in 0..state.texts.division(:sentence).count() {
+  for sentence in 0..viewer.state.texts.division(:sentence).count() {
     keys = "{to_text}\x1b[H{"\x1b[B".repeat(sentence)}\r"
-    rows.extend(list_rows(drawn_after(state, keys, (80, 40)))[1..])
+    rows.extend(list_rows(viewer.after(keys, (80, 40)))[1..])
   }
 
   expect rows.join(" ") == body
@@ -418,7 +413,7 @@ test "a soft hyphen is safe wherever the line ends" {
 test "a soft hyphen pushes no letter off the end of a title" {
   title = "{"k".repeat(22)} ko\u{ad}rero nei"
   texts = corpus.Corpus([Document.parse("a", "date: 1860\nwriter: A\ntitle: {title}\n\nAe.")])
-  expect list_rows(screen_for(texts, "ae\r\r\r\r")).join("").contains("rero")
+  expect list_rows(Viewer(texts).after("ae\r\r\r\r")).join("").contains("rero")
 }
 
 type Choices = List<u8> where 1 <= it.size <= 20
@@ -434,8 +429,7 @@ test "each text keeps its own spelling of its title and its writer's name" {
     Document.parse("b", "date: 1861\nwriter: Hoone\ntitle: {title}\n\nKāo."),
   ])
   zooms = each(1..=3)
-  shown =
-    drawn_after(App(texts, Variants.parse(vowel_rows), 10), "kāo\r" + "\r".repeat(zooms), (160, 24))
+  shown = Viewer(texts, vowel_rows).after("kāo\r" + "\r".repeat(zooms), (160, 24))
   expect shown.contains("1861 · Hoone · {title}")
   expect shown.lines()[0].contains(title) == (zooms > 1)
 }
@@ -447,7 +441,7 @@ test "all of a sentence's page can be read, wherever its lines end" {
       year => Document.parse(printed, "date: {year}\nwriter: {printed}\n\n{printed}")
     )
   )
-  page = drawn_after(App(texts, Variants.empty(), 10), "iwi\rn\r\r\r", (80, 60))
+  page = Viewer(texts).after("iwi\rn\r\r\r", (80, 60))
   sentence = printed.cut('!').1 else panic("the last sentence follows a !")
   expected = "1885 · {printed} · {printed} {sentence}"
     + "↺ Has words first printed in 1860 · {printed} · {printed}"
@@ -457,39 +451,39 @@ test "all of a sentence's page can be read, wherever its lines end" {
 test "the line of spellings and the neighbors change nothing but capitals" {
   word = each("aakeekiikookuu", "ākēkīkōkū", "äkëkïkökü", "akekikoku")
   texts = one_text("M{word} n{word}")
-  shown = screen_for(texts, "mākēkīkōkū\r", vowel_rows)
+  shown = Viewer(texts, vowel_rows).after("mākēkīkōkū\r")
   expect shown.lines()[1].trim().ends_with(": m{word} 1")
   expect neighbor_rows(shown)[0].starts_with("n{word} ")
 }
 
 test "a sentence that's longer than the screen can be read to its end" {
   texts = one_text("Tīmata " + "te kupu ".repeat(200) + "mutunga.")
-  expect not screen_for(texts, "\x1b\r\r\r").contains("mutunga.")
-  expect screen_for(texts, "\x1b\r\r\r\x1b[F").contains("mutunga.")
+  expect not Viewer(texts).after("\x1b\r\r\r").contains("mutunga.")
+  expect Viewer(texts).after("\x1b\r\r\r\x1b[F").contains("mutunga.")
 }
 
 test "neighbors keep their spellings apart, even those that the table equates" {
-  expect neighbor_rows(screen_for(one_text("koorero kōrero te korero wenua"), "te\r", vowel_rows))
+  expect neighbor_rows(Viewer(one_text("koorero kōrero te korero wenua"), vowel_rows).after("te\r"))
     == ["koorero 1 0", "kōrero 1 0", "korero 1 0", "wenua 1 0"]
 }
 
 test "the help fits the screen, and closes" {
-  for line in help_text.lines() { expect after_lookup("?").contains(line) }
-  expect after_lookup("?\x1b") == after_lookup("")
+  for line in help_text.lines() { expect three_texts().after("?").contains(line) }
+  expect three_texts().after("?\x1b") == three_texts().after("")
 }
 
 test "the help on the lists can be read from each of them, and so can the key hints" {
   keys = each("", "w", "l", "wx\r")
-  expect after_lookup(keys).lines()[23].contains("? help")
-  expect not after_lookup(keys).lines()[23].contains("…")
-  for line in help_text.lines() { expect after_lookup("{keys}?").contains(line) }
+  expect three_texts().after(keys).lines()[23].contains("? help")
+  expect not three_texts().after(keys).lines()[23].contains("…")
+  for line in help_text.lines() { expect three_texts().after("{keys}?").contains(line) }
   for topic in ["list the writers", "the lines", "set a writer aside", "every writer back"] {
     expect help_text.contains(topic)
   }
 }
 
 test "the help says that a favorite allows the other writers one more use" {
-  expect after_lookup("?").contains("even if the others had one more use")
+  expect three_texts().after("?").contains("even if the others had one more use")
 }
 
 const some_keys = [
@@ -499,5 +493,5 @@ const some_keys = [
 
 test "no keys or screen size cause a panic" (choices: List<u8>, columns: u8, rows: u8) {
   typed = choices.map(choice => some_keys[choice % some_keys.size]).join("")
-  _ = screen_after("korero\r{typed}", (columns, rows))
+  _ = three_texts(first_keys: "").after("korero\r{typed}", (columns, rows))
 }

@@ -1,10 +1,9 @@
 import ./fixtures { corpus_of }
-import ./screens { case_after, drawn_after, list_rows, panel_rows, single_spaced }
+import ./screens { Viewer, four_writers, list_rows, panel_rows, single_spaced }
 import ./search { Tally }
-import ./variants { Variants }
 
 test "w lists the writers in view" {
-  expect list_rows(case_after("w")) == [
+  expect list_rows(four_writers().after("w")) == [
     "Writers by exact and loose",
     "Writer words exact loose rate",
     "Hēmi 20 2 1 150,000",
@@ -13,11 +12,11 @@ test "w lists the writers in view" {
     "unsigned 3 0 0 0",
     "› Hēmi",
   ]
-  expect panel_rows(case_after("w"))[2] == "without reprints 3 2 5"
+  expect panel_rows(four_writers().after("w"))[2] == "without reprints 3 2 5"
 }
 
 test "v leaves loose uses out of the rate and the order" {
-  expect list_rows(case_after(each("wv", "vw")))[..6] == [
+  expect list_rows(four_writers().after(each("wv", "vw")))[..6] == [
     "Writers by exact only",
     "Writer words exact loose rate",
     "Hēmi 20 2 1 100,000",
@@ -28,32 +27,33 @@ test "v leaves loose uses out of the rate and the order" {
 }
 
 test "a reprint's first writer has a row, though the original is out of view" {
-  expect list_rows(case_after("n\rw"))[2..]
+  expect list_rows(four_writers().after("n\rw"))[2..]
     == ["Hēmi 12 0 1 83,333", "Ana 8 0 1 125,000", "Mere 4 1 0 250,000", "› Hēmi"]
 }
 
 test "at any zoom, the strip and the panel stay, and Esc goes back" {
   place = "n" + "\r".repeat(each(0..4))
-  (before, listed) = (case_after(place), case_after("{place}w\x1b[B"))
+  (before, listed) = (four_writers().after(place), four_writers().after("{place}w\x1b[B"))
   expect list_rows(listed)[0] == "Writers by exact and loose"
   expect listed.lines()[..7] == before.lines()[..7] and panel_rows(listed) == panel_rows(before)
-  expect case_after("{place}w\x1b[B{each("\x1b", "-")}") == before
+  expect four_writers().after("{place}w\x1b[B{each("\x1b", "-")}") == before
 }
 
 test "the keys that move along the strip do nothing, and the help closes to the list" {
-  expect case_after("n\rw\x1b[B{each("\x1b[C", "\x1b[D", "n", "N", "w", "?\x1b", "/\x1b")}")
-    == case_after("n\rw\x1b[B")
+  expect four_writers()
+      .after("n\rw\x1b[B{each("\x1b[C", "\x1b[D", "n", "N", "w", "?\x1b", "/\x1b")}")
+    == four_writers().after("n\rw\x1b[B")
 }
 
 test "the chosen writer stays chosen when the order changes" {
-  expect list_rows(case_after("w\x1b[B{each("", "v", "/kupu\r")}")).last() == "› Ana"
-  expect list_rows(case_after("w/kupu\r"))[2] == "unsigned 3 1 0 333,333"
-  expect list_rows(case_after("w/kupu\r\x1b[F")).last() == "› Mere"
+  expect list_rows(four_writers().after("w\x1b[B{each("", "v", "/kupu\r")}")).last() == "› Ana"
+  expect list_rows(four_writers().after("w/kupu\r"))[2] == "unsigned 3 1 0 333,333"
+  expect list_rows(four_writers().after("w/kupu\r\x1b[F")).last() == "› Mere"
 }
 
 test "a long name is shortened in its row, and shown below when it's chosen" {
   texts = corpus_of([("1860", "Wiremu Tamihana Tarapīpipi Te Waharoa", "Kua kā.")])
-  expect list_rows(drawn_after(App(texts, Variants.empty(), 10), "kā\rw"))[2..]
+  expect list_rows(Viewer(texts).after("kā\rw"))[2..]
     == ["Wiremu Tamiha… 2 1 0 500,000", "› Wiremu Tamihana Tarapīpipi Te Waharoa"]
 }
 
