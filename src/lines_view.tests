@@ -1,11 +1,11 @@
 import ./corpus { Corpus }
 import ./fixtures { corpus_of }
-import ./screens { Viewer, four_writers, highlights, line_rows, list_rows }
-
-const down = "\x1b[B"
+import ./keyboard { down, end_key, escape, home_key, left, right }
+import ./screens { Viewer, four_writers, highlights, line_rows, list_rows, title_line, top_lines }
 
 test "l lists each use that counts, in the panel's room too" {
-  expect four_writers().after(each("l", "wl", "w\rl")).lines()[7..14] == [
+  shown = four_writers().after(each("l", "wl", "w\rl"))
+  expect shown.lines()[top_lines(shown).size..].first_items(7) == [
     "Lines of all writers                                    5 lines, exact and loose",
     "1860 ●   …ua ki runga i te marae ki te kōrero.",
     "1860 ●                              He kōrero pai, he korero roa.",
@@ -14,7 +14,7 @@ test "l lists each use that counts, in the panel's room too" {
     "1886 ○            Kua rongo au ki taua ko- rero inanahi nei.",
     "",
   ]
-  expect four_writers().after("l").lines()[..7] == four_writers().after("").lines()[..7]
+  expect top_lines(four_writers().after("l")) == top_lines(four_writers().after(""))
 }
 
 test "a line highlights just its own use" {
@@ -26,7 +26,7 @@ test "Enter closes the lists, and zooms to the line's sentence" {
   keys = "{each("l", "wl")}{down.repeat(3)}{each("\r", "+")}"
   expect list_rows(four_writers().after(keys))
     == ["1885 · Mere · text 2", "Tino KOORERO nui tenei."]
-  expect four_writers().after("{keys}-").lines()[0].ends_with("All texts › 1880s › text 2")
+  expect title_line(four_writers().after("{keys}-")).ends_with("All texts › 1880s › text 2")
 }
 
 test "Enter closes the lists even if that sentence is the view" {
@@ -42,17 +42,17 @@ test "v leaves out the loose lines, and the same use stays chosen" {
 
 test "if the chosen line goes, the next is chosen, or else the last, but a lookup starts at the top" {
   expect line_rows(four_writers().after("l{down.repeat(each(2, 4))}v")).last() == "› Mere · text 2"
-  expect line_rows(four_writers().after("l\x1b[F/ki\r")).last() == "› Hēmi · text 1"
+  expect line_rows(four_writers().after("l{end_key}/ki\r")).last() == "› Hēmi · text 1"
 }
 
 test "an empty list says so, and Enter does nothing" {
-  keys = each("l/moana\r", "/moana\rl", "w\x1b[F\r")
+  keys = each("l/moana\r", "/moana\rl", "w{end_key}\r")
   expect line_rows(four_writers().after(keys))[1..] == ["This list is empty."]
   expect four_writers().after("{keys}{down}\r") == four_writers().after(keys)
 }
 
 test "a list that was empty takes keys again once it has lines" {
-  expect four_writers().after("l/moana\r/kōrero\r\x1b[F") == four_writers().after("l\x1b[F")
+  expect four_writers().after("l/moana\r/kōrero\r{end_key}") == four_writers().after("l{end_key}")
 }
 
 test "a writer's line may be in another's reprint" {
@@ -64,20 +64,20 @@ test "a writer's line may be in another's reprint" {
 }
 
 test "Esc goes back one list, and then to the row that was chosen" {
-  (place, back) = ("n\r{down}", each("\x1b\x1b", "--"))
+  (place, back) = ("n\r{down}", each("{escape}{escape}", "--"))
   expect four_writers().after("{place}w{down}{each("\r", "l", "\rl")}{down}-")
     == four_writers().after("{place}w{down}")
   expect four_writers().after("{place}w{down}\rw") == four_writers().after("{place}w{down}")
   expect four_writers().after("{place}w\r{back}") == four_writers().after(place)
-  expect four_writers().after("{place}l\x1b[H-\r") == four_writers().after("{place}\r")
+  expect four_writers().after("{place}l{home_key}-\r") == four_writers().after("{place}\r")
 }
 
 test "choosing a line doesn't change the view, and the keys that move along the strip do nothing" {
-  expect four_writers().after("n\rl\x1b[F").lines()[..7] == four_writers().after("n\r").lines()[..7]
+  expect top_lines(four_writers().after("n\rl{end_key}")) == top_lines(four_writers().after("n\r"))
   expect four_writers()
-      .after("n\rl{down}{each("\x1b[C", "\x1b[D", "n", "N", "l", "?\x1b", "/\x1b")}")
+      .after("n\rl{down}{each(right, left, "n", "N", "l", "?{escape}", "/{escape}")}")
     == four_writers().after("n\rl{down}")
-  expect four_writers().after("n\rl\x1b[Fl") == four_writers().after("n\rl\x1b[F")
+  expect four_writers().after("n\rl{end_key}l") == four_writers().after("n\rl{end_key}")
 }
 
 test "uses line up under dates of any length" {
@@ -141,7 +141,9 @@ test "a line is its sentence as printed, with … just where it's cut" (
   [(column, "Ka"), highlight] = highlights(frame) else panic("there are two uses")
   expect highlight.0 == column and highlight.1 == use.1
 
-  line = frame.text().lines()[9]
+  shown = frame.text()
+  [_heading, _first_use, line, ..] =
+    shown.lines()[top_lines(shown).size..] else panic("there are two lines")
   (start, some(end)) = line["1860 ● ".size..].trim().cut_text(use.1) else panic("it has no use")
   whole_start = first.map(form => "{form.1} ").join("")
   whole_end = last.map(form => " {form.1}").join("") + "."

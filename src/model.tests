@@ -3,7 +3,11 @@
 // reprints of which, and reprints.tests checks that.
 import random
 import ./fixtures { corpus_of }
-import ./screens { Viewer, line_rows, list_rows, panel_rows }
+import ./keyboard
+import ./screens {
+  Viewer, line_rows, neighbor_rows, panel_range, panel_row, part_rows, spellings_line, title_line,
+  writer_rows,
+}
 
 data Source { year: Int, writer: Text, body: Text }
 
@@ -82,10 +86,10 @@ fn words_of(sources: [Source], origins: [Size]) -> List<Word> {
 table Press  | keys: Str {
   zoom_in    | "\r"
   zoom_out   | "-"
-  left       | "\x1b[D"
-  right      | "\x1b[C"
-  up         | "\x1b[A"
-  down       | "\x1b[B"
+  left       | keyboard.left
+  right      | keyboard.right
+  up         | keyboard.up
+  down       | keyboard.down
   next       | "n"
   previous   | "N"
   toggle     | "v"
@@ -390,15 +394,14 @@ fn Model.row_counts(self) -> List<Text> {
 }
 
 fn Model.expect_shown(self, screen: Str) {
-  panel = panel_rows(screen)
-  expect panel[..10] == @spread_rows()
-  neighbors = panel[11..].filter(row => not row.is_empty())
+  expect panel_range(screen, :heading, :both_verdict) == @spread_rows()
+  neighbors = neighbor_rows(screen)
   expect neighbors.sorted() == @neighbor_rows()
   expect @ranks(neighbors) == @ranks(neighbors).sorted_by(rank => rank)
   if @view().any(word => @is_match(word)) {
-    expect screen.lines()[1].trim() == @spellings_line()
+    expect spellings_line(screen) == @spellings_line()
   } else {
-    expect screen.lines()[1].ends_with(
+    expect spellings_line(screen).ends_with(
       if @words.any(word => @is_match(word)) {
         "isn't in this view."
       } else {
@@ -408,10 +411,9 @@ fn Model.expect_shown(self, screen: Str) {
   }
 
   if @chosen_writer is some(name) {
-    expect list_rows(screen)[2..] == @writer_rows() + ["› {shown_name(name)}"]
+    expect writer_rows(screen) == @writer_rows() + ["› {shown_name(name)}"]
   } else if @depth < text_depth {
-    expect list_rows(screen)[1..].map(row => row.words().list().last_items(2).join(" "))
-      == @row_counts()
+    expect part_rows(screen).map(row => row.words().list().last_items(2).join(" ")) == @row_counts()
   }
 }
 
@@ -450,7 +452,7 @@ fn checked_screen(seed: u64, presses: [Press]) -> Text {
     model.expect_shown(screen)
   }
 
-  expect screen.lines()[0].ends_with(" {model.aside.size.with_noun("writer")} set aside")
+  expect title_line(screen).ends_with(" {model.aside.size.with_noun("writer")} set aside")
     == not model.aside.is_empty()
   screen
 }
@@ -476,7 +478,7 @@ test "so are the panel and both lists, with some writers set aside" (seed: u64, 
 test "the model's collections reach every verdict" {
   var verdicts = Set<Text>()
   for seed in 0..200 {
-    verdicts.add(panel_rows(checked_screen(u64(seed), []))[7].words().list()[1])
+    verdicts.add(panel_row(checked_screen(u64(seed), []), :exact_verdict).words().list()[1])
   }
 
   expect verdicts.keys().sorted()

@@ -8,6 +8,9 @@ import ./reprints { PassageLength }
 import ./variants { Variants }
 import ./view { Screen }
 
+// Columns and rows.
+const usual_size = (80, 24)
+
 // The program with a collection loaded. Each drawing starts afresh, and types `first_keys` first.
 pub data Viewer { state: App, first_keys: Text }
 
@@ -20,13 +23,13 @@ pub fn Viewer.new(
   Viewer { state: App(texts, Variants.parse(table), reprint_words), first_keys }
 }
 
-pub fn Viewer.frame_after(self, keys: Str, size: (Int, Int) = (80, 24)) -> Frame {
+pub fn Viewer.frame_after(self, keys: Str, size: (Int, Int) = usual_size) -> Frame {
   var screen = Screen(@state), session = ui.Session.new(size)
   session.send_keys(@first_keys + keys, uses_alt: false)
   session.render((edit provider) => with ui.View = edit provider { view.show(edit screen) })
 }
 
-pub fn Viewer.after(self, keys: Str, size: (Int, Int) = (80, 24)) -> Text {
+pub fn Viewer.after(self, keys: Str, size: (Int, Int) = usual_size) -> Text {
   @frame_after(keys, size).text()
 }
 
@@ -44,9 +47,50 @@ pub fn four_writers() -> Viewer {
 
 pub fn single_spaced(line: Str) -> Text { line.words().list().join(" ") }
 
+pub fn title_line(screen: Str) -> Text { screen.lines()[0] }
+
+pub fn spellings_line(screen: Str) -> Text { screen.lines()[1] }
+
+pub fn hints_line(screen: Str) -> Text { screen.lines()[usual_size.1 - 1] }
+
+// Returns the title, the spellings and the strip, from a screen of the usual size.
+pub fn top_lines(screen: Str) -> List<Text> { screen.lines()[..7].map(line => copy line) }
+
+pub fn below_title(screen: Str) -> Text { screen.cut('\n').1 else panic("there's only a title") }
+
+// Returns the strip, from its overview through its labels.
+pub fn strip_rows(screen: Str) -> List<Text> {
+  rows = screen.lines()[2..].map(line => copy line)
+  rows[..rows.find_where(row => row.contains("│")) else panic("no panel is shown")]
+}
+
 // Returns the panel's rows, with single spaces between their cells.
 pub fn panel_rows(screen: Str) -> List<Text> {
   screen.lines().filter_map(line => single_spaced(try line.cut_text("│").1))
+}
+
+// The panel's rows, from the top. The neighbors come after these.
+pub type PanelRow =
+  | heading
+  | found
+  | without_reprints
+  | texts
+  | writers
+  | decades
+  | evenness
+  | exact_verdict
+  | loose_verdict
+  | both_verdict
+  | neighbors_heading
+
+pub fn panel_row(screen: Str, row: PanelRow) -> Text { panel_rows(screen)[Int(row)] }
+
+pub fn panel_range(screen: Str, first: PanelRow, last: PanelRow) -> List<Text> {
+  panel_rows(screen)[Int(first)..Int(last) + 1]
+}
+
+pub fn neighbor_rows(screen: Str) -> List<Text> {
+  panel_rows(screen)[PanelRow.all.size..].filter(row => not row.is_empty())
 }
 
 // Returns the rows to the left of the panel, without the blank ones.
@@ -56,6 +100,12 @@ pub fn list_rows(screen: Str) -> List<Text> {
     .map(line => single_spaced(line.cut_text("│").0))
     .filter(row => not row.is_empty())
 }
+
+// Returns those rows without the heading, which for a text or a sentence is its citation.
+pub fn part_rows(screen: Str) -> List<Text> { list_rows(screen)[1..] }
+
+// Returns each writer's row, and then the name of the one who's chosen.
+pub fn writer_rows(screen: Str) -> List<Text> { list_rows(screen)[2..] }
 
 // Returns the list of lines, from its heading on, without the blank rows.
 pub fn line_rows(screen: Str) -> List<Text> {

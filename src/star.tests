@@ -1,6 +1,9 @@
 // What the screen shows for a lookup that ends in a star.
 import ./fixtures { corpus_of }
-import ./screens { Viewer, highlights, line_rows, list_rows, panel_rows }
+import ./screens {
+  Viewer, highlights, line_rows, neighbor_rows, panel_range, panel_row, spellings_line, title_line,
+  writer_rows,
+}
 
 // Mere reprints Hēmi's first sentence.
 fn longer_forms(added: [(Str, Str, Str)] = []) -> Viewer {
@@ -14,7 +17,7 @@ fn longer_forms(added: [(Str, Str, Str)] = []) -> Viewer {
 }
 
 fn is_neighbor(screen: Str, word: Str) -> Bool {
-  panel_rows(screen)[11..].any(row => row.starts_with("{word} "))
+  neighbor_rows(screen).any(row => row.starts_with("{word} "))
 }
 
 // This screen has room for every neighbor.
@@ -23,15 +26,15 @@ const tall = (80, 60)
 test "a star gathers a word's longer forms" {
   shown =
     longer_forms().after(each("kōrero*\r", "ko_rero*\r", " kōrero* \r", "te\r/kōrero\u{200b}*\r"))
-  expect shown.lines()[0].trim() == "kōrero*  All texts"
-  rows = panel_rows(shown)
-  expect rows[1..3] == ["found 4 2 6", "without reprints 3 2 5"]
-  expect rows[4] == "writers, of 4 1 1 2"
-  expect rows[6].starts_with("evenness ") and rows[6].ends_with(" 65%")
+  expect title_line(shown).trim() == "kōrero*  All texts"
+  expect panel_range(shown, :found, :without_reprints) == ["found 4 2 6", "without reprints 3 2 5"]
+  expect panel_row(shown, :writers) == "writers, of 4 1 1 2"
+  expect panel_row(shown, :evenness).starts_with("evenness ")
+    and panel_row(shown, :evenness).ends_with(" 65%")
 }
 
 test "a longer form is a neighbor without the star, but not with it" {
-  expect panel_rows(longer_forms().after("kōrero\r"))[1] == "found 1 1 2"
+  expect panel_row(longer_forms().after("kōrero\r"), :found) == "found 1 1 2"
   expect is_neighbor(longer_forms().after("kōrero\r", tall), "koorerotia")
   expect not is_neighbor(longer_forms().after("kōrero*\r", tall), "koorerotia")
   expect is_neighbor(longer_forms().after("kōrero*\r", tall), "tenei")
@@ -57,39 +60,39 @@ test "each line and sentence highlights the whole of a longer form" {
 }
 
 test "a reprinted longer form counts for its first writer" {
-  expect list_rows(longer_forms().after("kōrero*\rn\rw"))[2..]
+  expect writer_rows(longer_forms().after("kōrero*\rn\rw"))
     == ["Hēmi 12 1 0 83,333", "Mere 4 0 0 0", "› Hēmi"]
 }
 
 test "a star goes by the table and by a word's start, and may find nothing" {
-  expect longer_forms().after("whenua*\r").lines()[1] == "exact: wenuatanga 1 · whenua 1"
-  expect longer_forms().after("kai*\r").lines()[1] == "exact: kaikōrero 1"
-  expect longer_forms().after("moana*\r").lines()[1] == "“moana*” isn't in the collection."
+  expect spellings_line(longer_forms().after("whenua*\r")) == "exact: wenuatanga 1 · whenua 1"
+  expect spellings_line(longer_forms().after("kai*\r")) == "exact: kaikōrero 1"
+  expect spellings_line(longer_forms().after("moana*\r")) == "“moana*” isn't in the collection."
 }
 
 test "a star that's alone, or anywhere but once at a word's end, is refused" {
   shown = longer_forms()
     .after("te\r/{each("*", "*tia", "kō*rero", "kōrero**", "kōrero *", "w'*", "ko*_")}\r")
   expect shown.contains("Look up a word") and shown.contains("A * can only go at the end")
-  expect shown.lines()[0].trim() == "te  All texts"
+  expect title_line(shown).trim() == "te  All texts"
 }
 
 test "a line of spellings that's cut still shows a loose one" {
   body = "Kōrerorero, kōrerorero, kōrerorerotia, kōrerorerotanga, kōrerohia."
   shown = longer_forms([("1992", "Hone", body)]).after("kōrero*\r")
-  expect panel_rows(shown)[1] == "found 9 2 11"
-  expect shown.lines()[1]
+  expect panel_row(shown, :found) == "found 9 2 11"
+  expect spellings_line(shown)
     == "exact: kōrerorero 2 · kōrerotia 1 · koorerotia 1 … loose: korerotia 1 · korero 1"
 }
 
 test "so does one without a star" {
-  expect longer_forms([("1992", "Hone", "Koorero.")]).after("kōrero\r", (40, 24)).lines()[1]
+  expect spellings_line(longer_forms([("1992", "Hone", "Koorero.")]).after("kōrero\r", (40, 24)))
     == "exact: kōrero 1 … loose: korero 1"
 }
 
 test "a text by Unsigned shares the row of those with no writer" {
   viewer = longer_forms([("1992", "Unsigned", "He whenua pai.")])
-  expect list_rows(viewer.after("whenua*\rw"))[2..]
+  expect writer_rows(viewer.after("whenua*\rw"))
     == ["unsigned 8 3 0 375,000", "Hēmi 15 0 0 0", "Ana 8 0 0 0", "Mere 4 0 0 0", "› unsigned"]
 }
 

@@ -1,6 +1,10 @@
 import ./document { Document }
 import ./fixtures { corpus_of, one_text, two_texts }
-import ./screens { Viewer, line_rows, list_rows, panel_rows }
+import ./keyboard { backspace, down, end_key, escape, home_key, left, right, up }
+import ./screens {
+  Viewer, hints_line, line_rows, list_rows, neighbor_rows, panel_range, panel_row, panel_rows,
+  part_rows, spellings_line, title_line, writer_rows,
+}
 
 // The unsigned text reprints Mere's second sentence.
 fn three_texts(first_keys: Str = "kōrero\r") -> Viewer {
@@ -20,7 +24,7 @@ test "it starts by asking for a word, and counts each spelling that it finds" {
 }
 
 test "it says why there's nothing to show" {
-  expect three_texts(first_keys: "").after("\x1b").contains("Press / to look up a word.")
+  expect three_texts(first_keys: "").after(escape).contains("Press / to look up a word.")
   expect three_texts(first_keys: "").after(each("\r", "te reo\r")).contains("Type one word")
   expect three_texts(first_keys: "").after("quin\r").contains("“quin” isn't in the collection.")
   expect three_texts().after("\r/roa\r").contains("“roa” isn't in this view.")
@@ -34,17 +38,17 @@ test "Enter zooms from decades to documents to sentences, and Esc zooms back" {
   expect three_texts().after("\r\r\r").contains("Tena te korero pai.")
   expect three_texts().after("\r\r\r").contains("All texts › 1860s › text 2 › sentence")
   expect not three_texts().after("\r\r\r").contains("Ae.")
-  expect three_texts().after("\r\r\r\x7f-\x1b") == three_texts().after("")
+  expect three_texts().after("\r\r\r{backspace}-{escape}") == three_texts().after("")
 }
 
 test "each decade's row has a strip of its own" {
   expect three_texts().after("").contains("1860s  ············○········     0     1")
-  expect list_rows(three_texts().after(""))[2] == "1990s ···●·····●·······●··· 3 0"
+  expect part_rows(three_texts().after(""))[1] == "1990s ···●·····●·······●··· 3 0"
 }
 
 test "the arrows and n move to another decade" {
   expect three_texts()
-    .after(each("\x1b[B\r", "\x1b[C\r", "n\r", "\rn"))
+    .after(each("{down}\r", "{right}\r", "n\r", "\rn"))
     .contains("All texts › 1990s")
 }
 
@@ -67,8 +71,8 @@ test "just the reprinted sentence is marked, and its source is its first printin
     ("1880", "Pita", "Titiro. Kua kā te ahi."),
   ])
   viewer = Viewer(texts, reprint_words: 4)
-  expect list_rows(viewer.after("titiro\rn\r\r"))[1..] == ["Titiro.", "↺ Kua kā te ahi."]
-  expect list_rows(viewer.after("titiro\rn\r\r\x1b[B\r"))[2..].join(" ")
+  expect part_rows(viewer.after("titiro\rn\r\r")) == ["Titiro.", "↺ Kua kā te ahi."]
+  expect writer_rows(viewer.after("titiro\rn\r\r{down}\r")).join(" ")
     == "↺ Has words first printed in 1860 · Mere · text 2"
 }
 
@@ -90,48 +94,44 @@ test "the panel keeps exact and loose matches apart, and counts a reprint once" 
   ]
 }
 
-fn panel_for_ka(take texts: corpus.Corpus) -> List<Text> { panel_rows(Viewer(texts).after("kā\r")) }
-
 test "the panel names a favorite's writer, but doesn't take unsigned texts for a person" {
   (writer, verdict) = each(("Mere", "favorite of Mere"), ("", "mostly in unsigned texts"))
   texts = corpus_of([("1850", "Hone", "h k m n p"), ("1860", writer, "kā kā kā kā kā")])
-  expect panel_for_ka(texts)[7..10]
+  expect panel_range(Viewer(texts).after("kā\r"), :exact_verdict, :both_verdict)
     == ["exact {verdict}", "loose no uses to count", "both {verdict}"]
 }
 
 // Each writer has one text of ten words, and uses kā this many times in it.
-fn texts_with_uses(uses: [Int]) -> corpus.Corpus {
+fn verdict_on(uses: [Int]) -> Text {
   writers = ["Hone", "Mere", "Pita"]
   bodies =
     List.filled_by(uses.size, at => "kā ".repeat(uses[at]) + "{writers[at]} ".repeat(10 - uses[at]))
-  corpus_of(List.filled_by(uses.size, at => ("1860", writers[at], bodies[at][..])))
+  texts = corpus_of(List.filled_by(uses.size, at => ("1860", writers[at], bodies[at][..])))
+  panel_row(Viewer(texts).after("kā\r"), :exact_verdict)
 }
 
 test "the panel words each verdict" {
-  expect panel_for_ka(texts_with_uses([2, 1, 1]))[7] == "exact too few uses to judge"
-  expect panel_for_ka(texts_with_uses([5]))[7] == "exact only one writer in view"
-  expect panel_for_ka(texts_with_uses([3, 3, 0]))[7] == "exact patchy"
-  expect panel_for_ka(texts_with_uses([4, 1, 1]))[7] == "exact widespread"
-  expect panel_for_ka(texts_with_uses([1, 1, 5]))[7] == "exact favorite of Pita"
+  expect verdict_on([2, 1, 1]) == "exact too few uses to judge"
+  expect verdict_on([5]) == "exact only one writer in view"
+  expect verdict_on([3, 3, 0]) == "exact patchy"
+  expect verdict_on([4, 1, 1]) == "exact widespread"
+  expect verdict_on([1, 1, 5]) == "exact favorite of Pita"
 }
 
 test "large counts don't crowd out the panel's row names" {
   texts = corpus_of([("1860", "", "kā. ".repeat(10_000))])
-  expect panel_for_ka(texts)[1..3] == ["found 10,000 0 10,000", "without reprints 1 0 1"]
+  expect panel_range(Viewer(texts).after("kā\r"), :found, :without_reprints)
+    == ["found 10,000 0 10,000", "without reprints 1 0 1"]
 }
 
 test "the panel follows the view" {
-  expect panel_rows(three_texts().after("\r"))[1] == "found 0 1 1"
-  expect panel_rows(three_texts().after("\rn"))[2] == "without reprints 3 0 3"
+  expect panel_row(three_texts().after("\r"), :found) == "found 0 1 1"
+  expect panel_row(three_texts().after("\rn"), :without_reprints) == "without reprints 3 0 3"
 }
 
 test "v leaves out the neighbors of loose matches" {
   expect panel_rows(three_texts().after("")).has("ae 0 1")
-  expect panel_rows(three_texts().after("v"))[11..] == ["he 2", "kāo 1", "roa 1", "pai 1", ""]
-}
-
-fn neighbor_rows(screen: Str) -> List<Text> {
-  panel_rows(screen)[11..].filter(row => not row.is_empty())
+  expect neighbor_rows(three_texts().after("v")) == ["he 2", "kāo 1", "roa 1", "pai 1"]
 }
 
 test "a loose match isn't an exact one's neighbor, even after v" {
@@ -143,14 +143,14 @@ test "a word that's broken at a line's end is whole, even with spaces by the bre
   gap = each("-\n", "- \n", "-\n    ", "-\t\r\n\t", "\u{ad} \n")
   texts = one_text("He pai te kore{gap}ro nei.")
   shown = Viewer(texts).after("korero\r")
-  expect shown.lines()[1].trim() == "exact: korero 1"
+  expect spellings_line(shown) == "exact: korero 1"
   expect neighbor_rows(shown) == ["he 1 0", "pai 1 0", "te 1 0", "nei 1 0"]
   expect Viewer(texts).after("kore\r").contains("“kore” isn't in the collection.")
 }
 
 test "a broken word is shown whole among the spellings and neighbors, but not in its sentence" {
   texts = one_text("Te kō- \nrero, te ko-\n  orero, te kore- \n ro.")
-  expect Viewer(texts, "ō,oo").after("kōrero\r").lines()[1].trim()
+  expect spellings_line(Viewer(texts, "ō,oo").after("kōrero\r"))
     == "exact: kōrero 1 · koorero 1   loose: korero 1"
   expect neighbor_rows(Viewer(one_text("Te kau- \n  matua nei.")).after("nei\r"))
     == ["te 1 0", "kaumatua 1 0"]
@@ -162,7 +162,7 @@ test "a broken word is shown whole among the spellings and neighbors, but not in
 test "a broken word doesn't hide a reprint" {
   first = "Ka tu te kaumatua ki te korero mo te whenua o nga tupuna."
   texts = two_texts(first, first.replace("kaumatua", "kau- \nmatua"))
-  expect panel_rows(Viewer(texts).after("korero\r"))[1..5]
+  expect panel_range(Viewer(texts).after("korero\r"), :found, :writers)
     == ["found 2 0 2", "without reprints 1 0 1", "texts, of 1 1 0 1", "writers, of 1 1 0 1"]
 }
 
@@ -170,13 +170,13 @@ test "a broken word is whole with Unicode's own hyphen, or a no-break space by t
   first = "Ka tu te kaumatua ki te korero mo te whenua o nga tupuna."
   gap = each("-\u{a0}\n", "-\n\u{a0}\u{a0}", "\u{2010}\n")
   shown = Viewer(two_texts(first, first.replace("korero", "kore{gap}ro"))).after("korero\r")
-  expect shown.lines()[1].trim() == "exact: korero 2"
-  expect panel_rows(shown)[2] == "without reprints 1 0 1"
+  expect spellings_line(shown) == "exact: korero 2"
+  expect panel_row(shown, :without_reprints) == "without reprints 1 0 1"
 }
 
 test "a ¬ joins a word's halves at a line's end, but not in mid-line" {
   texts = one_text("He pai te kore¬ \n ro nei.")
-  expect Viewer(texts).after("korero\r").lines()[1].trim() == "exact: korero 1"
+  expect spellings_line(Viewer(texts).after("korero\r")) == "exact: korero 1"
   expect Viewer(texts).after("korero\r\r\r\r").contains("He pai te kore¬ ro nei.")
   expect Viewer(one_text("He pai te kore¬ro nei."))
     .after("korero\r")
@@ -186,7 +186,7 @@ test "a ¬ joins a word's halves at a line's end, but not in mid-line" {
 test "a blank line parts the halves, as does a hyphen in mid-line or after a space" {
   gap = each("- \n \n", "- ", " -\n").replace("-", each("-", "\u{ad}"))
   texts = one_text("He pai te kore{gap}ro nei.")
-  expect Viewer(texts).after("kore\r").lines()[1].trim() == "exact: kore 1"
+  expect spellings_line(Viewer(texts).after("kore\r")) == "exact: kore 1"
   expect Viewer(texts).after("korero\r").contains("“korero” isn't in the collection.")
 }
 
@@ -199,15 +199,15 @@ test "a word doesn't run on into the next text" {
 test "each kind of apostrophe is found, and shown as it's written" {
   body = "Te w‘enua, te wʼenua, te w’enua, te ‘whenua’."
   shown = Viewer(one_text(body), "whenua,w'enua").after("whenua\r\r\r\r")
-  expect shown.lines()[1].trim() == "exact: w'enua 3 · whenua 1"
-  expect panel_rows(shown)[1] == "found 4 0 4"
-  expect list_rows(shown)[1..].join(" ") == body
+  expect spellings_line(shown) == "exact: w'enua 3 · whenua 1"
+  expect panel_row(shown, :found) == "found 4 0 4"
+  expect part_rows(shown).join(" ") == body
 }
 
 test "a word that looks whole is found, though it holds a zero-width space" {
   shown = Viewer(one_text("He pai te kore\u{200b}ro nei.")).after("korero\r\r\r")
   expect shown.contains("He pai te korero nei.")
-  expect shown.lines()[1].trim() == "exact: korero 1"
+  expect spellings_line(shown) == "exact: korero 1"
 }
 
 test "invisible characters in a name don't make one writer's word widespread" {
@@ -216,20 +216,21 @@ test "invisible characters in a name don't make one writer's word widespread" {
     ("1861", "Hēmi\u{200b}", "kā k kā"),
     ("1862", "\u{200e}Hēmi", "kā m kā"),
   ])
-  expect panel_for_ka(texts)[7] == "exact only one writer in view"
+  expect panel_row(Viewer(texts).after("kā\r"), :exact_verdict) == "exact only one writer in view"
 }
 
 const speech = "Ka tu te kaumatua ki runga i te marae o te iwi ki te korero mo te whenua."
 
 // Returns the exact uses that are found, and those that are counted.
 fn found_and_counted(take texts: corpus.Corpus, word: Str) -> (Text, Text) {
-  rows = panel_rows(Viewer(texts).after("{word}\r"))
-  (rows[1].words().list()[1], rows[2].words().list()[2])
+  shown = Viewer(texts).after("{word}\r")
+  [found, counted] = panel_range(shown, :found, :without_reprints) else panic("those are two rows")
+  (found.trim_prefix("found ").cut(' ').0, counted.trim_prefix("without reprints ").cut(' ').0)
 }
 
 test "the words after a misprint count once, and the misprint counts for its own writer" {
   texts = two_texts(speech, speech.replace("iwi", "hapu"))
-  expect panel_rows(Viewer(texts).after("korero\r"))[1..5]
+  expect panel_range(Viewer(texts).after("korero\r"), :found, :writers)
     == ["found 2 0 2", "without reprints 1 0 1", "texts, of 2 1 0 1", "writers, of 2 1 0 1"]
   expect neighbor_rows(Viewer(texts).after("korero\r")).sorted()
     == ["iwi 1 0", "ki 1 0", "mo 1 0", "te 2 0", "whenua 1 0"]
@@ -237,13 +238,13 @@ test "the words after a misprint count once, and the misprint counts for its own
 
   zoomed = Viewer(texts).after("korero\rn\r")
   expect zoomed.contains("All texts › 1880s")
-  expect panel_rows(zoomed)[1..3] == ["found 1 0 1", "without reprints 1 0 1"]
+  expect panel_range(zoomed, :found, :without_reprints) == ["found 1 0 1", "without reprints 1 0 1"]
 }
 
 test "a reprint may drop a word, or add two, but not three" {
   (printed, counted, in_all) = each(("", 1, 1), ("iwi nui rawa", 1, 2), ("iwi nui rawa atu", 2, 2))
   texts = two_texts(speech, speech.replace("iwi", printed))
-  expect panel_rows(Viewer(texts).after("korero\r"))[1..5] == [
+  expect panel_range(Viewer(texts).after("korero\r"), :found, :writers) == [
     "found 2 0 2",
     "without reprints {counted} 0 {counted}",
     "texts, of {in_all} {counted} 0 {counted}",
@@ -260,7 +261,7 @@ test "a reprint is followed backward, if three words agree before the slip" {
 test "a reprint is followed across several slips, and may change vowel lengths after them" {
   first = speech.replace("whenua", "whenua o nga tupuna")
   again = first.replace("tupuna", "tūpuna").replace("iwi", "hapu").replace(" mo ", " i ")
-  expect panel_rows(Viewer(two_texts(first, again)).after("tūpuna\r"))[1..3]
+  expect panel_range(Viewer(two_texts(first, again)).after("tūpuna\r"), :found, :without_reprints)
     == ["found 1 1 2", "without reprints 0 1 1"]
 }
 
@@ -276,7 +277,7 @@ test "a reprint isn't followed into the next text" {
     ("1885", "Mere", "Ka tu te kaumatua ki runga i te marae o te hapu ki te"),
     ("1890", "Ana", "korero mo te whenua."),
   ])
-  expect panel_rows(Viewer(texts).after("korero\r"))[1..5]
+  expect panel_range(Viewer(texts).after("korero\r"), :found, :writers)
     == ["found 2 0 2", "without reprints 2 0 2", "texts, of 3 2 0 2", "writers, of 3 2 0 2"]
 }
 
@@ -295,12 +296,12 @@ test "an anthology takes no use from a writer that it quotes" {
     ("1880", "Hone", "He kōrero pai tau, he kōrero roa taku, a he kōrero poto ta ratou."),
     ("1900", "Ana", "{opening} {gathering}"),
   ])
-  rows = panel_rows(Viewer(texts).after("kōrero\r"))
-  expect rows[1..3] == ["found 6 0 6", "without reprints 5 0 5"]
-  expect rows[4] == "writers, of 3 3 0 3"
-  expect rows[6..8] == ["evenness 74% – 74%", "exact widespread"]
+  shown = Viewer(texts).after("kōrero\r")
+  expect panel_range(shown, :found, :without_reprints) == ["found 6 0 6", "without reprints 5 0 5"]
+  expect panel_row(shown, :writers) == "writers, of 3 3 0 3"
+  expect panel_range(shown, :evenness, :exact_verdict) == ["evenness 74% – 74%", "exact widespread"]
   expect list_rows(Viewer(texts).after("kōrero\rw")).has("Mere 15 1 0 66,667")
-  expect list_rows(Viewer(texts).after("kōrero\rnnn\rw"))[2..]
+  expect writer_rows(Viewer(texts).after("kōrero\rnnn\rw"))
     == ["Hēmi 12 1 0 83,333", "Mere 11 0 0 0", "› Hēmi"]
 }
 
@@ -310,7 +311,7 @@ test "an abridgment takes no use from its original" {
     ("1900", "Ana", "{opening} {gathering}"),
   ])
   expect found_and_counted(texts, "kōrero") == ("3", "2")
-  expect list_rows(Viewer(texts).after("kōrero\rw"))[2..] == ["Hēmi 31 2 0 64,516", "› Hēmi"]
+  expect writer_rows(Viewer(texts).after("kōrero\rw")) == ["Hēmi 31 2 0 64,516", "› Hēmi"]
 }
 
 test "a doubled word counts twice, though a reprint drops one" {
@@ -318,14 +319,14 @@ test "a doubled word counts twice, though a reprint drops one" {
     + "ki te korero mo te whenua o nga tupuna o mua."
   texts = two_texts(first, first.replace("haere, haere", "haere"))
   expect found_and_counted(texts, "haere") == ("3", "2")
-  expect list_rows(Viewer(texts).after("haere\rw"))[2..] == ["Hēmi 25 2 0 80,000", "› Hēmi"]
-  expect list_rows(Viewer(texts).after("haere\rn\rw"))[2..] == ["Hēmi 24 1 0 41,667", "› Hēmi"]
+  expect writer_rows(Viewer(texts).after("haere\rw")) == ["Hēmi 25 2 0 80,000", "› Hēmi"]
+  expect writer_rows(Viewer(texts).after("haere\rn\rw")) == ["Hēmi 24 1 0 41,667", "› Hēmi"]
 }
 
 fn listed_spellings_for(word: Str) -> Text {
   texts = one_text("ināianei nāianei naaianei naianei kuīni kwīnitanga kēke kekē")
   table = "ā,aa\nināianei,nāianei,naianei\nkuīni,kwīni\nkēke,kekē"
-  Viewer(texts, table).after("{word}\r").lines()[1].trim()
+  spellings_line(Viewer(texts, table).after("{word}\r"))
 }
 
 test "a listed spelling is exact though it drops a short vowel before a long one" {
@@ -347,7 +348,7 @@ test "a stop before a comma or a semicolon cuts neither a sentence nor its line"
     "Ka mutu.",
   ]
   texts = one_text(sentences.join(" "))
-  expect list_rows(Viewer(texts).after("kōrero\r\r\r"))[1..].join("|") == sentences.join("|")
+  expect part_rows(Viewer(texts).after("kōrero\r\r\r")).join("|") == sentences.join("|")
   expect line_rows(Viewer(texts).after("kōrero\rl"))[1] == "1860 ● {sentences[0]}"
 }
 
@@ -385,13 +386,13 @@ const printed_forms = [
 fn expect_shown_as_printed(words: [Str]) {
   body = words.join(" ")
   viewer = Viewer(one_text(body), vowel_rows, reprint_words: 100)
-  to_text = each("\x1b\r\r", "kōrero\r\r\r")
-  expect list_rows(viewer.after(to_text, (80, 40)))[1..].join(" ") == body
+  to_text = each("{escape}\r\r", "kōrero\r\r\r")
+  expect part_rows(viewer.after(to_text, (80, 40))).join(" ") == body
 
   var rows = List<Text>()
   for sentence in 0..viewer.state.texts.division(:sentence).count() {
-    keys = "{to_text}\x1b[H{"\x1b[B".repeat(sentence)}\r"
-    rows.extend(list_rows(viewer.after(keys, (80, 40)))[1..])
+    keys = "{to_text}{home_key}{down.repeat(sentence)}\r"
+    rows.extend(part_rows(viewer.after(keys, (80, 40))))
   }
 
   expect rows.join(" ") == body
@@ -431,7 +432,7 @@ test "each text keeps its own spelling of its title and its writer's name" {
   zooms = each(1..=3)
   shown = Viewer(texts, vowel_rows).after("kāo\r" + "\r".repeat(zooms), (160, 24))
   expect shown.contains("1861 · Hoone · {title}")
-  expect shown.lines()[0].contains(title) == (zooms > 1)
+  expect title_line(shown).contains(title) == (zooms > 1)
 }
 
 test "all of a sentence's page can be read, wherever its lines end" {
@@ -452,14 +453,14 @@ test "the line of spellings and the neighbors change nothing but capitals" {
   word = each("aakeekiikookuu", "ākēkīkōkū", "äkëkïkökü", "akekikoku")
   texts = one_text("M{word} n{word}")
   shown = Viewer(texts, vowel_rows).after("mākēkīkōkū\r")
-  expect shown.lines()[1].trim().ends_with(": m{word} 1")
+  expect spellings_line(shown).ends_with(": m{word} 1")
   expect neighbor_rows(shown)[0].starts_with("n{word} ")
 }
 
 test "a sentence that's longer than the screen can be read to its end" {
   texts = one_text("Tīmata " + "te kupu ".repeat(200) + "mutunga.")
-  expect not Viewer(texts).after("\x1b\r\r\r").contains("mutunga.")
-  expect Viewer(texts).after("\x1b\r\r\r\x1b[F").contains("mutunga.")
+  expect not Viewer(texts).after("{escape}\r\r\r").contains("mutunga.")
+  expect Viewer(texts).after("{escape}\r\r\r{end_key}").contains("mutunga.")
 }
 
 test "neighbors keep their spellings apart, even those that the table equates" {
@@ -469,13 +470,13 @@ test "neighbors keep their spellings apart, even those that the table equates" {
 
 test "the help fits the screen, and closes" {
   for line in help_text.lines() { expect three_texts().after("?").contains(line) }
-  expect three_texts().after("?\x1b") == three_texts().after("")
+  expect three_texts().after("?{escape}") == three_texts().after("")
 }
 
 test "the help on the lists can be read from each of them, and so can the key hints" {
   keys = each("", "w", "l", "wx\r")
-  expect three_texts().after(keys).lines()[23].contains("? help")
-  expect not three_texts().after(keys).lines()[23].contains("…")
+  expect hints_line(three_texts().after(keys)).contains("? help")
+  expect not hints_line(three_texts().after(keys)).contains("…")
   for line in help_text.lines() { expect three_texts().after("{keys}?").contains(line) }
   for topic in ["list the writers", "the lines", "set a writer aside", "every writer back"] {
     expect help_text.contains(topic)
@@ -487,8 +488,24 @@ test "the help says that a favorite allows the other writers one more use" {
 }
 
 const some_keys = [
-  "\r", "-", "n", "N", "v", "/", "?", "te", "\t", "\x1b[A", "\x1b[B", "\x1b[C", "\x1b[D", "\x1b[F",
-  "w", "l", "x", "X",
+  "\r",
+  "-",
+  "n",
+  "N",
+  "v",
+  "/",
+  "?",
+  "te",
+  "\t",
+  up,
+  down,
+  right,
+  left,
+  end_key,
+  "w",
+  "l",
+  "x",
+  "X",
 ]
 
 test "no keys or screen size cause a panic" (choices: List<u8>, columns: u8, rows: u8) {

@@ -1,5 +1,8 @@
 import ./fixtures { corpus_of }
-import ./screens { Viewer, four_writers, list_rows, panel_rows, single_spaced }
+import ./keyboard { down, end_key, escape, left, right }
+import ./screens {
+  Viewer, four_writers, list_rows, panel_row, panel_rows, single_spaced, top_lines, writer_rows,
+}
 import ./search { Tally }
 
 test "w lists the writers in view" {
@@ -12,7 +15,7 @@ test "w lists the writers in view" {
     "unsigned 3 0 0 0",
     "› Hēmi",
   ]
-  expect panel_rows(four_writers().after("w"))[2] == "without reprints 3 2 5"
+  expect panel_row(four_writers().after("w"), :without_reprints) == "without reprints 3 2 5"
 }
 
 test "v leaves loose uses out of the rate and the order" {
@@ -27,33 +30,33 @@ test "v leaves loose uses out of the rate and the order" {
 }
 
 test "a reprint's first writer has a row, though the original is out of view" {
-  expect list_rows(four_writers().after("n\rw"))[2..]
+  expect writer_rows(four_writers().after("n\rw"))
     == ["Hēmi 12 0 1 83,333", "Ana 8 0 1 125,000", "Mere 4 1 0 250,000", "› Hēmi"]
 }
 
 test "at any zoom, the strip and the panel stay, and Esc goes back" {
   place = "n" + "\r".repeat(each(0..4))
-  (before, listed) = (four_writers().after(place), four_writers().after("{place}w\x1b[B"))
+  (before, listed) = (four_writers().after(place), four_writers().after("{place}w{down}"))
   expect list_rows(listed)[0] == "Writers by exact and loose"
-  expect listed.lines()[..7] == before.lines()[..7] and panel_rows(listed) == panel_rows(before)
-  expect four_writers().after("{place}w\x1b[B{each("\x1b", "-")}") == before
+  expect top_lines(listed) == top_lines(before) and panel_rows(listed) == panel_rows(before)
+  expect four_writers().after("{place}w{down}{each(escape, "-")}") == before
 }
 
 test "the keys that move along the strip do nothing, and the help closes to the list" {
   expect four_writers()
-      .after("n\rw\x1b[B{each("\x1b[C", "\x1b[D", "n", "N", "w", "?\x1b", "/\x1b")}")
-    == four_writers().after("n\rw\x1b[B")
+      .after("n\rw{down}{each(right, left, "n", "N", "w", "?{escape}", "/{escape}")}")
+    == four_writers().after("n\rw{down}")
 }
 
 test "the chosen writer stays chosen when the order changes" {
-  expect list_rows(four_writers().after("w\x1b[B{each("", "v", "/kupu\r")}")).last() == "› Ana"
-  expect list_rows(four_writers().after("w/kupu\r"))[2] == "unsigned 3 1 0 333,333"
-  expect list_rows(four_writers().after("w/kupu\r\x1b[F")).last() == "› Mere"
+  expect list_rows(four_writers().after("w{down}{each("", "v", "/kupu\r")}")).last() == "› Ana"
+  expect writer_rows(four_writers().after("w/kupu\r"))[0] == "unsigned 3 1 0 333,333"
+  expect list_rows(four_writers().after("w/kupu\r{end_key}")).last() == "› Mere"
 }
 
 test "a long name is shortened in its row, and shown below when it's chosen" {
   texts = corpus_of([("1860", "Wiremu Tamihana Tarapīpipi Te Waharoa", "Kua kā.")])
-  expect list_rows(Viewer(texts).after("kā\rw"))[2..]
+  expect writer_rows(Viewer(texts).after("kā\rw"))
     == ["Wiremu Tamiha… 2 1 0 500,000", "› Wiremu Tamihana Tarapīpipi Te Waharoa"]
 }
 
