@@ -45,6 +45,16 @@ pub fn four_writers() -> Viewer {
   Viewer(texts, "ō,oo", first_keys: "kōrero\r")
 }
 
+// Kōrero is looked up, and the unsigned text reprints Mere's second sentence.
+pub fn three_texts(first_keys: Str = "kōrero\r") -> Viewer {
+  texts = corpus_of([
+    ("1990", "Hone", "Kāo. He kōrero pai. He koorero roa."),
+    ("1860", "Mere", "Ae. Tena te korero pai."),
+    ("1995", "", "Tēnā te kōrero pai."),
+  ])
+  Viewer(texts, "ō,oo", reprint_words: 4, first_keys: first_keys)
+}
+
 pub fn single_spaced(line: Str) -> Text { line.words().list().join(" ") }
 
 pub fn title_line(screen: Str) -> Text { screen.lines()[0] }

@@ -1,3 +1,6 @@
+import ./fixtures { one_text }
+import ./screens { Viewer, spellings_line }
+
 fn compared(rows: Str, wanted: Str, found: Str) -> Match? {
   variants = Variants.parse(rows)
   variants.compare(variants.query(Spelling.of(wanted)), Spelling.of(found))
@@ -212,4 +215,20 @@ test "listed spellings are exact just if leaving short vowels out of one gives t
       expect starred("{wanted},{found}", wanted, "{found}tāia") == kind
     }
   }
+}
+
+fn listed_spellings_for(word: Str) -> Text {
+  texts = one_text("ināianei nāianei naaianei naianei kuīni kwīnitanga kēke kekē")
+  table = "ā,aa\nināianei,nāianei,naianei\nkuīni,kwīni\nkēke,kekē"
+  spellings_line(Viewer(texts, table).after("{word}\r"))
+}
+
+test "a listed spelling is exact though it drops a short vowel before a long one" {
+  expect listed_spellings_for(each("ināianei", "nāianei") + each("", "*"))
+    == "exact: ināianei 1 · nāianei 1 · naaianei 1   loose: naianei 1"
+  expect listed_spellings_for(each("kuīni*", "kwīni*")) == "exact: kuīni 1 · kwīnitanga 1"
+}
+
+test "a listed spelling is loose if another of its vowels is the long one" {
+  expect listed_spellings_for(each("kēke", "kēke*")) == "exact: kēke 1   loose: kekē 1"
 }
