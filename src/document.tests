@@ -1,3 +1,6 @@
+import ./corpus { Corpus }
+import ./screens { Viewer, writer_rows }
+
 test "a header gives the date, the writer and the title" {
   expect Document.parse(
     "a.txt",
@@ -50,4 +53,10 @@ test "a faulty file is refused, with the reason" {
   expect Document.parse("a", "date: 1860\nHone: tēnā koe") fails :bad_header_line(2)
   expect Document.parse("a", "date: 1860\ndate: 1861\n\nAe") fails :repeated_field("date")
   expect Document.parse("a", "date: 1860\n\n* * *") fails :no_words
+}
+
+test "a header ends at the first blank line, so a writer's line below that is counted as words" {
+  text = Document.parse("a.txt", "date: 1860\n\nwriter: Hēmi\n\nHe kōrero.\n")
+  expect writer_rows(Viewer(Corpus([text])).after("kōrero\rw"))
+    == ["unsigned 4 1 0 250,000", "› unsigned"]
 }

@@ -41,6 +41,11 @@ test "an initial doesn't end a sentence before a no-break space" {
   expect sentences("Nā H.\u{a0}M.\u{a0}Kara").size == 1
 }
 
+test "an initial ends a sentence if another mark follows its space" {
+  expect sentence_texts(`Na H. Kara tenei kōrero. Na T. "Kei hea koe?"`)
+    == ["Na H. Kara tenei kōrero. ", "Na T. ", `"Kei hea koe?"`]
+}
+
 test "no other punctuation ends a sentence" {
   expect sentences("Ae, kāo; he aha: koia — (nei) “rā” anō").size == 1
 }

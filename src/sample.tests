@@ -3,7 +3,7 @@ import ./app { App }
 import ./corpus { Corpus }
 import ./document { Document }
 import ./reprints
-import ./screens { Viewer, single_spaced }
+import ./screens { Viewer, single_spaced, strip_rows, title_line }
 
 const files = embed "../sample/texts/"
 const table_rows: Str = embed "../sample/variants.csv"
@@ -43,4 +43,18 @@ test "particles don't head the neighbors of a common word" {
 test "the strip labels the 1960s, which have the first exact uses of kōrero" {
   shown = sample().after("kōrero\r")
   expect shown.lines().map(single_spaced).has("1840s 1860s 1880s 1960s 1990s")
+}
+
+test "the strip's lanes grow with the screen" {
+  (screen_rows, lane_rows) = each((30, 1), (31, 2), (42, 2), (43, 3))
+  rows = strip_rows(sample().after("kōrero\r", (80, screen_rows)))
+
+  // The overview is row 0, and a lane's name is on its last row.
+  expect rows.find_where(row => row.starts_with("exact")) == lane_rows
+  expect rows.find_where(row => row.starts_with("loose")) == 2 * lane_rows
+}
+
+test "= zooms in as + does" {
+  shown = sample().after("kōrero\r=")
+  expect title_line(shown).ends_with("All texts › 1840s") and shown == sample().after("kōrero\r+")
 }

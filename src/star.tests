@@ -1,5 +1,5 @@
 // What the screen shows for a lookup that ends in a star.
-import ./fixtures { corpus_of }
+import ./fixtures { corpus_of, two_texts }
 import ./screens {
   Viewer, highlights, line_rows, neighbor_rows, panel_range, panel_row, spellings_line, title_line,
   writer_rows,
@@ -99,4 +99,12 @@ test "a text by Unsigned shares the row of those with no writer" {
 test "the lookup box and the help mention the star" {
   expect longer_forms().after("").contains("End with * to find longer forms too")
   expect longer_forms().after("te\r?").contains("kōrero* a lookup with a star")
+}
+
+test "a reprint's respelled longer form is a slip, so a star counts it again" {
+  first = "Ka tu te kaumatua ki runga i te marae ki te kōrero whenuatanga o nga tupuna."
+  texts = two_texts(first, first.replace("whenuatanga", "wenuatanga"))
+  shown = Viewer(texts, "whenua,wenua").after("whenua*\rw")
+  expect panel_range(shown, :found, :without_reprints) == ["found 2 0 2", "without reprints 2 0 2"]
+  expect writer_rows(shown) == ["Hēmi 16 1 0 62,500", "Mere 1 1 0 1,000,000", "› Hēmi"]
 }

@@ -1,5 +1,5 @@
 import ./fixtures { one_text }
-import ./screens { Viewer, spellings_line }
+import ./screens { Viewer, panel_row, spellings_line }
 
 fn compared(rows: Str, wanted: Str, found: Str) -> Match? {
   variants = Variants.parse(rows)
@@ -231,4 +231,12 @@ test "a listed spelling is exact though it drops a short vowel before a long one
 
 test "a listed spelling is loose if another of its vowels is the long one" {
   expect listed_spellings_for(each("kēke", "kēke*")) == "exact: kēke 1   loose: kekē 1"
+}
+
+test "five marks show length, and the table can't add another" {
+  texts = one_text("kōrero körero kôrero kórero kòrero kõrero")
+  shown = Viewer(texts, "ō,ö,õ").after("kōrero\r")
+  expect spellings_line(shown)
+    == "exact: kōrero 1 · körero 1   loose: kôrero 1 · kórero 1 · kòrero 1"
+  expect panel_row(shown, :found) == "found 2 3 5"
 }

@@ -1,7 +1,8 @@
 import ./fixtures { corpus_of }
 import ./keyboard { down, end_key, escape, left, right }
 import ./screens {
-  Viewer, four_writers, list_rows, panel_row, panel_rows, single_spaced, top_lines, writer_rows,
+  Viewer, four_writers, list_rows, panel_range, panel_row, panel_rows, single_spaced, top_lines,
+  writer_rows,
 }
 import ./search { Tally }
 
@@ -83,4 +84,35 @@ test "figures that don't fit beside the name go on a second line, and stay whole
   expect drawn_row(row, 46) == ["Tamihana", "10,000,000 1,000,000 1,000,000 200,000"]
   expect drawn_row(row, 29) == ["Tamihana 10,000,000", "1,000,000 1,000,000 200,000"]
   expect drawn_row(row, each(26..60)).join(" ").ends_with(" 10,000,000 1,000,000 1,000,000 200,000")
+}
+
+test "names are one writer if they differ only in capitals, hyphens or vowel length" {
+  viewer = Viewer(corpus_of([
+    ("1860", "Moore", "Kōrero tahi"),
+    ("1861", "More", "Kōrero rua"),
+    ("1862", "H. Kara", "Kōrero toru"),
+    ("1863", "H Kara", "Kōrero wha"),
+    ("1864", "Te Rangi-kāheke", "Kōrero rima"),
+    ("1865", "TE RANGIKAHEKE", "Kōrero ono"),
+    ("1866", "Te Rangi kāheke", "Kōrero whitu"),
+  ]))
+  shown = viewer.after("kōrero\rw")
+  expect panel_range(shown, :found, :without_reprints) == ["found 7 0 7", "without reprints 7 0 7"]
+  expect panel_row(shown, :writers) == "writers, of 5 5 0 5"
+  expect writer_rows(shown) == [
+    "Moore 4 2 0 500,000",
+    "Te Rangi-kāhe… 4 2 0 500,000",
+    "H. Kara 2 1 0 500,000",
+    "H Kara 2 1 0 500,000",
+    "Te Rangi kāhe… 2 1 0 500,000",
+    "› Moore",
+  ]
+}
+
+test "a text that's dated by its year alone is the original of one that's dated in that year" {
+  body = "Ka tu te kaumatua ki runga i te marae ki te kōrero."
+  texts = corpus_of([("1863-05-12", "Hēmi", body), ("1863", "Mere", body)])
+  shown = Viewer(texts).after("kōrero\rw")
+  expect panel_range(shown, :found, :without_reprints) == ["found 2 0 2", "without reprints 1 0 1"]
+  expect writer_rows(shown) == ["Mere 12 1 0 83,333", "› Mere"]
 }
