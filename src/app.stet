@@ -3,6 +3,7 @@
 import ./aside { Aside }
 import ./corpus { Corpus, Level }
 import ./reprints { PassageLength, Reprints }
+import ./scope { Scope }
 import ./search { Hit, Search }
 import ./spans { Division, Span }
 import ./summary { Summary }
@@ -43,43 +44,29 @@ pub type App {
   // The matches and the summary are never left over from an earlier word or view.
   claim @found.value == Search(@texts.value, @table.value, @word)
   claim @cursor < @texts.words.size
-    and @summary.value == Summary.of(
-      @texts.value,
-      @copies.value,
-      @aside,
-      @found.value,
-      @texts.division(@level).span_at(@cursor),
-      @follows_loose,
-    )
+    and @summary.value == Summary.of(@claimed_scope(), @found.value, @follows_loose)
   // Nor are the lists.
   claim if @writer_list is some(listed) {
     @cursor < @texts.words.size
-      and listed.rows.value == writers.ranked(
-        @texts.value,
-        @copies.value,
-        @found.value,
-        @texts.division(@level).span_at(@cursor),
-        @follows_loose,
-      )
+      and listed.rows.value == writers.ranked(@claimed_scope(), @found.value, @follows_loose)
   }
   claim if @line_list is some(listed) {
     @cursor < @texts.words.size
-      and listed.uses.value == writers.uses(
-        @texts.value,
-        @copies.value,
-        @aside,
-        @found.value,
-        @texts.division(@level).span_at(@cursor),
-        @follows_loose,
-        listed.writer,
-      )
+      and listed.uses.value
+        == writers.uses(@claimed_scope(), @found.value, @follows_loose, listed.writer)
   }
+
+// The claims don't call `App.scope`, so that a slip there would break them.
+spec fn App.claimed_scope(self) -> Scope {
+  view = @texts.division(@level).span_at(@cursor)
+  Scope { texts: @texts.value, copies: @copies.value, view, aside: @aside }
+}
 
 pub fn App.new(take texts: Corpus, take table: Variants, reprint_length: PassageLength) -> App {
   copies = Reprints.find(texts, table, reprint_length)
   found = Search(texts, table, "")
   App {
-    summary: Frozen.of(Summary.of(texts, copies, Aside.nobody(), found, texts.whole(), true)),
+    summary: Frozen.of(Summary.of(Scope { texts, copies, view: texts.whole() }, found, true)),
     texts: Frozen.of(texts),
     copies: Frozen.of(copies),
     table: Frozen.of(table),
@@ -106,20 +93,14 @@ pub fn App.parts(self) -> read Division { @texts.division(finer(@level)) }
 
 pub fn App.selected(self) -> Size { @parts().part_at(@cursor) }
 
-fn App.summarize(
-  self,
-  aside: Aside,
-  found: Search,
-  view: Span,
-  with_loose: Bool,
-) -> Frozen<Summary> {
-  Frozen.of(Summary.of(@texts.value, @copies.value, aside, found, view, with_loose))
+fn App.scope(self) -> Scope {
+  Scope { texts: @texts.value, copies: @copies.value, view: @view(), aside: @aside }
 }
 
 fn App.go_to(edit self, level: Level, cursor: Size) {
   view = @texts.division(level).span_at(cursor)
   if view != @view() {
-    @summary = @summarize(@aside, @found.value, view, @follows_loose)
+    @summary = Frozen.of(Summary.of(Scope { ..@scope(), view }, @found.value, @follows_loose))
     (@writer_list, @line_list) = (none, none)
   }
 
@@ -163,8 +144,8 @@ fn App.look_for(edit self, word: Str, take found: Frozen<Search>, with_loose: Bo
   proved require found.value == Search(@texts.value, @table.value, word)
 
   writer_list = @writer_list.map(listed => @list_writers(found.value, with_loose, listed.writer()))
-  line_list = @relist_lines(@aside, found.value, with_loose)
-  @summary = @summarize(@aside, found.value, @view(), with_loose)
+  line_list = @relist_lines(@scope(), found.value, with_loose)
+  @summary = Frozen.of(Summary.of(@scope(), found.value, with_loose))
   (@writer_list, @line_list) = (writer_list, line_list)
   @word = word
   @found = found
@@ -180,7 +161,7 @@ pub fn App.look_up(edit self, word: Str) {
 pub fn App.toggle_loose(edit self) { @look_for(@word, @found, not @follows_loose) }
 
 fn App.list_writers(self, found: Search, with_loose: Bool, chosen: Size?) -> WriterList {
-  rows = writers.ranked(@texts.value, @copies.value, found, @view(), with_loose)
+  rows = writers.ranked(@scope(), found, with_loose)
   WriterList { chosen: rows.find_where(row => row.writer == chosen) else 0, rows: Frozen.of(rows) }
 }
 
@@ -196,18 +177,17 @@ pub fn App.choose_writer(edit self, row: Size) {
 }
 
 // If the chosen line is no longer listed, the next one is chosen, or else the last.
-fn App.relist_lines(self, aside: Aside, found: Search, with_loose: Bool) -> LineList? {
+fn App.relist_lines(self, scope: Scope, found: Search, with_loose: Bool) -> LineList? {
   listed = try @line_list
   place = listed.position() else 0
-  uses = writers.uses(@texts.value, @copies.value, aside, found, @view(), with_loose, listed.writer)
+  uses = writers.uses(scope, found, with_loose, listed.writer)
   chosen = min(uses.partition_point(use => use.position < place), max(uses.size - 1, 0))
   LineList { writer: listed.writer, uses: Frozen.of(uses), chosen }
 }
 
 pub fn App.open_lines(edit self, writer: Size?) {
   if @line_list is some(listed) and listed.writer == writer { return }
-  uses =
-    writers.uses(@texts.value, @copies.value, @aside, @found.value, @view(), @follows_loose, writer)
+  uses = writers.uses(@scope(), @found.value, @follows_loose, writer)
   @line_list = LineList { writer, uses: Frozen.of(uses), chosen: 0 }
 }
 
@@ -237,8 +217,9 @@ fn App.set_aside(edit self, take aside: Aside) {
     @line_list is some(after) and after.uses.value == before.uses.value
   }
 
-  line_list = @relist_lines(aside, @found.value, @follows_loose)
-  @summary = @summarize(aside, @found.value, @view(), @follows_loose)
+  scope = Scope { ..@scope(), aside }
+  line_list = @relist_lines(scope, @found.value, @follows_loose)
+  @summary = Frozen.of(Summary.of(scope, @found.value, @follows_loose))
   (@aside, @line_list) = (aside, line_list)
 }
 
@@ -249,14 +230,8 @@ pub fn App.toggle_aside(edit self) {
 
 pub fn App.bring_everyone_back(edit self) {
   // The whole panel is as if nobody had ever been set aside.
-  claim @summary.value == old Summary.of(
-    @texts.value,
-    @copies.value,
-    Aside.nobody(),
-    @found.value,
-    @view(),
-    @follows_loose,
-  )
+  spec everyone = Scope { ..old @claimed_scope(), aside: Aside.nobody() }
+  claim @summary.value == Summary.of(everyone, old @found.value, old @follows_loose)
 
   @set_aside(Aside.nobody())
 }

@@ -54,13 +54,7 @@ test "the summary is always that of the current view" (drafts: Drafts, actions: 
     }
 
     found = Search(texts, Variants.empty(), state.word)
-    expect state.summary.value == Summary.of(
-      texts,
-      state.copies.value,
-      state.aside,
-      found,
-      state.view(),
-      state.follows_loose,
-    )
+    scope = Scope { texts, copies: state.copies.value, view: state.view(), aside: state.aside }
+    expect state.summary.value == Summary.of(scope, found, state.follows_loose)
   }
 }

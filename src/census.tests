@@ -1,4 +1,7 @@
+import ./aside { Aside }
 import ./fixtures { corpus_of }
+import ./reprints { Reprints }
+import ./spans { Span }
 import ./variants { Variants }
 
 fn census_from(start: Size, aside: Aside = Aside.nobody()) -> Census {
@@ -7,10 +10,8 @@ fn census_from(start: Size, aside: Aside = Aside.nobody()) -> Census {
     ("1869", "Hone", "nā kua ka ahi nei"),
     ("1870", "Pita", "kua kaa ahi"),
   ])
-  Census.of(texts, Reprints.find(texts, Variants.empty(), 3), aside, Span {
-    start,
-    end: texts.words.size,
-  })
+  copies = Reprints.find(texts, Variants.empty(), 3)
+  Census.of(Scope { texts, copies, view: Span { start, end: texts.words.size }, aside })
 }
 
 test "reprinted words go to their first writer's total, even if the original is out of view" {

@@ -1,13 +1,14 @@
-import ./aside { Aside }
 import ./fixtures { corpus_of_bodies }
 import ./reprints { Reprints }
+import ./scope { Scope }
 import ./variants { Variants }
 
 fn neighbors_in(bodies: [Text], part: Span? = none) -> Text {
   texts = corpus_of_bodies(bodies)
   view = part else texts.whole()
   found = Search(texts, Variants.empty(), "kā")
-  totals = Census.of(texts, Reprints.find(texts, Variants.empty(), 10), Aside.nobody(), view)
+  copies = Reprints.find(texts, Variants.empty(), 10)
+  totals = Census.of(Scope { texts, copies, view })
   ranked(texts, view, totals, found, found.hits_in(view))
     .map(each => "{each.word} {each.near.exact}+{each.near.loose}")
     .join(", ")

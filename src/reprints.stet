@@ -57,8 +57,8 @@ pub spec fn Reprints.is_first_in(self, position: Int, view: Span) -> Bool {
     and every earlier in view.start..position { @origins[earlier] != @origins[position] }
 }
 
-// A word counts in its first printing within the view, even if the original is out of view.
-pub fn Reprints.counts(self, position: Size, view: Span) -> Bool {
+// A reprint is the first printing in a view that has none of the earlier ones.
+pub fn Reprints.is_first_printing_in(self, position: Size, view: Span) -> Bool {
   require view.has(position), position < @origins.size
   claim result == @is_first_in(position, view)
 

@@ -71,9 +71,9 @@ test "of two skips with as many words in all, a slip takes the one with fewer in
 
 test "the first reprint in view counts when the original is out of view" {
   reprints = Reprints.from_origins([0, 0, 0])
-  expect not reprints.counts(1, Span { start: 0, end: 3 })
-  expect reprints.counts(1, Span { start: 1, end: 3 })
-  expect not reprints.counts(2, Span { start: 1, end: 3 })
+  expect not reprints.is_first_printing_in(1, Span { start: 0, end: 3 })
+  expect reprints.is_first_printing_in(1, Span { start: 1, end: 3 })
+  expect not reprints.is_first_printing_in(2, Span { start: 1, end: 3 })
 }
 
 // Takes the positions that lie ahead in two printings, nearest first, and pairs those that agree.

@@ -1,10 +1,8 @@
 // Measures how widely a word is used within the view.
-import ./aside { Aside }
 import ./census { Census }
 import ./corpus { Corpus, Level }
-import ./reprints { Reprints }
+import ./scope { Scope }
 import ./search { Hit }
-import ./spans { Span }
 
 pub type Verdict = absent | too_rare | lone_writer | favorite_of(Size) | patchy | widespread
 
@@ -134,46 +132,35 @@ fn count_parts(texts: Corpus, level: Level, hits: [Hit]) -> Size {
   count
 }
 
-fn writer_shares(texts: Corpus, copies: Reprints, totals: Census, counted: [Hit]) -> List<Share> {
+fn writer_shares(scope: Scope, totals: Census, counted: [Hit]) -> List<Share> {
   claim result.size == totals.by_writer.size
   claim every writer, share in result {
     share.words == totals.by_writer[writer]
-      and share.uses
-        == counted.count(hit => census.is_first_by(texts, copies, hit.position, writer))
+      and share.uses == counted.count(hit => scope.is_first_by(hit.position, writer))
   }
 
   var shares = totals.by_writer.map(words => Share { uses: 0, words })
-  for hit in counted {
-    shares[census.first_writer(texts, copies, hit.position)].uses += 1
-  }
+  for hit in counted { shares[scope.first_writer(hit.position)].uses += 1 }
 
   shares
 }
 
-// `hits` are in order, and they and `totals` are those of `view`.
-pub fn Spread.of(
-  texts: Corpus,
-  copies: Reprints,
-  aside: Aside,
-  view: Span,
-  totals: Census,
-  hits: [Hit],
-) -> Spread {
-  spec firsts = hits.filter(hit => census.is_counted(texts, copies, aside, view, hit.position))
+// `hits` are in order, and they and `totals` are those of the scope's view.
+pub fn Spread.of(scope: Scope, totals: Census, hits: [Hit]) -> Spread {
+  spec firsts = hits.filter(hit => scope.is_counted(hit.position))
   claim result.found == hits.size and result.counted == firsts.size
-  claim result.writers
-    == writer_shares(texts, copies, totals, firsts).count(share => share.uses > 0)
-  claim result.evenness_percent == evenness_percent(writer_shares(texts, copies, totals, firsts))
-  claim result.verdict == verdict(writer_shares(texts, copies, totals, firsts))
+  claim result.writers == writer_shares(scope, totals, firsts).count(share => share.uses > 0)
+  claim result.evenness_percent == evenness_percent(writer_shares(scope, totals, firsts))
+  claim result.verdict == verdict(writer_shares(scope, totals, firsts))
 
-  counted = hits.filter(hit => census.counts(texts, copies, aside, view, hit.position))
-  shares = writer_shares(texts, copies, totals, counted)
+  counted = hits.filter(hit => scope.counts_toward_spread(hit.position))
+  shares = writer_shares(scope, totals, counted)
   Spread {
     found: hits.size,
     counted: counted.size,
-    texts: count_parts(texts, :document, counted),
+    texts: count_parts(scope.texts, :document, counted),
     writers: shares.count(share => share.uses > 0),
-    decades: count_parts(texts, :decade, counted),
+    decades: count_parts(scope.texts, :decade, counted),
     evenness_percent: evenness_percent(shares),
     verdict: verdict(shares),
   }

@@ -1,6 +1,8 @@
 import ./document { Document }
 import ./fixtures { Drafts, corpus_of, corpus_of_drafts }
+import ./reprints { Reprints }
 import ./search { Search }
+import ./spans { Span }
 import ./variants { Variants }
 
 fn shares_of(pairs: [(Size, Size)]) -> List<Share> {
@@ -83,8 +85,8 @@ test "an uneven word is widespread until one writer has over a third of its uses
 fn spread_in(texts: Corpus, view: Span) -> Spread {
   copies = Reprints.find(texts, Variants.empty(), 3)
   found = Search(texts, Variants.empty(), "kā")
-  totals = Census.of(texts, copies, Aside.nobody(), view)
-  Spread.of(texts, copies, Aside.nobody(), view, totals, found.hits_in(view))
+  scope = Scope { texts, copies, view }
+  Spread.of(scope, Census.of(scope), found.hits_in(view))
 }
 
 fn two_passages_reprinted() -> Corpus {

@@ -1,10 +1,12 @@
+import ./corpus { Corpus }
 import ./fixtures { Drafts, corpus_of, corpus_of_drafts }
+import ./reprints { Reprints }
 import ./search { Tally }
 import ./variants { Variants }
 
 fn summary_in(texts: Corpus, view: Span) -> Summary {
   copies = Reprints.find(texts, Variants.empty(), 3)
-  Summary.of(texts, copies, Aside.nobody(), Search(texts, Variants.empty(), "kā"), view, true)
+  Summary.of(Scope { texts, copies, view }, Search(texts, Variants.empty(), "kā"), true)
 }
 
 test "a reprint that adds macrons doesn't make a loose use count as an exact one too" {

@@ -2,10 +2,8 @@
 // figures and lines are the same whoever is set aside.
 import ./aside { Aside }
 import ./census { Census }
-import ./corpus { Corpus }
-import ./reprints { Reprints }
+import ./scope { Scope }
 import ./search { Hit, Search, Tally }
-import ./spans { Span }
 import ./summary { Summary }
 import ./variants { Match }
 
@@ -24,24 +22,12 @@ pub fn Row.rate(self, with_loose: Bool) -> Int {
   @followed(with_loose).mul_div(1_000_000, @words, :half_up) else panic("a row has words")
 }
 
-spec fn words_by(texts: Corpus, copies: Reprints, view: Span, writer: Int) -> Int {
-  census.words_by(texts, copies, Aside.nobody(), view, view.end, writer)
+spec fn words_by(scope: Scope, writer: Int) -> Int {
+  census.words_by(Scope { ..scope, aside: Aside.nobody() }, scope.view.end, writer)
 }
 
-// Says that this is a word's first printing in view, and that this writer published it first.
-spec fn is_credited(texts: Corpus, copies: Reprints, view: Span, at: Int, writer: Int) -> Bool {
-  copies.is_first_in(at, view) and census.is_first_by(texts, copies, at, writer)
-}
-
-spec fn uses_by(
-  texts: Corpus,
-  copies: Reprints,
-  view: Span,
-  hits: [Hit],
-  kind: Match,
-  writer: Int,
-) -> Int {
-  hits.count(hit => hit.kind == kind and is_credited(texts, copies, view, hit.position, writer))
+spec fn uses_by(scope: Scope, hits: [Hit], kind: Match, writer: Int) -> Int {
+  hits.count(hit => hit.kind == kind and scope.is_credited(hit.position, writer))
 }
 
 spec fn Row.uses_of(self, kind: Match) -> Int {
@@ -53,46 +39,46 @@ spec fn total_uses(rows: [Row], aside: Aside, kind: Match) -> Int {
   rows.sum(row => if aside.has(row.writer) { 0 } else { row.uses_of(kind) })
 }
 
-proof fn a_use_is_a_word(texts: Corpus, copies: Reprints, view: Span, at: Int, writer: Int) {
-  require is_credited(texts, copies, view, at, writer)
-  claim words_by(texts, copies, view, writer) > 0
+proof fn a_use_is_a_word(scope: Scope, at: Int, writer: Int) {
+  require scope.is_credited(at, writer)
+  claim words_by(scope, writer) > 0
 
-  prove range_list(view.start, view.end)[at - view.start] == at
+  prove range_list(scope.view.start, scope.view.end)[at - scope.view.start] == at
 }
 
 // Has a row for every writer in the collection, by number.
-fn all_rows(texts: Corpus, copies: Reprints, found: Search, view: Span) -> List<Row> {
-  claim result.size == texts.writers.size
+fn all_rows(scope: Scope, found: Search) -> List<Row> {
+  claim result.size == scope.texts.writers.size
   claim every writer, row in result {
     row.writer == writer
-      and row.words == words_by(texts, copies, view, writer)
-      and row.uses.exact == uses_by(texts, copies, view, found.hits_in(view), :exact, writer)
-      and row.uses.loose == uses_by(texts, copies, view, found.hits_in(view), :loose, writer)
+      and row.words == words_by(scope, writer)
+      and row.uses.exact == uses_by(scope, found.hits_in(scope.view), :exact, writer)
+      and row.uses.loose == uses_by(scope, found.hits_in(scope.view), :loose, writer)
   }
 
   claim every row in result { row.words > 0 or row.uses == Tally {} }
   claim every aside: Aside {
     every kind: Match {
       total_uses(result, aside, kind)
-        == summary.counted_uses(texts, copies, aside, view, found.hits_in(view), kind)
+        == summary.counted_uses(Scope { ..scope, aside }, found.hits_in(scope.view), kind)
     }
   }
 
-  words = Census.of(texts, copies, Aside.nobody(), view).by_writer
+  words = Census.of(scope.with_everyone()).by_writer
   var rows =
     List.filled_by(words.size, writer => Row { writer, words: words[writer], uses: Tally {} })
-  hits = found.hits_in(view)
+  hits = found.hits_in(scope.view)
   for at, hit in hits {
     invariant every aside: Aside {
       every kind: Match {
         total_uses(rows, aside, kind)
-          == summary.counted_uses(texts, copies, aside, view, hits[..at], kind)
+          == summary.counted_uses(Scope { ..scope, aside }, hits[..at], kind)
       }
     }
 
-    if copies.counts(hit.position, view) {
-      writer = census.first_writer(texts, copies, hit.position)
-      proof a_use_is_a_word(texts, copies, view, hit.position, writer)
+    if scope.copies.is_first_printing_in(hit.position, scope.view) {
+      writer = scope.first_writer(hit.position)
+      proof a_use_is_a_word(scope, hit.position, writer)
       rows[writer].uses.add(hit.kind, 1)
     }
   }
@@ -101,82 +87,55 @@ fn all_rows(texts: Corpus, copies: Reprints, found: Search, view: Span) -> List<
 }
 
 // Lists the writers who have words in the view. `with_loose` only affects their order.
-pub fn ranked(
-  texts: Corpus,
-  copies: Reprints,
-  found: Search,
-  view: Span,
-  with_loose: Bool,
-) -> List<Row> {
+pub fn ranked(scope: Scope, found: Search, with_loose: Bool) -> List<Row> {
   // Each writer with words in view has a row, with their own figures.
-  spec hits = found.hits_in(view)
-  claim every writer in 0..texts.writers.size {
-    (words_by(texts, copies, view, writer) > 0) == any row in result { row.writer == writer }
+  spec hits = found.hits_in(scope.view)
+  claim every writer in 0..scope.texts.writers.size {
+    (words_by(scope, writer) > 0) == any row in result { row.writer == writer }
   }
 
   claim every row in result {
-    row.words == words_by(texts, copies, view, row.writer)
-      and row.uses.exact == uses_by(texts, copies, view, hits, :exact, row.writer)
-      and row.uses.loose == uses_by(texts, copies, view, hits, :loose, row.writer)
+    row.words == words_by(scope, row.writer)
+      and row.uses.exact == uses_by(scope, hits, :exact, row.writer)
+      and row.uses.loose == uses_by(scope, hits, :loose, row.writer)
   }
 
   // Whoever is set aside, no use that counts is left out of the others' rows, or is in two.
   claim every aside: Aside {
     every kind: Match {
-      total_uses(result, aside, kind)
-        == summary.counted_uses(texts, copies, aside, view, hits, kind)
+      total_uses(result, aside, kind) == summary.counted_uses(Scope { ..scope, aside }, hits, kind)
     }
   }
 
-  first_texts = texts.first_texts()
-  all_rows(texts, copies, found, view)
+  first_texts = scope.texts.first_texts()
+  all_rows(scope, found)
     .filter(row => row.words > 0)
     .sorted_by(row => (-row.followed(with_loose), -row.words, first_texts[row.writer]))
 }
 
-pub proof fn rows_add_up_to_the_panel(
-  texts: Corpus,
-  copies: Reprints,
-  aside: Aside,
-  found: Search,
-  view: Span,
-  with_loose: Bool,
-) {
-  claim if ranked(texts, copies, found, view, with_loose) returns rows {
-    if Summary.of(texts, copies, aside, found, view, with_loose) returns panel {
-      total_uses(rows, aside, :exact) == panel.exact.counted
-        and total_uses(rows, aside, :loose) == panel.loose.counted
+pub proof fn rows_add_up_to_the_panel(scope: Scope, found: Search, with_loose: Bool) {
+  claim if ranked(scope, found, with_loose) returns rows {
+    if Summary.of(scope, found, with_loose) returns panel {
+      total_uses(rows, scope.aside, :exact) == panel.exact.counted
+        and total_uses(rows, scope.aside, :loose) == panel.loose.counted
     }
   }
 }
 
-fn counts_for(texts: Corpus, copies: Reprints, view: Span, at: Size, writer: Size) -> Bool {
-  claim result == is_credited(texts, copies, view, at, writer)
-
-  copies.counts(at, view) and census.first_writer(texts, copies, at) == writer
-}
-
 // Returns the uses that this writer's row counts, or with none, those of all who aren't set aside.
-pub fn uses(
-  texts: Corpus,
-  copies: Reprints,
-  aside: Aside,
-  found: Search,
-  view: Span,
-  with_loose: Bool,
-  writer: Size?,
-) -> List<Hit> {
-  spec followed = found.hits_in(view).filter(hit => with_loose or hit.kind is :exact)
+pub fn uses(scope: Scope, found: Search, with_loose: Bool, writer: Size?) -> List<Hit> {
+  spec followed = found.hits_in(scope.view).filter(hit => with_loose or hit.kind is :exact)
   claim if writer is some(wanted) {
-    result == followed.filter(hit => is_credited(texts, copies, view, hit.position, wanted))
+    result == followed.filter(hit => scope.is_credited(hit.position, wanted))
   } else {
-    result == followed.filter(hit => census.is_counted(texts, copies, aside, view, hit.position))
+    result == followed.filter(hit => scope.is_counted(hit.position))
   }
 
-  hits = found.hits_in(view).filter(hit => with_loose or hit.kind is :exact)
+  hits = found.hits_in(scope.view).filter(hit => with_loose or hit.kind is :exact)
   if writer is some(wanted) {
-    hits.filter(hit => counts_for(texts, copies, view, hit.position, wanted))
+    everyone = scope.with_everyone()
+    hits.filter(hit => everyone.credits_to(hit.position, wanted))
   } else {
-    hits.filter(hit => census.counts(texts, copies, aside, view, hit.position))
+    hits.filter(hit => scope.counts_toward_spread(hit.position))
   }
 }

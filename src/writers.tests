@@ -1,11 +1,14 @@
+import ./corpus { Corpus }
 import ./fixtures { corpus_of }
+import ./reprints { Reprints }
+import ./spans { Span }
 import ./variants { Variants }
 
 // Lists the writers from the text with this number to the end.
 fn listed(texts: Corpus, first_text: Size = 0, with_loose: Bool = true) -> List<Text> {
   view = Span { start: texts.division(:document).span(first_text).start, end: texts.words.size }
   copies = Reprints.find(texts, Variants.empty(), 3)
-  ranked(texts, copies, Search(texts, Variants.empty(), "kā"), view, with_loose)
+  ranked(Scope { texts, copies, view }, Search(texts, Variants.empty(), "kā"), with_loose)
     .map(row => "{texts.writers[row.writer]} {row.words} {row.uses.exact} {row.uses.loose}")
 }
 
