@@ -2,6 +2,7 @@
 // about the screen.
 import ./aside { Aside }
 import ./corpus { Corpus, Level }
+import ./kinds { Kinds }
 import ./reprints { PassageLength, Reprints }
 import ./scope { Scope }
 import ./search { Hit, Search }
@@ -33,8 +34,7 @@ pub type App {
   // The view is the part at this level that has the cursor, so zooming never moves the cursor.
   pub readonly level: Level = :collection,
   pub readonly cursor: Size = 0,
-  // Whether jumps, neighbors and the lists take in loose matches too.
-  pub readonly follows_loose: Bool = true,
+  pub readonly kinds: Kinds = :exact_and_loose,
   pub readonly aside: Aside = Aside.nobody(),
   pub readonly summary: Frozen<Summary>,
   // Each is none unless it's open. If both are, the lines are in front.
@@ -44,16 +44,15 @@ pub type App {
   // The matches and the summary are never left over from an earlier word or view.
   claim @found.value == Search(@texts.value, @table.value, @word)
   claim @cursor < @texts.words.size
-    and @summary.value == Summary.of(@claimed_scope(), @found.value, @follows_loose)
+    and @summary.value == Summary.of(@claimed_scope(), @found.value, @kinds)
   // Nor are the lists.
   claim if @writer_list is some(listed) {
     @cursor < @texts.words.size
-      and listed.rows.value == writers.ranked(@claimed_scope(), @found.value, @follows_loose)
+      and listed.rows.value == writers.ranked(@claimed_scope(), @found.value, @kinds)
   }
   claim if @line_list is some(listed) {
     @cursor < @texts.words.size
-      and listed.uses.value
-        == writers.uses(@claimed_scope(), @found.value, @follows_loose, listed.writer)
+      and listed.uses.value == writers.uses(@claimed_scope(), @found.value, @kinds, listed.writer)
   }
 
 // The claims don't call `App.scope`, so that a slip there would break them.
@@ -65,8 +64,9 @@ spec fn App.claimed_scope(self) -> Scope {
 pub fn App.new(take texts: Corpus, take table: Variants, reprint_length: PassageLength) -> App {
   copies = Reprints.find(texts, table, reprint_length)
   found = Search(texts, table, "")
+  summary = Summary.of(Scope { texts, copies, view: texts.whole() }, found, :exact_and_loose)
   App {
-    summary: Frozen.of(Summary.of(Scope { texts, copies, view: texts.whole() }, found, true)),
+    summary: Frozen.of(summary),
     texts: Frozen.of(texts),
     copies: Frozen.of(copies),
     table: Frozen.of(table),
@@ -100,19 +100,19 @@ fn App.scope(self) -> Scope {
 fn App.go_to(edit self, level: Level, cursor: Size) {
   view = @texts.division(level).span_at(cursor)
   if view != @view() {
-    @summary = Frozen.of(Summary.of(Scope { ..@scope(), view }, @found.value, @follows_loose))
+    @summary = Frozen.of(Summary.of(Scope { ..@scope(), view }, @found.value, @kinds))
     (@writer_list, @line_list) = (none, none)
   }
 
   (@level, @cursor) = (level, cursor)
 }
 
-fn App.follows(self, hit: Hit) -> Bool { @follows_loose or hit.kind is :exact }
+fn App.takes_in(self, hit: Hit) -> Bool { @kinds.takes_in(hit.kind) }
 
 // The cursor goes to the part's first match, so that zooming in leads to the word.
 pub fn App.select(edit self, part: Size) {
   span = @parts().span(part)
-  @go_to(@level, @found.hits_in(span).first_where(hit => @follows(hit))?.position else span.start)
+  @go_to(@level, @found.hits_in(span).first_where(hit => @takes_in(hit))?.position else span.start)
 }
 
 // At the edge of the view, this goes on into the next decade or document.
@@ -125,9 +125,9 @@ pub fn App.step(edit self, direction: Direction) {
 pub fn App.jump(edit self, direction: Direction) -> Bool {
   here = @parts().span_at(@cursor)
   nearest = match direction {
-    :earlier => @found.hits_in(Span { start: 0, end: here.start }).last_where(hit => @follows(hit))
+    :earlier => @found.hits_in(Span { start: 0, end: here.start }).last_where(hit => @takes_in(hit))
     :later => @found.hits_in(Span { start: here.end, end: @texts.words.size })
-      .first_where(hit => @follows(hit))
+      .first_where(hit => @takes_in(hit))
   }
 
   position = nearest?.position else return false
@@ -140,36 +140,34 @@ pub fn App.zoom_in(edit self) { @go_to(finer(@level), @cursor) }
 pub fn App.zoom_out(edit self) { @go_to(coarser(@level), @cursor) }
 
 // Brings the summary and the open lists up to date with a change in what's looked for.
-fn App.look_for(edit self, word: Str, take found: Frozen<Search>, with_loose: Bool) {
+fn App.look_for(edit self, word: Str, take found: Frozen<Search>, kinds: Kinds) {
   proved require found.value == Search(@texts.value, @table.value, word)
 
-  writer_list = @writer_list.map(listed => @list_writers(found.value, with_loose, listed.writer()))
-  line_list = @relist_lines(@scope(), found.value, with_loose)
-  @summary = Frozen.of(Summary.of(@scope(), found.value, with_loose))
+  writer_list = @writer_list.map(listed => @list_writers(found.value, kinds, listed.writer()))
+  line_list = @relist_lines(@scope(), found.value, kinds)
+  @summary = Frozen.of(Summary.of(@scope(), found.value, kinds))
   (@writer_list, @line_list) = (writer_list, line_list)
   @word = word
   @found = found
-  @follows_loose = with_loose
+  @kinds = kinds
   @select(@selected())
 }
 
 pub fn App.look_up(edit self, word: Str) {
-  @look_for(word, Frozen.of(Search(@texts.value, @table.value, word)), @follows_loose)
+  @look_for(word, Frozen.of(Search(@texts.value, @table.value, word)), @kinds)
   @choose_line(0)
 }
 
-pub fn App.toggle_loose(edit self) { @look_for(@word, @found, not @follows_loose) }
+pub fn App.toggle_loose(edit self) { @look_for(@word, @found, @kinds.toggled()) }
 
-fn App.list_writers(self, found: Search, with_loose: Bool, chosen: Size?) -> WriterList {
-  rows = writers.ranked(@scope(), found, with_loose)
+fn App.list_writers(self, found: Search, kinds: Kinds, chosen: Size?) -> WriterList {
+  rows = writers.ranked(@scope(), found, kinds)
   WriterList { chosen: rows.find_where(row => row.writer == chosen) else 0, rows: Frozen.of(rows) }
 }
 
 pub fn App.open_writers(edit self) {
   @line_list = none
-  if @writer_list is none {
-    @writer_list = @list_writers(@found.value, @follows_loose, none)
-  }
+  if @writer_list is none { @writer_list = @list_writers(@found.value, @kinds, none) }
 }
 
 pub fn App.choose_writer(edit self, row: Size) {
@@ -177,17 +175,17 @@ pub fn App.choose_writer(edit self, row: Size) {
 }
 
 // If the chosen line is no longer listed, the next one is chosen, or else the last.
-fn App.relist_lines(self, scope: Scope, found: Search, with_loose: Bool) -> LineList? {
+fn App.relist_lines(self, scope: Scope, found: Search, kinds: Kinds) -> LineList? {
   listed = try @line_list
   place = listed.position() else 0
-  uses = writers.uses(scope, found, with_loose, listed.writer)
+  uses = writers.uses(scope, found, kinds, listed.writer)
   chosen = min(uses.partition_point(use => use.position < place), max(uses.size - 1, 0))
   LineList { writer: listed.writer, uses: Frozen.of(uses), chosen }
 }
 
 pub fn App.open_lines(edit self, writer: Size?) {
   if @line_list is some(listed) and listed.writer == writer { return }
-  uses = writers.uses(@scope(), @found.value, @follows_loose, writer)
+  uses = writers.uses(@scope(), @found.value, @kinds, writer)
   @line_list = LineList { writer, uses: Frozen.of(uses), chosen: 0 }
 }
 
@@ -218,8 +216,8 @@ fn App.set_aside(edit self, take aside: Aside) {
   }
 
   scope = Scope { ..@scope(), aside }
-  line_list = @relist_lines(scope, @found.value, @follows_loose)
-  @summary = Frozen.of(Summary.of(scope, @found.value, @follows_loose))
+  line_list = @relist_lines(scope, @found.value, @kinds)
+  @summary = Frozen.of(Summary.of(scope, @found.value, @kinds))
   (@aside, @line_list) = (aside, line_list)
 }
 
@@ -231,7 +229,7 @@ pub fn App.toggle_aside(edit self) {
 pub fn App.bring_everyone_back(edit self) {
   // The whole panel is as if nobody had ever been set aside.
   spec everyone = Scope { ..old @claimed_scope(), aside: Aside.nobody() }
-  claim @summary.value == Summary.of(everyone, old @found.value, old @follows_loose)
+  claim @summary.value == Summary.of(everyone, old @found.value, old @kinds)
 
   @set_aside(Aside.nobody())
 }

@@ -55,6 +55,6 @@ test "the summary is always that of the current view" (drafts: Drafts, actions: 
 
     found = Search(texts, Variants.empty(), state.word)
     scope = Scope { texts, copies: state.copies.value, view: state.view(), aside: state.aside }
-    expect state.summary.value == Summary.of(scope, found, state.follows_loose)
+    expect state.summary.value == Summary.of(scope, found, state.kinds)
   }
 }

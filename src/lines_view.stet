@@ -39,7 +39,7 @@ fn heading(state: App, listed: LineList) {
   count = listed.uses.size.with_noun("line")
   ui.row(gap: 2, () => {
     ui.label("Lines of {whose}", look.heading, width: :fill)
-    ui.label("{count}, {look.kinds_taken_in(state.follows_loose)}", look.heading)
+    ui.label("{count}, {state.kinds.label}", look.heading)
   })
 }
 

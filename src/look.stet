@@ -17,10 +17,6 @@ pub table of_match(kind: Match) -> Style {
 
 pub fn in_sentence(kind: Match) -> Style { Style { ..of_match(kind), underline: true } }
 
-pub fn kinds_taken_in(with_loose: Bool) -> Str {
-  if with_loose { "exact and loose" } else { "exact only" }
-}
-
 pub fn count_label(count: Int, style: Style, width: ui.Length = :auto) {
   ui.label(count.with_commas(), if count == 0 { muted } else { style }, :right, width)
 }

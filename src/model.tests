@@ -110,7 +110,7 @@ data Model {
   words: List<Word>,
   wants_long: Bool = true,
   has_star: Bool = false,
-  follows_loose: Bool = true,
+  takes_in_loose: Bool = true,
   depth: Int = 0,
   cursor: Int = 0,
   aside: List<Text> = [],
@@ -134,8 +134,8 @@ fn Model.is_exact(self, word: Word) -> Bool {
 
 fn Model.is_match(self, word: Word) -> Bool { @judged(word) is "kā" | "kaa" | "ka" }
 
-fn Model.is_followed(self, word: Word) -> Bool {
-  @is_exact(word) or (@follows_loose and @is_match(word))
+fn Model.is_taken_in(self, word: Word) -> Bool {
+  @is_exact(word) or (@takes_in_loose and @is_match(word))
 }
 
 // Returns the exact matches, the loose ones and both.
@@ -154,7 +154,7 @@ fn Model.row(self, at: Int) -> List<Word> { @part(min(@depth + 1, sentence_depth
 
 fn Model.choose(edit self, at: Int?) {
   row = @row(at else return)
-  @cursor = row.first_where(word => @is_followed(word))?.at else row[0].at
+  @cursor = row.first_where(word => @is_taken_in(word))?.at else row[0].at
 }
 
 fn Model.browse(edit self, key: Press) {
@@ -167,10 +167,10 @@ fn Model.browse(edit self, key: Press) {
     :right => @choose(@words.get(end)?.at)
     :up => @choose(@view().last_where(word => word.at < start)?.at)
     :down => @choose(@view().first_where(word => word.at >= end)?.at)
-    :next => @choose(@words[end..].first_where(word => @is_followed(word))?.at)
-    :previous => @choose(@words[..start].last_where(word => @is_followed(word))?.at)
+    :next => @choose(@words[end..].first_where(word => @is_taken_in(word))?.at)
+    :previous => @choose(@words[..start].last_where(word => @is_taken_in(word))?.at)
     :toggle => {
-      @follows_loose = not @follows_loose
+      @takes_in_loose = not @takes_in_loose
       @choose(start)
     }
     :find_long | :find_short | :star_long | :star_short => {
@@ -252,7 +252,7 @@ fn Model.credited_to(self, name: Str) -> List<Word> {
 
 fn Model.uses(self, whose: Text?) -> List<Word> {
   words = if whose is some(name) { @credited_to(name) } else { @counted() }
-  words.filter(word => @is_followed(word))
+  words.filter(word => @is_taken_in(word))
 }
 
 fn Model.ranked_writers(self) -> List<Text> {
@@ -346,7 +346,7 @@ fn is_near(word: Word, uses: [Word]) -> Bool {
 
 fn Model.neighbor_rows(self) -> List<Text> {
   uses = @columns(@counted())
-  shown = uses[..if @follows_loose { 2 } else { 1 }]
+  shown = uses[..if @takes_in_loose { 2 } else { 1 }]
   var rows = List<Text>()
   for text in vocabulary {
     places = @view().filter(word => word.text == text and not @is_match(word))

@@ -47,7 +47,11 @@ pub fn show(state: App) {
     ui.label("{column.name.pad_end(5)}  {verdict}", column.style)
   }
 
-  neighbor_table(state, if state.follows_loose { columns[..2] } else { columns[..1] }, cell)
+  neighbor_table(
+    state,
+    if state.kinds.takes_in(:loose) { columns[..2] } else { columns[..1] },
+    cell,
+  )
 }
 
 fn table_row(
@@ -84,7 +88,7 @@ fn verdict_text(verdict: Verdict, writers: [Text]) -> Text {
 }
 
 fn neighbor_table(state: App, columns: [Column], cell: ui.Length) {
-  title = if state.follows_loose { "Neighbors" } else { "Neighbors (v adds loose)" }
+  title = if state.kinds.takes_in(:loose) { "Neighbors" } else { "Neighbors (v adds loose)" }
   table_row(title, columns, cell, column => column.name, look.heading)
   ui.with_size((_, rows) => {
     for neighbor in state.summary.neighbors.first_items(rows) {

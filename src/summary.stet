@@ -1,5 +1,6 @@
 // All that the panel says about one word in one view.
 import ./census { Census }
+import ./kinds { Kinds }
 import ./neighbors { Neighbor }
 import ./scope { Scope }
 import ./search { Hit, Search, SpellingCount }
@@ -30,8 +31,8 @@ proof fn kinds_add_up(hits: [Hit], counts: fn(Hit) -> Bool) {
     == hits.filter(counts).size
 }
 
-// `with_loose` says whether the neighbors of loose matches are wanted too.
-pub fn Summary.of(scope: Scope, found: Search, with_loose: Bool) -> Summary {
+// `kinds` only affects the neighbors.
+pub fn Summary.of(scope: Scope, found: Search, kinds: Kinds) -> Summary {
   spec exact = of_kind(found, scope.view, :exact)
   spec loose = of_kind(found, scope.view, :loose)
   claim result.totals == Census.of(scope)
@@ -42,11 +43,11 @@ pub fn Summary.of(scope: Scope, found: Search, with_loose: Bool) -> Summary {
   claim result.loose == Spread.of(scope, result.totals, loose)
   claim result.both == Spread.of(scope, result.totals, found.hits_in(scope.view))
 
-  // A match that doesn't count adds no neighbors, and nor does a loose one unless they're wanted.
-  spec followed = found.hits_in(scope.view)
-    .filter(hit => (with_loose or hit.kind is :exact) and scope.is_counted(hit.position))
+  // A match that doesn't count adds no neighbors, and nor does one of a kind that's left out.
+  spec taken_in = found.hits_in(scope.view)
+    .filter(hit => not kinds.leaves_out(hit.kind) and scope.is_counted(hit.position))
   claim result.neighbors
-    == neighbors.ranked(scope.texts, scope.view, result.totals, found, followed)
+    == neighbors.ranked(scope.texts, scope.view, result.totals, found, taken_in)
 
   claim result.exact.counted == counted_uses(scope, found.hits_in(scope.view), :exact)
   claim result.loose.counted == counted_uses(scope, found.hits_in(scope.view), :loose)
@@ -58,10 +59,9 @@ pub fn Summary.of(scope: Scope, found: Search, with_loose: Bool) -> Summary {
   totals = Census.of(scope)
   hits = found.hits_in(scope.view)
   proof kinds_add_up(hits, hit => scope.is_counted(hit.position))
-  counted = hits.filter(
-    hit => (with_loose or hit.kind is :exact) and scope.counts_toward_spread(hit.position)
-  )
-  prove counted == followed
+  counted =
+    hits.filter(hit => kinds.takes_in(hit.kind) and scope.counts_toward_spread(hit.position))
+  prove counted == taken_in
   Summary {
     spellings: found.spellings_in(scope.texts, scope.view),
     exact: Spread.of(scope, totals, hits.filter(hit => hit.kind is :exact)),

@@ -6,7 +6,7 @@ import ./variants { Variants }
 
 fn summary_in(texts: Corpus, view: Span) -> Summary {
   copies = Reprints.find(texts, Variants.empty(), 3)
-  Summary.of(Scope { texts, copies, view }, Search(texts, Variants.empty(), "kā"), true)
+  Summary.of(Scope { texts, copies, view }, Search(texts, Variants.empty(), "kā"), :exact_and_loose)
 }
 
 test "a reprint that adds macrons doesn't make a loose use count as an exact one too" {

@@ -139,8 +139,8 @@ fn handle_keys(edit screen: Screen) {
 
 fn Screen.jump(edit self, direction: Direction) {
   if not @state.jump(direction) {
-    @notice =
-      "There's no {direction.name} {if @state.follows_loose { "match" } else { "exact match" }}."
+    wanted = if @state.kinds.takes_in(:loose) { "match" } else { "exact match" }
+    @notice = "There's no {direction.name} {wanted}."
   }
 }
 

@@ -2,6 +2,7 @@
 // figures and lines are the same whoever is set aside.
 import ./aside { Aside }
 import ./census { Census }
+import ./kinds { Kinds }
 import ./scope { Scope }
 import ./search { Hit, Search, Tally }
 import ./summary { Summary }
@@ -9,17 +10,17 @@ import ./variants { Match }
 
 pub data Row { writer: Size, words: Size, uses: Tally }
 
-pub fn Row.followed(self, with_loose: Bool) -> Int {
-  if with_loose { @uses.total() } else { @uses.exact }
+pub fn Row.uses_taken_in(self, kinds: Kinds) -> Int {
+  if kinds.takes_in(:loose) { @uses.total() } else { @uses.exact }
 }
 
 // Returns the uses per million words.
-pub fn Row.rate(self, with_loose: Bool) -> Int {
+pub fn Row.rate(self, kinds: Kinds) -> Int {
   // It's the nearest whole number, and a half goes up.
-  spec uses = @uses.exact + if with_loose { @uses.loose } else { 0 }
+  spec uses = @uses.exact + if kinds.leaves_out(:loose) { 0 } else { @uses.loose }
   claim (2 * result - 1) * @words <= 2 * uses * 1_000_000 < (2 * result + 1) * @words
 
-  @followed(with_loose).mul_div(1_000_000, @words, :half_up) else panic("a row has words")
+  @uses_taken_in(kinds).mul_div(1_000_000, @words, :half_up) else panic("a row has words")
 }
 
 spec fn words_by(scope: Scope, writer: Int) -> Int {
@@ -86,8 +87,8 @@ fn all_rows(scope: Scope, found: Search) -> List<Row> {
   rows
 }
 
-// Lists the writers who have words in the view. `with_loose` only affects their order.
-pub fn ranked(scope: Scope, found: Search, with_loose: Bool) -> List<Row> {
+// Lists the writers who have words in the view. `kinds` only affects their order.
+pub fn ranked(scope: Scope, found: Search, kinds: Kinds) -> List<Row> {
   // Each writer with words in view has a row, with their own figures.
   spec hits = found.hits_in(scope.view)
   claim every writer in 0..scope.texts.writers.size {
@@ -110,12 +111,12 @@ pub fn ranked(scope: Scope, found: Search, with_loose: Bool) -> List<Row> {
   first_texts = scope.texts.first_texts()
   all_rows(scope, found)
     .filter(row => row.words > 0)
-    .sorted_by(row => (-row.followed(with_loose), -row.words, first_texts[row.writer]))
+    .sorted_by(row => (-row.uses_taken_in(kinds), -row.words, first_texts[row.writer]))
 }
 
-pub proof fn rows_add_up_to_the_panel(scope: Scope, found: Search, with_loose: Bool) {
-  claim if ranked(scope, found, with_loose) returns rows {
-    if Summary.of(scope, found, with_loose) returns panel {
+pub proof fn rows_add_up_to_the_panel(scope: Scope, found: Search, kinds: Kinds) {
+  claim if ranked(scope, found, kinds) returns rows {
+    if Summary.of(scope, found, kinds) returns panel {
       total_uses(rows, scope.aside, :exact) == panel.exact.counted
         and total_uses(rows, scope.aside, :loose) == panel.loose.counted
     }
@@ -123,15 +124,15 @@ pub proof fn rows_add_up_to_the_panel(scope: Scope, found: Search, with_loose: B
 }
 
 // Returns the uses that this writer's row counts, or with none, those of all who aren't set aside.
-pub fn uses(scope: Scope, found: Search, with_loose: Bool, writer: Size?) -> List<Hit> {
-  spec followed = found.hits_in(scope.view).filter(hit => with_loose or hit.kind is :exact)
+pub fn uses(scope: Scope, found: Search, kinds: Kinds, writer: Size?) -> List<Hit> {
+  spec taken_in = found.hits_in(scope.view).filter(hit => not kinds.leaves_out(hit.kind))
   claim if writer is some(wanted) {
-    result == followed.filter(hit => scope.is_credited(hit.position, wanted))
+    result == taken_in.filter(hit => scope.is_credited(hit.position, wanted))
   } else {
-    result == followed.filter(hit => scope.is_counted(hit.position))
+    result == taken_in.filter(hit => scope.is_counted(hit.position))
   }
 
-  hits = found.hits_in(scope.view).filter(hit => with_loose or hit.kind is :exact)
+  hits = found.hits_in(scope.view).filter(hit => kinds.takes_in(hit.kind))
   if writer is some(wanted) {
     everyone = scope.with_everyone()
     hits.filter(hit => everyone.credits_to(hit.position, wanted))

@@ -5,10 +5,10 @@ import ./spans { Span }
 import ./variants { Variants }
 
 // Lists the writers from the text with this number to the end.
-fn listed(texts: Corpus, first_text: Size = 0, with_loose: Bool = true) -> List<Text> {
+fn listed(texts: Corpus, first_text: Size = 0, kinds: Kinds = :exact_and_loose) -> List<Text> {
   view = Span { start: texts.division(:document).span(first_text).start, end: texts.words.size }
   copies = Reprints.find(texts, Variants.empty(), 3)
-  ranked(Scope { texts, copies, view }, Search(texts, Variants.empty(), "kā"), with_loose)
+  ranked(Scope { texts, copies, view }, Search(texts, Variants.empty(), "kā"), kinds)
     .map(row => "{texts.writers[row.writer]} {row.words} {row.uses.exact} {row.uses.loose}")
 }
 
@@ -21,7 +21,7 @@ test "a passage counts once for its first writer, and one who only reprints has 
 test "most uses come first, and then most words" {
   texts = corpus_of([("1860", "Ana", "h k m"), ("1861", "Mere", "kā"), ("1862", "Hone", "ka ka")])
   expect listed(texts) == ["Hone 2 0 2", "Mere 1 1 0", "Ana 3 0 0"]
-  expect listed(texts, with_loose: false) == ["Mere 1 1 0", "Ana 3 0 0", "Hone 2 0 2"]
+  expect listed(texts, kinds: :exact_only) == ["Mere 1 1 0", "Ana 3 0 0", "Hone 2 0 2"]
 }
 
 test "a tie goes by the first text in the collection, even if it's out of view or unsigned" {
@@ -38,5 +38,5 @@ test "a tie goes by the first text in the collection, even if it's out of view o
 test "a rate is rounded to the nearest whole number, and a half goes up" {
   (words, expected) = each((12, 83_333), (6, 166_667), (400_000, 3), (2_000_000, 1), (2_000_001, 0))
   row = Row { writer: 0, words, uses: Tally { loose: 1 } }
-  expect row.rate(true) == expected and row.rate(false) == 0
+  expect row.rate(:exact_and_loose) == expected and row.rate(:exact_only) == 0
 }

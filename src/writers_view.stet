@@ -2,6 +2,7 @@
 import extra/term_ui as ui
 import extra/tui { Style }
 import ./app { App }
+import ./kinds { Kinds }
 import ./look
 import ./writers { Row }
 
@@ -12,20 +13,20 @@ table Figure | style: Style {
   rate       | Style {}
 }
 
-fn Figure.value(self, row: Row, with_loose: Bool) -> Int {
+fn Figure.value(self, row: Row, kinds: Kinds) -> Int {
   match self {
     :words => row.words
     :exact => row.uses.exact
     :loose => row.uses.loose
-    :rate => row.rate(with_loose)
+    :rate => row.rate(kinds)
   }
 }
 
 // `width` takes in the space before the figure.
 data Column { figure: Figure, width: Size }
 
-fn Column.of(figure: Figure, rows: [Row], with_loose: Bool) -> Column {
-  largest = rows.map(row => figure.value(row, with_loose)).max() else panic("a view has a writer")
+fn Column.of(figure: Figure, rows: [Row], kinds: Kinds) -> Column {
+  largest = rows.map(row => figure.value(row, kinds)).max() else panic("a view has a writer")
   Column { figure, width: max(largest.with_commas().size, figure.name.size) + 1 }
 }
 
@@ -35,9 +36,9 @@ const min_name_columns = 7
 // second line.
 data Layout { width: Size, beside_name: List<Column>, below_name: List<Column> }
 
-fn Layout.of(rows: [Row], with_loose: Bool, list_width: Size) -> Layout {
+fn Layout.of(rows: [Row], kinds: Kinds, list_width: Size) -> Layout {
   width = max(list_width - look.scroll_bar_columns, 0)
-  columns = Figure.all.map(figure => Column.of(figure, rows, with_loose))
+  columns = Figure.all.map(figure => Column.of(figure, rows, kinds))
   var kept = columns.size
   if min_name_columns + columns.sum(column => column.width) > width {
     while kept > 0 and columns[kept - 1..].sum(column => column.width) <= width { kept -= 1 }
@@ -60,10 +61,10 @@ fn Layout.line(self, name: Str, style: Style, columns: [Column], draw: fn(Column
 
 pub fn show(edit state: App, width: Size) {
   listed = state.writer_list else return
-  with_loose = state.follows_loose
-  layout = Layout.of(listed.rows.value, with_loose, width)
+  kinds = state.kinds
+  layout = Layout.of(listed.rows.value, kinds, width)
 
-  ui.label("Writers by {look.kinds_taken_in(with_loose)}", look.heading)
+  ui.label("Writers by {kinds.label}", look.heading)
   layout.row("Writer", look.heading, column => {
     ui.label(column.figure.name, look.heading, :right, :fixed(column.width))
   })
@@ -72,7 +73,7 @@ pub fn show(edit state: App, width: Size) {
     row = listed.rows[at]
     mark = if state.aside.has(row.writer) { "× " } else { "" }
     name = mark + state.texts.writers[row.writer]
-    layout.row(name, Style {}, column => cell(column, row, with_loose))
+    layout.row(name, Style {}, column => cell(column, row, kinds))
   })
 
   // The row may have had to shorten this.
@@ -80,9 +81,9 @@ pub fn show(edit state: App, width: Size) {
   if after != listed.chosen { state.choose_writer(after) }
 }
 
-fn cell(column: Column, row: Row, with_loose: Bool) {
-  value = column.figure.value(row, with_loose)
-  if column.figure is :rate and value == 0 and row.followed(with_loose) > 0 {
+fn cell(column: Column, row: Row, kinds: Kinds) {
+  value = column.figure.value(row, kinds)
+  if column.figure is :rate and value == 0 and row.uses_taken_in(kinds) > 0 {
     ui.label("<1", column.figure.style, :right, :fixed(column.width))
   } else {
     look.count_label(value, column.figure.style, :fixed(column.width))

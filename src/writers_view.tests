@@ -61,11 +61,11 @@ test "a long name is shortened in its row, and shown below when it's chosen" {
     == ["Wiremu Tamiha… 2 1 0 500,000", "› Wiremu Tamihana Tarapīpipi Te Waharoa"]
 }
 
-fn drawn_row(row: Row, width: Size, with_loose: Bool = true) -> List<Text> {
-  layout = Layout.of([row], with_loose, width)
+fn drawn_row(row: Row, width: Size, kinds: Kinds = :exact_and_loose) -> List<Text> {
+  layout = Layout.of([row], kinds, width)
   var session = ui.Session.new((width, 2))
   frame = session.render((edit provider) => with ui.View = edit provider {
-    layout.row("Tamihana", Style {}, column => cell(column, row, with_loose))
+    layout.row("Tamihana", Style {}, column => cell(column, row, kinds))
   })
 
   frame.text().lines().map(single_spaced).filter(line => not line.is_empty())
@@ -74,7 +74,7 @@ fn drawn_row(row: Row, width: Size, with_loose: Bool = true) -> List<Text> {
 test "uses that round to a rate of 0 show as <1" {
   row = Row { writer: 1, words: 2_000_001, uses: Tally { loose: 1 } }
   expect drawn_row(row, 45) == ["Tamihana 2,000,001 0 1 <1"]
-  expect drawn_row(row, 45, with_loose: false) == ["Tamihana 2,000,001 0 1 0"]
+  expect drawn_row(row, 45, kinds: :exact_only) == ["Tamihana 2,000,001 0 1 0"]
 }
 
 // At 80 columns, the panel leaves 29 for the list if it has found a million.
