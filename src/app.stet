@@ -3,6 +3,7 @@
 import ./aside { Aside }
 import ./corpus { Corpus, Level }
 import ./kinds { Kinds }
+import ./lookup { Lookup }
 import ./reprints { PassageLength, Reprints }
 import ./scope { Scope }
 import ./search { Hit, Search }
@@ -28,8 +29,8 @@ pub type App {
   pub readonly texts: Frozen<Corpus>,
   pub readonly copies: Frozen<Reprints>,
   table: Frozen<Variants>,
-  // This is empty until a word is looked up, and includes any star.
-  pub readonly word: Text = "",
+  // This is none until a word is looked up.
+  pub readonly lookup: Lookup? = none,
   pub readonly found: Frozen<Search>,
   // The view is the part at this level that has the cursor, so zooming never moves the cursor.
   pub readonly level: Level = :collection,
@@ -42,7 +43,7 @@ pub type App {
   pub readonly line_list: LineList? = none,
 }
   // The matches and the summary are never left over from an earlier word or view.
-  claim @found.value == Search(@texts.value, @table.value, @word)
+  claim @found.value == search_for(@texts.value, @table.value, @lookup)
   claim @cursor < @texts.words.size
     and @summary.value == Summary.of(@claimed_scope(), @found.value, @kinds)
   // Nor are the lists.
@@ -55,6 +56,10 @@ pub type App {
       and listed.uses.value == writers.uses(@claimed_scope(), @found.value, @kinds, listed.writer)
   }
 
+spec fn search_for(texts: Corpus, table: Variants, lookup: Lookup?) -> Search {
+  if lookup is some(wanted) { Search(texts, table, wanted) } else { Search.nothing(texts) }
+}
+
 // The claims don't call `App.scope`, so that a slip there would break them.
 spec fn App.claimed_scope(self) -> Scope {
   view = @texts.division(@level).span_at(@cursor)
@@ -63,7 +68,7 @@ spec fn App.claimed_scope(self) -> Scope {
 
 pub fn App.new(take texts: Corpus, take table: Variants, reprint_length: PassageLength) -> App {
   copies = Reprints.find(texts, table, reprint_length)
-  found = Search(texts, table, "")
+  found = Search.nothing(texts)
   summary = Summary.of(Scope { texts, copies, view: texts.whole() }, found, :exact_and_loose)
   App {
     summary: Frozen.of(summary),
@@ -140,25 +145,25 @@ pub fn App.zoom_in(edit self) { @go_to(finer(@level), @cursor) }
 pub fn App.zoom_out(edit self) { @go_to(coarser(@level), @cursor) }
 
 // Brings the summary and the open lists up to date with a change in what's looked for.
-fn App.look_for(edit self, word: Str, take found: Frozen<Search>, kinds: Kinds) {
-  proved require found.value == Search(@texts.value, @table.value, word)
+fn App.look_for(edit self, lookup: Lookup?, take found: Frozen<Search>, kinds: Kinds) {
+  proved require found.value == search_for(@texts.value, @table.value, lookup)
 
   writer_list = @writer_list.map(listed => @list_writers(found.value, kinds, listed.writer()))
   line_list = @relist_lines(@scope(), found.value, kinds)
   @summary = Frozen.of(Summary.of(@scope(), found.value, kinds))
   (@writer_list, @line_list) = (writer_list, line_list)
-  @word = word
+  @lookup = lookup
   @found = found
   @kinds = kinds
   @select(@selected())
 }
 
-pub fn App.look_up(edit self, word: Str) {
-  @look_for(word, Frozen.of(Search(@texts.value, @table.value, word)), @kinds)
+pub fn App.look_up(edit self, lookup: Lookup) {
+  @look_for(lookup, Frozen.of(Search(@texts.value, @table.value, lookup)), @kinds)
   @choose_line(0)
 }
 
-pub fn App.toggle_loose(edit self) { @look_for(@word, @found, @kinds.toggled()) }
+pub fn App.toggle_loose(edit self) { @look_for(@lookup, @found, @kinds.toggled()) }
 
 fn App.list_writers(self, found: Search, kinds: Kinds, chosen: Size?) -> WriterList {
   rows = writers.ranked(@scope(), found, kinds)

@@ -4,7 +4,7 @@ fn looking_for_ka() -> App {
   texts =
     corpus_of([("1860", "", "Tahi. Rua kā."), ("1865", "", "Toru. Ka."), ("1990", "", "Whā. Kā.")])
   var state = App(texts, Variants.empty(), 10)
-  state.look_up("kā")
+  state.look_up(Lookup { word: "kā" })
   state
 }
 
@@ -50,10 +50,11 @@ test "the summary is always that of the current view" (drafts: Drafts, actions: 
       :zoom_in => state.zoom_in()
       :zoom_out => state.zoom_out()
       :toggle => state.toggle_loose()
-      :look_up(choice) => state.look_up(["kā", "reo", "kore"][choice % 3])
+      :look_up(choice) => state.look_up(Lookup { word: ["kā", "reo", "kore"][choice % 3] })
     }
 
-    found = Search(texts, Variants.empty(), state.word)
+    found =
+      state.lookup.map(wanted => Search(texts, Variants.empty(), wanted)) else Search.nothing(texts)
     scope = Scope { texts, copies: state.copies.value, view: state.view(), aside: state.aside }
     expect state.summary.value == Summary.of(scope, found, state.kinds)
   }

@@ -10,7 +10,7 @@ import extra/term_ui as ui
 import ./app { App }
 import ./corpus { Corpus }
 import ./load
-import ./prose
+import ./lookup { Lookup }
 import ./reprints
 import ./variants { Variants }
 import ./view
@@ -57,8 +57,8 @@ fn open(options: Options) -> App {
 
 fn main() -> u8 {
   options = cli.read<Options>("kupu") catch e { return cli.report(e) }
-  word = options.word.map(
-    typed => prose.typed_word(typed)
+  lookup = options.word.map(
+    typed => Lookup.parse(typed)
       else fail cli.invalid("kupu", "WORD has to be one word, which may end in one *")
   ) catch e {
     return cli.report(e)
@@ -69,7 +69,7 @@ fn main() -> u8 {
     return 1
   }
 
-  if word is some(wanted) { app.look_up(wanted) }
+  if lookup is some(wanted) { app.look_up(wanted) }
   ending = run_on_screen(view.Screen(app)) catch e {
     return io.report(1, "kupu: can't use the terminal: {e}")
   }

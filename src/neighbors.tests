@@ -1,4 +1,5 @@
 import ./fixtures { corpus_of_bodies }
+import ./lookup { Lookup }
 import ./reprints { Reprints }
 import ./scope { Scope }
 import ./variants { Variants }
@@ -6,7 +7,7 @@ import ./variants { Variants }
 fn neighbors_in(bodies: [Text], part: Span? = none) -> Text {
   texts = corpus_of_bodies(bodies)
   view = part else texts.whole()
-  found = Search(texts, Variants.empty(), "kā")
+  found = Search(texts, Variants.empty(), Lookup { word: "kā" })
   copies = Reprints.find(texts, Variants.empty(), 10)
   totals = Census.of(Scope { texts, copies, view })
   ranked(texts, view, totals, found, found.hits_in(view))

@@ -1,6 +1,7 @@
 import unicode
 import ./fixtures { corpus_of, one_text }
 import ./keyboard { down, end_key, escape }
+import ./lookup { Lookup }
 import ./screens { Viewer, line_rows, part_rows, three_texts, writer_rows }
 import ./variants { Variants }
 
@@ -9,7 +10,7 @@ const pieces = ["kā", "KAA", "ka\u{304}", "kä", "ka", "te", " ", " ", ". ", "\
 test "the sentences that are shown add up to the original text" (choices: List<u8>) {
   body = "Ka " + choices.map(choice => pieces[choice % pieces.size]).join("")
   var state = App(corpus_of([("1900", "", body)]), Variants.parse("ā,aa"), 10)
-  state.look_up("kā")
+  state.look_up(Lookup { word: "kā" })
 
   var shown = ""
   for sentence in 0..state.texts.division(:sentence).count() {
@@ -30,7 +31,7 @@ test "a text's own no-break space isn't taken for a soft hyphen" {
 
 test "both halves of a broken word are marked" {
   var state = App(corpus_of([("1860", "Hēmi", "He pai te kore- \nro nei.")]), Variants.empty(), 10)
-  state.look_up("korero")
+  state.look_up(Lookup { word: "korero" })
   expect reflowed(marked_sentence(state, 0)).map(run => (run.text, run.style.underline))
     == [("He pai te ", false), ("kore- ro", true), (" nei.", false)]
 }

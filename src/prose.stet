@@ -85,20 +85,6 @@ pub fn words(text: Str) -> List<Span> {
 
 pub fn is_one_word(text: Str) -> Bool { words(text) == [Span { start: 0, end: text.size }] }
 
-// A lookup that ends in this finds the word's longer forms too.
-const star = "*"
-
-pub fn is_starred(lookup: Str) -> Bool { lookup.ends_with(star) }
-
-pub fn without_star(lookup: Str) -> Str { lookup.trim_suffix(star) }
-
-// Reads the word that a user wants, with its star if it has one. Not every keyboard has macrons, so
-// an underscore adds one.
-pub fn typed_word(typed: Str) -> Text? {
-  word = unicode.nfc(without_invisibles(trimmed(typed)).replace("_", "\u{304}"))
-  if is_one_word(without_star(word)) { word } else { none }
-}
-
 fn is_initial(word: Str) -> Bool {
   unicode.grapheme_count(without_invisibles(word)) == 1
     and word.chars.any(char => unicode.is_upper(char))

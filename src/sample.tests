@@ -2,6 +2,7 @@
 import ./app { App }
 import ./corpus { Corpus }
 import ./document { Document }
+import ./lookup { Lookup }
 import ./reprints
 import ./screens { Viewer, single_spaced, strip_rows, title_line }
 
@@ -16,7 +17,7 @@ fn sample() -> Viewer {
 
 fn looking_for(word: Str) -> App {
   var state = sample().state
-  state.look_up(word)
+  state.look_up(Lookup { word })
   state
 }
 

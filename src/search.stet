@@ -1,9 +1,9 @@
 // Where one word occurs in the collection.
 import ./corpus { Corpus }
+import ./lookup { Lookup }
 import ./spans { Span }
 import ./spelling { Spelling }
 import ./variants { Match, Variants }
-import ./prose
 
 pub data Hit { position: Size, kind: Match }
 
@@ -39,6 +39,14 @@ pub spec fn are_in_order(hits: [Hit]) -> Bool {
   }
 }
 
+// No other word is found, unless the table lists it with this one. And an exact match has the
+// word's own vowel lengths.
+spec fn is_fair_word(table: Variants, wanted: Spelling, found: Spelling, kind: Match) -> Bool {
+  (found.plain == wanted.plain or table.lists_together(wanted.plain, found.plain))
+    and (kind is :loose or spelling.lengths_agree(found.beats, wanted.beats))
+}
+
+// Says the same of the start of `found` that has this plain form.
 spec fn is_fair_start(
   table: Variants,
   wanted: Spelling,
@@ -51,14 +59,15 @@ spec fn is_fair_start(
     and (kind is :loose or spelling.lengths_agree(found.beats_in(plain), wanted.beats))
 }
 
-// `word` may end in a star.
-pub fn Search.new(texts: Corpus, table: Variants, word: Str) -> Search {
-  spec wanted = Spelling.of(prose.without_star(word))
+pub fn Search.new(texts: Corpus, table: Variants, lookup: Lookup) -> Search {
+  spec wanted = Spelling.of(lookup.word)
 
-  // An exact match has the word's own vowel lengths.
-  claim prose.is_starred(word) or every hit in result.hits {
-    hit.kind is :loose
-      or spelling.lengths_agree(texts.spellings[texts.words[hit.position]].beats, wanted.beats)
+  claim every hit in result.hits {
+    found = texts.spellings[texts.words[hit.position]]
+    match lookup.extent {
+      :whole_word => is_fair_word(table, wanted, found, hit.kind)
+      :word_start => any plain: Text { is_fair_start(table, wanted, found, plain, hit.kind) }
+    }
   }
 
   // Every use of the word is found, however its vowels are written, and its own spelling is exact.
@@ -72,23 +81,8 @@ pub fn Search.new(texts: Corpus, table: Variants, word: Str) -> Search {
     if texts.spellings[number] == wanted { result.hits.has(Hit { position, kind: :exact }) }
   }
 
-  // No other word is found, unless the table lists it with this one.
-  claim prose.is_starred(word) or every hit in result.hits {
-    plain = texts.spellings[texts.words[hit.position]].plain
-    plain == wanted.plain or table.lists_together(wanted.plain, plain)
-  }
-
-  // With a star, it's the match's start that has to have those letters and vowel lengths.
-  claim if prose.is_starred(word) {
-    every hit in result.hits {
-      any plain: Text {
-        is_fair_start(table, wanted, texts.spellings[texts.words[hit.position]], plain, hit.kind)
-      }
-    }
-  }
-
   // Without a star, each word is judged whole. A star can only improve on that.
-  claim prose.is_starred(word) or every number in texts.words {
+  claim lookup.extent is :word_start or every number in texts.words {
     table.query(wanted) returns _
       and table.compare(table.query(wanted), texts.spellings[number]) returns _
       and result.matches[number] == table.compare(table.query(wanted), texts.spellings[number])
@@ -114,11 +108,10 @@ pub fn Search.new(texts: Corpus, table: Variants, word: Str) -> Search {
     (result.matches[number] is not none) == any hit in result.hits { hit.position == position }
   }
 
-  query = table.query(Spelling.of(prose.without_star(word)))
-  matches = if prose.is_starred(word) {
-    texts.spellings.map(found => table.compare_starts(query, found))
-  } else {
-    texts.spellings.map(found => table.compare(query, found))
+  query = table.query(Spelling.of(lookup.word))
+  matches = match lookup.extent {
+    :whole_word => texts.spellings.map(found => table.compare(query, found))
+    :word_start => texts.spellings.map(found => table.compare_starts(query, found))
   }
 
   var hits = List<Hit>()
@@ -141,11 +134,18 @@ pub fn Search.new(texts: Corpus, table: Variants, word: Str) -> Search {
   Search { matches, hits }
 }
 
+// What's found before anything has been looked up.
+pub fn Search.nothing(texts: Corpus) -> Search {
+  claim result.hits.is_empty() and result.matches.size == texts.spellings.size
+  claim every kind in result.matches { kind is none }
+
+  Search { matches: List.filled(texts.spellings.size, none), hits: [] }
+}
+
 // Adding a star never loses a match, and never makes an exact one loose.
-pub proof fn a_star_loses_nothing(texts: Corpus, table: Variants, word: Str, starred: Str) {
-  require not word.ends_with("*"), starred.strip_suffix("*") == word
-  claim if Search(texts, table, word) returns whole {
-    if Search(texts, table, starred) returns gathered {
+pub proof fn a_star_loses_nothing(texts: Corpus, table: Variants, word: Text) {
+  claim if Search(texts, table, Lookup { word, extent: :whole_word }) returns whole {
+    if Search(texts, table, Lookup { word, extent: :word_start }) returns gathered {
       every before in whole.hits {
         any after in gathered.hits {
           after.position == before.position and (before.kind is :loose or after.kind is :exact)
@@ -153,8 +153,6 @@ pub proof fn a_star_loses_nothing(texts: Corpus, table: Variants, word: Str, sta
       }
     }
   }
-
-  prove prose.without_star(starred) == word and prose.without_star(word) == word
 }
 
 pub fn Search.hits_in(self, span: Span) -> [Hit] {

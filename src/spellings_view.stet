@@ -6,12 +6,15 @@ import ./look
 import ./search { SpellingCount }
 
 pub fn show(state: App, columns: Size) {
-  if state.word.is_empty() {
+  wanted = state.lookup else {
     ui.label("Press / to look up a word.")
-  } else if state.found.hits.is_empty() {
-    ui.label("“{state.word}” isn't in the collection.")
+    return
+  }
+
+  if state.found.hits.is_empty() {
+    ui.label("“{wanted}” isn't in the collection.")
   } else if state.summary.spellings.is_empty() {
-    ui.label("“{state.word}” isn't in this view.")
+    ui.label("“{wanted}” isn't in this view.")
   } else {
     ui.styled_text(fitted(state.summary.spellings, columns), wraps: false)
   }

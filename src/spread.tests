@@ -1,5 +1,6 @@
 import ./document { Document }
 import ./fixtures { Drafts, corpus_of, corpus_of_drafts }
+import ./lookup { Lookup }
 import ./reprints { Reprints }
 import ./search { Search }
 import ./spans { Span }
@@ -84,7 +85,7 @@ test "an uneven word is widespread until one writer has over a third of its uses
 
 fn spread_in(texts: Corpus, view: Span) -> Spread {
   copies = Reprints.find(texts, Variants.empty(), 3)
-  found = Search(texts, Variants.empty(), "kā")
+  found = Search(texts, Variants.empty(), Lookup { word: "kā" })
   scope = Scope { texts, copies, view }
   Spread.of(scope, Census.of(scope), found.hits_in(view))
 }

@@ -1,10 +1,11 @@
 import ./fixtures { Drafts, corpus_of, corpus_of_drafts }
 import ./corpus { Corpus }
+import ./lookup { Lookup }
 import ./variants { Variants }
 
 fn zoomed(take texts: Corpus, zooms: Int) -> App {
   var state = App(texts, Variants.empty(), 3)
-  state.look_up("kā")
+  state.look_up(Lookup { word: "kā" })
   for _ in 0..zooms { state.zoom_in() }
   state
 }

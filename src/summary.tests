@@ -1,12 +1,17 @@
 import ./corpus { Corpus }
 import ./fixtures { Drafts, corpus_of, corpus_of_drafts }
+import ./lookup { Lookup }
 import ./reprints { Reprints }
 import ./search { Tally }
 import ./variants { Variants }
 
 fn summary_in(texts: Corpus, view: Span) -> Summary {
   copies = Reprints.find(texts, Variants.empty(), 3)
-  Summary.of(Scope { texts, copies, view }, Search(texts, Variants.empty(), "kā"), :exact_and_loose)
+  Summary.of(
+    Scope { texts, copies, view },
+    Search(texts, Variants.empty(), Lookup { word: "kā" }),
+    :exact_and_loose,
+  )
 }
 
 test "a reprint that adds macrons doesn't make a loose use count as an exact one too" {

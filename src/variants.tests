@@ -1,4 +1,5 @@
 import ./fixtures { one_text }
+import ./lookup { Lookup }
 import ./screens { Viewer, panel_row, spellings_line }
 
 fn compared(rows: Str, wanted: Str, found: Str) -> Match? {
@@ -14,7 +15,7 @@ test "with no table, only the same spelling is exact" {
 
 test "the table, the lookup and the text may each have any kind of apostrophe" {
   forms = ["w'enua", "w’enua", "w‘enua", "wʼenua"]
-  wanted = prose.typed_word(each(forms)) else panic("it's one word")
+  wanted = Lookup.parse(each(forms))?.word else panic("it's one word")
   expect compared("whenua,{each(forms)}", wanted, each(forms[..] + ["whenua"])) == :exact
 }
 
@@ -77,7 +78,7 @@ test "a cell that isn't one word is refused" {
 test "an invisible character in a cell or a lookup is ignored" {
   word = each("\u{200e}wenua", "we\u{200b}nua", "wenua \u{2060}")
   expect compared("whenua,{word}", "whenua", "wenua") == :exact
-  expect prose.typed_word(word) == "wenua"
+  expect Lookup.parse(word) == Lookup { word: "wenua" }
 }
 
 const some_words = ["ā", "aa", "ä", "a", "kā", "kaa", "kä", "ka", "ngā", "nga", "ngaa"]

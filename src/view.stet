@@ -5,9 +5,9 @@ import ./app { App, Direction, Page }
 import ./corpus
 import ./lines_view
 import ./look
+import ./lookup { Lookup }
 import ./panel_view
 import ./parts_view
-import ./prose
 import ./spellings_view
 import ./strip_view
 import ./writers_view
@@ -23,7 +23,7 @@ pub type Screen {
 }
 
 pub fn Screen.new(take state: App) -> Screen {
-  Screen { mode: if state.word.is_empty() { :asking } else { :browsing }, state }
+  Screen { mode: if state.lookup is none { :asking } else { :browsing }, state }
 }
 
 const warning = Style { color: :red, bold: true }
@@ -90,7 +90,7 @@ fn title_bar(state: App) {
   trail: List<Text> = ["All texts", corpus.decade_name(text), text.title, "sentence"]
   ui.row(gap: 2, padding: (1, 0), style: Style { reverse: true }, () => {
     ui.row(width: :fill, gap: 2, () => {
-      ui.label(state.word, look.heading)
+      ui.label(state.lookup?.text() else "", look.heading)
       ui.label(trail[..Int(state.level) + 1].join(" › "), width: :fill)
     })
 
@@ -155,8 +155,8 @@ fn word_dialog(edit screen: Screen) {
 }
 
 fn Screen.submit_word(edit self) {
-  if prose.typed_word(@typed) is some(word) {
-    @state.look_up(word)
+  if Lookup.parse(@typed) is some(wanted) {
+    @state.look_up(wanted)
     @mode = :browsing
   } else {
     @notice = "Type one word, with no spaces or hyphens.\nA * can only go at the end of the word, and just once."

@@ -1,5 +1,6 @@
 import ./corpus { Corpus }
 import ./fixtures { corpus_of }
+import ./lookup { Lookup }
 import ./reprints { Reprints }
 import ./spans { Span }
 import ./variants { Variants }
@@ -8,8 +9,11 @@ import ./variants { Variants }
 fn listed(texts: Corpus, first_text: Size = 0, kinds: Kinds = :exact_and_loose) -> List<Text> {
   view = Span { start: texts.division(:document).span(first_text).start, end: texts.words.size }
   copies = Reprints.find(texts, Variants.empty(), 3)
-  ranked(Scope { texts, copies, view }, Search(texts, Variants.empty(), "kā"), kinds)
-    .map(row => "{texts.writers[row.writer]} {row.words} {row.uses.exact} {row.uses.loose}")
+  ranked(
+    Scope { texts, copies, view },
+    Search(texts, Variants.empty(), Lookup { word: "kā" }),
+    kinds,
+  ).map(row => "{texts.writers[row.writer]} {row.words} {row.uses.exact} {row.uses.loose}")
 }
 
 test "a passage counts once for its first writer, and one who only reprints has no row" {
