@@ -1,7 +1,7 @@
 // One dated text, and the file format that it's read from: a header, a blank line and the text.
 import time
 import unicode
-import ./prose
+import ./characters
 
 // Old texts are often dated only by their year or month. A part that isn't known is 0.
 pub data Date { year: time.Year, month: Int = 0, day: Int = 0 }
@@ -63,19 +63,20 @@ fn split_header(contents: Str) -> (Map<Field, Text>, Str) {
     (line, after) = rest.cut('\n')
     rest = after else ""
     line_number += 1
-    if prose.trimmed(line).is_empty() { return (fields, rest) }
+    if characters.trimmed(line).is_empty() { return (fields, rest) }
 
     (name, some(value)) = line.cut(':') else fail Problem.bad_header_line(line_number)
-    field = Field.from_name(prose.trimmed(name).lower_ascii())
+    field = Field.from_name(characters.trimmed(name).lower_ascii())
       else fail Problem.bad_header_line(line_number)
     if field is not :note and fields.has(field) { fail Problem.repeated_field(field.name) }
-    words = unicode.words(prose.trimmed(value)).filter(word => not prose.trimmed(word).is_empty())
+    words = unicode.words(characters.trimmed(value))
+      .filter(word => not characters.trimmed(word).is_empty())
     if not words.is_empty() { fields[field] = words.join(" ") }
   }
 }
 
 fn named_writer(name: Str) -> Text? {
-  if prose.without_invisibles(name).equals_no_case_ascii("unsigned") { none } else { name }
+  if characters.without_invisibles(name).equals_no_case_ascii("unsigned") { none } else { name }
 }
 
 // The file's name serves as the title if the header has none.

@@ -1,5 +1,6 @@
 // What a user asks for, and how it's read from what they type.
 import unicode
+import ./characters
 import ./prose
 
 // How much of each word in the collection is compared. With a star it's just the start, so that
@@ -33,7 +34,7 @@ fn split_off_star(text: Str) -> Lookup {
 // Reads one word, which may end in a star. Not every keyboard has macrons, so an underscore adds
 // one.
 pub fn Lookup.parse(typed: Str) -> Lookup? {
-  visible = prose.without_invisibles(prose.trimmed(typed))
+  visible = characters.without_invisibles(characters.trimmed(typed))
   wanted = split_off_star(unicode.nfc(visible.replace("_", "\u{304}")))
   if prose.is_one_word(wanted.word) { wanted } else { none }
 }

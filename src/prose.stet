@@ -1,34 +1,10 @@
 // Finds the words and the sentences in a text. It only returns byte positions, so the text itself
 // is never rewritten.
 import unicode
+import ./characters {
+  is_hyphen, is_invisible, is_word_part, is_word_start, scanned_hyphen, trimmed, without_invisibles,
+}
 import ./spans { Span }
-
-fn is_word_start(char: Char) -> Bool { unicode.is_letter(char) or char.is_digit() }
-
-// Zero-width spaces, direction marks, soft hyphens and the like, which come with text that's
-// pasted. They never part two words or tell them apart. A few letters are blank too, but stay
-// letters.
-fn is_invisible(char: Char) -> Bool {
-  unicode.is_default_ignorable(char) and not unicode.is_letter(char)
-}
-
-pub fn without_invisibles(text: Str) -> Text { unicode.split_where(text, is_invisible).join("") }
-
-// Drops the spaces and invisible characters at each end.
-pub fn trimmed(text: Str) -> Str {
-  unicode.trim_where(text, char => char.is_space() or is_invisible(char))
-}
-
-// A macron may be typed as a character of its own, after its vowel.
-fn is_word_part(char: Char) -> Bool {
-  is_word_start(char) or (unicode.category(char) is :nonspacing_mark and not is_invisible(char))
-}
-
-// The keyboard's hyphen, and Unicode's plain and no-break ones. A dash isn't a hyphen.
-pub fn is_hyphen(char: Char) -> Bool { char is '-' | '\u{2010}' | '\u{2011}' }
-
-// What scans often make of the hyphen at a line's end. It isn't a hyphen anywhere else.
-pub const scanned_hyphen: Char = '¬'
 
 // A hyphen and then one line break. Scans often have spaces or tabs on either side of the break.
 fn is_line_end_hyphen(gap: Str) -> Bool {
@@ -39,22 +15,6 @@ fn is_line_end_hyphen(gap: Str) -> Bool {
     [char] => is_hyphen(char) or char == scanned_hyphen
     else => false
   }
-}
-
-// Writes every apostrophe as '. Unless they're between letters, ‘ is a quote and ʼ is a letter.
-pub fn with_plain_apostrophes(word: Str) -> Text {
-  var plain = ""
-  chars = word.char_list()
-  for at, char in chars {
-    is_apostrophe = char == '’' or (char is '‘' | 'ʼ' and is_between_letters(chars, at))
-    plain.push_char(if is_apostrophe { '\'' } else { char })
-  }
-
-  plain
-}
-
-fn is_between_letters(chars: [Char], at: Int) -> Bool {
-  [at - 1, at + 1].all(side => chars.get(side) is some(char) and is_word_part(char) and char != 'ʼ')
 }
 
 // These don't end a word if they're all that lies between two letters: invisible characters, an

@@ -1,7 +1,7 @@
 // Separates a word's letters from the lengths of its vowels. This is only for comparing words, and
 // the texts are never shown in these forms.
 import unicode
-import ./prose
+import ./characters
 
 pub type Spelling {
   // The word without what never tells two words apart, such as capitals and Unicode's encodings.
@@ -24,18 +24,36 @@ fn is_length_mark(char: Char) -> Bool {
 fn without_breaks(word: Str) -> Text {
   var joined = ""
   for line in word.split('\n') {
-    if joined.ends_with("{prose.scanned_hyphen}") { _ = joined.pop() }
+    if joined.ends_with("{characters.scanned_hyphen}") { _ = joined.pop() }
     for char in unicode.trim(line).chars {
-      if not prose.is_hyphen(char) { joined.push_char(char) }
+      if not characters.is_hyphen(char) { joined.push_char(char) }
     }
   }
 
   joined
 }
 
+// Writes every apostrophe as '. Unless they're between letters, ‘ is a quote and ʼ is a letter.
+fn with_plain_apostrophes(word: Str) -> Text {
+  var plain = ""
+  chars = word.char_list()
+  for at, char in chars {
+    is_apostrophe = char == '’' or (char is '‘' | 'ʼ' and is_between_letters(chars, at))
+    plain.push_char(if is_apostrophe { '\'' } else { char })
+  }
+
+  plain
+}
+
+fn is_between_letters(chars: [Char], at: Int) -> Bool {
+  [at - 1, at + 1].all(
+    side => chars.get(side) is some(char) and characters.is_word_part(char) and char != 'ʼ'
+  )
+}
+
 pub fn Spelling.of(word: Str) -> Spelling {
-  lower = unicode.lower(without_breaks(prose.without_invisibles(word)))
-  text = unicode.nfc(prose.with_plain_apostrophes(lower))
+  lower = unicode.lower(without_breaks(characters.without_invisibles(word)))
+  text = unicode.nfc(with_plain_apostrophes(lower))
   var plain = "", beats = List<Int>(), open_vowel: Char? = none
   for char in unicode.nfd(text).chars {
     if open_vowel is some(vowel) and (char == vowel or is_length_mark(char)) {

@@ -1,5 +1,6 @@
 // The editors' table of spelling variants, and the rule for when two spellings match.
 import csv
+import ./characters
 import ./prose
 import ./spelling { Spelling }
 
@@ -57,7 +58,7 @@ pub fn Variants.parse(text: Str) -> Variants {
   while reader.next() {
     var row = List<Spelling>()
     for cell in reader.row {
-      word = prose.trimmed(cell)
+      word = characters.trimmed(cell)
       if word.is_empty() { continue }
       if not prose.is_one_word(word) { fail NotAWord { line: reader.line, cell: word } }
       row.push(Spelling.of(word))
