@@ -108,13 +108,6 @@ pub fn have_same_lengths(a: [Int], b: [Int]) -> Bool {
   done == fewer.size
 }
 
-// Returns the plain letters that follow `plain`, if the word starts with it. A ʼ at the end of a
-// word is a letter, but in a longer word it has become an apostrophe.
-fn Spelling.ending_after(self, plain: Str) -> Str? {
-  if @plain.strip_prefix(plain) is some(ending) { return ending }
-  (try @plain.strip_prefix(try plain.strip_suffix("ʼ"))).strip_prefix("'")
-}
-
 // Returns as much of the text as has this many of the plain form's bytes, unless that would part a
 // letter from its accent.
 fn Spelling.text_up_to(self, plain_size: Int) -> Text? {
@@ -127,6 +120,18 @@ fn Spelling.text_up_to(self, plain_size: Int) -> Text? {
   }
 
   unicode.nfc(letters[..try end])
+}
+
+// Returns the text of the start that has this plain form, if the word has such a start.
+fn Spelling.start_text(self, plain: Str) -> Text? {
+  if @plain.starts_with(plain) { return @text_up_to(plain.size) }
+
+  // A ʼ at the end of a word is a letter, but in a longer word it has become an apostrophe. So
+  // w'enua starts with wʼ. That start gets its ʼ back, or it wouldn't be an exact match for wʼ.
+  letters = try plain.strip_suffix("ʼ")
+  if not (try @plain.strip_prefix(letters)).starts_with("'") { return none }
+  text = try @text_up_to(letters.size + "'".size)
+  text.trim_suffix("'") + "ʼ"
 }
 
 pub spec fn Spelling.starts_with(self, plain: Str) -> Bool {
@@ -151,12 +156,7 @@ pub fn Spelling.start(self, plain: Str) -> Spelling? {
   }
 
   if plain == @plain { return self }
-  ending = try @ending_after(plain)
-  text = try @text_up_to(@plain.size - ending.size)
+  text = try @start_text(plain)
   vowels = plain.char_list().count(is_vowel)
-  Spelling {
-    text: if text.strip_suffix("'") is some(letters) { "{letters}ʼ" } else { text },
-    plain,
-    beats: @beats[..vowels],
-  }
+  Spelling { text, plain, beats: @beats[..vowels] }
 }
