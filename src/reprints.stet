@@ -1,7 +1,7 @@
 // Finds reprinted passages, and decides which printing of each word counts.
 import ./corpus { Corpus }
 import ./shortcuts { Shortcuts }
-import ./slips { Direction, Pair, Reading, Run }
+import ./slips { Pair, Reading, ReadingOrder, UnbrokenRun }
 import ./spans { Division, Span }
 import ./variants { Variants }
 
@@ -128,9 +128,9 @@ spec fn is_at(keys: [Size], passage: [Size], at: Size) -> Bool {
 
 // Wherever `length` words in a row come again, each is another printing of the same word. A text
 // that's shorter than that is a reprint if it's the whole of another.
-fn Printings.link_runs(edit self, documents: Division, length: PassageLength) -> List<Run> {
+fn Printings.link_runs(edit self, documents: Division, length: PassageLength) -> List<UnbrokenRun> {
   keys = @keys
-  var first_seen = Map<[Size], Size>(), runs = List<Run>()
+  var first_seen = Map<[Size], Size>(), runs = List<UnbrokenRun>()
   for document in 0..documents.count() {
     invariant every passage, at in first_seen { is_at(keys, passage, at) }
 
@@ -148,7 +148,7 @@ fn Printings.link_runs(edit self, documents: Division, length: PassageLength) ->
       if later > span.start and runs.last()?.last == last.moved(-1) {
         runs[runs.size - 1].last = last
       } else {
-        runs.push(Run { start, last })
+        runs.push(UnbrokenRun { start, last })
       }
     }
   }
@@ -193,12 +193,12 @@ pub fn Reprints.find(texts: Corpus, table: Variants, length: PassageLength) -> R
   }
 
   runs = printings.link_runs(documents, length)
-  for direction in Direction.all {
-    known = Shortcuts(runs, length, documents, direction)
+  for order in ReadingOrder.all {
+    known = Shortcuts(runs, length, documents, order)
     for run in runs {
-      end = run.end(direction)
+      end = run.end(order)
       (first_text, later_text) = (documents.span_at(end.first), documents.span_at(end.later))
-      printings.follow(Reading { keys, first_text, later_text, direction }, known, end)
+      printings.follow(Reading { keys, first_text, later_text, order }, known, end)
     }
   }
 

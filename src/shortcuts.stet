@@ -1,11 +1,11 @@
 // Saves reading the same words over and over as reprints are followed in one direction. Without it,
 // a book would be read again for each of its slips, and a chant for each of its lines.
-import ./slips { Direction, Pair, Run }
+import ./slips { Pair, ReadingOrder, UnbrokenRun }
 import ./spans { Division }
 
 pub type Shortcuts {
   // The *passage* at a position is just enough words to make a reprint, read from there in this
-  // direction. For each position, this has where that was first printed, or else itself.
+  // order. For each position, this has where that was first printed, or else itself.
   passages: List<Size>,
   // The step from a word to the next is *routine* if it leads to the passage that usually comes
   // next. So two printings of a passage agree for as long as both take routine steps, and then to
@@ -32,17 +32,17 @@ fn usual_next(passages: [Size], step: Int) -> List<Size> {
 
 // `length` is the number of words in a passage.
 pub fn Shortcuts.new(
-  runs: [Run],
+  runs: [UnbrokenRun],
   length: Int,
   documents: Division,
-  direction: Direction,
+  order: ReadingOrder,
 ) -> Shortcuts {
-  step = direction.step
+  step = order.step
   var passages: List<Size> = List.filled_by(documents.end(), at => at)
   var first_ends: List<Size> = List.filled_by(passages.size, at => at)
   var is_first_end = List.filled(passages.size, false)
   for run in runs {
-    end = run.end(direction)
+    end = run.end(order)
     first_ends[end.later] = end.first
     is_first_end[end.first] = true
     for distance in length - 1..=run.last.later - run.start.later {
@@ -55,7 +55,7 @@ pub fn Shortcuts.new(
   var routine_words = List<Size>.filled(passages.size, 0)
   for document in 0..documents.count() {
     text = documents.span(document)
-    edge = if direction is :forward { text.end - 1 } else { text.start }
+    edge = if order is :forward { text.end - 1 } else { text.start }
     for distance in 1..text.size() {
       at = edge - step * distance
       if is_first_end[at] { continue }
