@@ -4,7 +4,8 @@ import ./aside { Aside }
 import ./corpus { Corpus, Level }
 import ./kinds { Kinds }
 import ./lookup { Lookup }
-import ./reprints { PassageLength, Reprints }
+import ./reprint_finder { PassageLength }
+import ./reprints { Reprints }
 import ./scope { Scope }
 import ./search { Hit, Search }
 import ./spans { Division, Span }
@@ -67,7 +68,7 @@ spec fn App.claimed_scope(self) -> Scope {
 }
 
 pub fn App.new(take texts: Corpus, take table: Variants, reprint_length: PassageLength) -> App {
-  copies = Reprints.find(texts, table, reprint_length)
+  copies = reprint_finder.find(texts, table, reprint_length)
   found = Search.nothing(texts)
   summary = Summary.of(Scope { texts, copies, view: texts.whole() }, found, :exact_and_loose)
   App {

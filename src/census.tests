@@ -1,6 +1,6 @@
 import ./aside { Aside }
 import ./fixtures { corpus_of }
-import ./reprints { Reprints }
+import ./reprint_finder
 import ./spans { Span }
 import ./variants { Variants }
 
@@ -10,7 +10,7 @@ fn census_from(start: Size, aside: Aside = Aside.nobody()) -> Census {
     ("1869", "Hone", "nā kua ka ahi nei"),
     ("1870", "Pita", "kua kaa ahi"),
   ])
-  copies = Reprints.find(texts, Variants.empty(), 3)
+  copies = reprint_finder.find(texts, Variants.empty(), 3)
   Census.of(Scope { texts, copies, view: Span { start, end: texts.words.size }, aside })
 }
 

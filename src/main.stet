@@ -11,7 +11,7 @@ import ./app { App }
 import ./corpus { Corpus }
 import ./load
 import ./lookup { Lookup }
-import ./reprints
+import ./reprint_finder
 import ./variants { Variants }
 import ./view
 
@@ -21,7 +21,7 @@ data Options {
   word: Text?,          // the word to start with, which may end in *
   variants: cli.File?,  // a CSV table, with a row for each word's spellings
   // N words in a row make a reprint
-  reprint_words: reprints.PassageLength = reprints.usual_passage_length,
+  reprint_words: reprint_finder.PassageLength = reprint_finder.usual_passage_length,
 }
 
 Options is cli.Cli { folder as "FOLDER", word as "WORD" }

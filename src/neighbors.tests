@@ -1,6 +1,6 @@
 import ./fixtures { corpus_of_bodies }
 import ./lookup { Lookup }
-import ./reprints { Reprints }
+import ./reprint_finder
 import ./scope { Scope }
 import ./variants { Variants }
 
@@ -8,7 +8,7 @@ fn neighbors_in(bodies: [Text], part: Span? = none) -> Text {
   texts = corpus_of_bodies(bodies)
   view = part else texts.whole()
   found = Search(texts, Variants.empty(), Lookup { word: "kā" })
-  copies = Reprints.find(texts, Variants.empty(), 10)
+  copies = reprint_finder.find(texts, Variants.empty(), 10)
   totals = Census.of(Scope { texts, copies, view })
   ranked(texts, view, totals, found, found.hits_in(view))
     .map(each => "{each.word} {each.near.exact}+{each.near.loose}")

@@ -3,7 +3,7 @@ import ./app { App }
 import ./corpus { Corpus }
 import ./document { Document }
 import ./lookup { Lookup }
-import ./reprints
+import ./reprint_finder
 import ./screens { Viewer, single_spaced, strip_rows, title_line }
 
 const files = embed "../sample/texts/"
@@ -12,7 +12,7 @@ const table_rows: Str = embed "../sample/variants.csv"
 fn sample() -> Viewer {
   documents =
     files.map(((name, bytes)) => Document.parse(name, bytes.utf8() else panic("not UTF-8")))
-  Viewer(Corpus(documents), table_rows, reprints.usual_passage_length)
+  Viewer(Corpus(documents), table_rows, reprint_finder.usual_passage_length)
 }
 
 fn looking_for(word: Str) -> App {

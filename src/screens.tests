@@ -4,7 +4,7 @@ import extra/tui { Frame }
 import ./app { App }
 import ./corpus { Corpus }
 import ./fixtures { corpus_of }
-import ./reprints { PassageLength }
+import ./reprint_finder { PassageLength }
 import ./variants { Variants }
 import ./view { Screen }
 

@@ -1,7 +1,7 @@
 import ./document { Document }
 import ./fixtures { Drafts, corpus_of, corpus_of_drafts }
 import ./lookup { Lookup }
-import ./reprints { Reprints }
+import ./reprint_finder
 import ./search { Search }
 import ./spans { Span }
 import ./variants { Variants }
@@ -84,7 +84,7 @@ test "an uneven word is widespread until one writer has over a third of its uses
 }
 
 fn spread_in(texts: Corpus, view: Span) -> Spread {
-  copies = Reprints.find(texts, Variants.empty(), 3)
+  copies = reprint_finder.find(texts, Variants.empty(), 3)
   found = Search(texts, Variants.empty(), Lookup { word: "kā" })
   scope = Scope { texts, copies, view }
   Spread.of(scope, Census.of(scope), found.hits_in(view))

@@ -1,12 +1,12 @@
 import ./corpus { Corpus }
 import ./fixtures { Drafts, corpus_of, corpus_of_drafts }
 import ./lookup { Lookup }
-import ./reprints { Reprints }
+import ./reprint_finder
 import ./search { Tally }
 import ./variants { Variants }
 
 fn summary_in(texts: Corpus, view: Span) -> Summary {
-  copies = Reprints.find(texts, Variants.empty(), 3)
+  copies = reprint_finder.find(texts, Variants.empty(), 3)
   Summary.of(
     Scope { texts, copies, view },
     Search(texts, Variants.empty(), Lookup { word: "kā" }),
@@ -30,7 +30,7 @@ test "the counts in any view are what reading it word by word gives" (
   texts = corpus_of_drafts(drafts)
   ends = [a % texts.words.size, b % texts.words.size].sorted()
   view = Span { start: ends[0], end: ends[1] + 1 }
-  origins = Reprints.find(texts, Variants.empty(), 3).origins
+  origins = reprint_finder.find(texts, Variants.empty(), 3).origins
 
   var words = List<Text>(), homes = List<Int>()
   for number, text in texts.documents {

@@ -1,14 +1,14 @@
 import ./corpus { Corpus }
 import ./fixtures { corpus_of }
 import ./lookup { Lookup }
-import ./reprints { Reprints }
+import ./reprint_finder
 import ./spans { Span }
 import ./variants { Variants }
 
 // Lists the writers from the text with this number to the end.
 fn listed(texts: Corpus, first_text: Size = 0, kinds: Kinds = :exact_and_loose) -> List<Text> {
   view = Span { start: texts.division(:document).span(first_text).start, end: texts.words.size }
-  copies = Reprints.find(texts, Variants.empty(), 3)
+  copies = reprint_finder.find(texts, Variants.empty(), 3)
   ranked(
     Scope { texts, copies, view },
     Search(texts, Variants.empty(), Lookup { word: "kā" }),
