@@ -11,43 +11,6 @@ pub type PassageLength = Int where it >= 2
 
 pub const usual_passage_length = 10
 
-type Printings {
-  keys: [Size],
-  // For each position, the one earlier word that it reprints, or else itself.
-  links: List<Size>,
-  // Whether that link is part of an unbroken run.
-  is_in_run: List<Bool>,
-}
-  claim link_alike(@keys, @links)
-
-// Says that each word links to itself, or to an earlier word that it agrees with.
-spec fn link_alike(keys: [Size], links: [Size]) -> Bool {
-  links.size == keys.size and every at, link in links { link <= at and keys[link] == keys[at] }
-}
-
-type Agreement = in_run | across_slip
-
-// Offers `later` an earlier word that it agrees with. It keeps the first that a run offers, or else
-// the earliest. So the runs have to come in order, and before any slips.
-fn Printings.offer(edit self, first: Size, later: Size, agreement: Agreement) {
-  proved require max(first, later) < @keys.size and @keys[first] == @keys[later]
-
-  if @is_in_run[later] { return }
-  @links[later] = min(@links[later], first)
-  @is_in_run[later] = agreement is :in_run
-}
-
-fn Printings.origins(self) -> List<Size> {
-  claim link_alike(@keys, result)
-
-  var origins = List<Size>()
-  for at, link in @links {
-    origins.push(if link == at { at } else { origins[link] })
-  }
-
-  origins
-}
-
 // Numbers the words so that they stay equal when a reprint modernizes their spelling.
 fn respelling_keys(texts: Corpus, table: Variants) -> List<Size> {
   headwords = table.plain_headwords()
@@ -65,22 +28,45 @@ spec fn is_at(keys: [Size], passage: [Size], at: Size) -> Bool {
   at + passage.size <= keys.size and keys[at..at + passage.size] == passage
 }
 
-// Wherever `length` words in a row come again, each is another printing of the same word. A text
-// that's shorter than that is a reprint if it's the whole of another.
-fn Printings.link_runs(edit self, documents: Division, length: PassageLength) -> List<UnbrokenRun> {
-  keys = @keys
+// Says that each word of the run agrees with the earlier one that's beside it.
+spec fn is_repeat(keys: [Size], run: UnbrokenRun) -> Bool {
+  distance = run.start.later - run.start.first
+  run.last.later - run.last.first == distance
+    and 0 <= run.start.first < run.start.later
+    and run.last.later < keys.size
+    and every later in run.start.later..=run.last.later { keys[later - distance] == keys[later] }
+}
+
+spec fn are_in_order(runs: [UnbrokenRun]) -> Bool {
+  every at in 1..runs.size { runs[at - 1].start.later < runs[at].start.later }
+}
+
+// Finds wherever `length` words in a row come again. A text that's shorter than that is a reprint
+// if it's the whole of another.
+fn unbroken_runs(keys: [Size], documents: Division, length: PassageLength) -> List<UnbrokenRun> {
+  claim are_in_order(result) and every run in result { is_repeat(keys, run) }
+
   var first_seen = Map<[Size], Size>(), runs = List<UnbrokenRun>()
   for document in 0..documents.count() {
-    invariant every passage, at in first_seen { is_at(keys, passage, at) }
+    invariant every passage, at in first_seen {
+      is_at(keys, passage, at) and at < documents.bounds[document]
+    }
+
+    invariant every run in runs {
+      is_repeat(keys, run) and run.start.later < documents.bounds[document]
+    }
+
+    invariant are_in_order(runs)
 
     span = documents.span(document)
     size = min(length, span.size())
-    for later in span.start..=span.end - size {
-      invariant every passage, at in first_seen { is_at(keys, passage, at) }
+    for later in span.start..span.end - size + 1 {
+      invariant every passage, at in first_seen { is_at(keys, passage, at) and at < later }
+      invariant every run in runs { is_repeat(keys, run) and run.start.later < later }
+      invariant are_in_order(runs)
 
       first = first_seen.get_or_insert(keys[later..later + size], later)
       if first == later { continue }
-      for offset in 0..size { @offer(first + offset, later + offset, :in_run) }
 
       start = Pair { first, later }
       last = start.moved(size - 1)
@@ -95,12 +81,67 @@ fn Printings.link_runs(edit self, documents: Division, length: PassageLength) ->
   runs
 }
 
+type Printings {
+  keys: [Size],
+  // For each position, the one earlier word that it reprints, or else itself.
+  links: List<Size>,
+  // Whether that link is part of an unbroken run.
+  is_in_run: List<Bool>,
+}
+  claim link_alike(@keys, @links)
+
+// Says that each word links to itself, or to an earlier word that it agrees with.
+spec fn link_alike(keys: [Size], links: [Size]) -> Bool {
+  links.size == keys.size and every at, link in links { link <= at and keys[link] == keys[at] }
+}
+
+// Links the words of each run. A word that's in several goes with the one that starts first.
+fn Printings.of_runs(keys: [Size], runs: [UnbrokenRun]) -> Printings {
+  proved require are_in_order(runs), every run in runs { is_repeat(keys, run) }
+  claim result.keys == keys
+
+  var links: List<Size> = List.filled_by(keys.size, at => at)
+  var is_in_run = List.filled(keys.size, false)
+  for run in runs {
+    invariant link_alike(keys, links)
+
+    distance = run.start.later - run.start.first
+    for later in run.start.later..run.last.later + 1 {
+      invariant link_alike(keys, links)
+
+      if not is_in_run[later] { links[later] = later - distance }
+      is_in_run[later] = true
+    }
+  }
+
+  Printings { keys, links, is_in_run }
+}
+
+// A word in a run keeps its link. Any other ends up with the earliest word that it's given here,
+// whatever the order of the calls.
+fn Printings.link_across_slip(edit self, first: Size, later: Size) {
+  proved require max(first, later) < @keys.size and @keys[first] == @keys[later]
+
+  if not @is_in_run[later] { @links[later] = min(@links[later], first) }
+}
+
+fn Printings.origins(self) -> List<Size> {
+  claim link_alike(@keys, result)
+
+  var origins = List<Size>()
+  for at, link in @links {
+    origins.push(if link == at { at } else { origins[link] })
+  }
+
+  origins
+}
+
 // Follows a run from its end, and links the words that agree.
 fn Printings.follow(edit self, reading: Reading, known: Shortcuts, end: Pair) {
   proved require reading.keys == @keys
 
   // No reprint is followed from one text into the next.
-  claim before Printings.offer(_, a, b, _) {
+  claim before Printings.link_across_slip(_, a, b) {
     reading.first_text.has(a) and reading.later_text.has(b)
   }
 
@@ -110,7 +151,7 @@ fn Printings.follow(edit self, reading: Reading, known: Shortcuts, end: Pair) {
     if known.is_same_passage(at) {
       at = reading.ahead(at, known.settled_after(at))
     } else {
-      @offer(at.first, at.later, :across_slip)
+      @link_across_slip(at.first, at.later)
     }
 
     // Another run takes over at its own end. And in a chant, a skip can bring both printings to one
@@ -125,13 +166,8 @@ pub fn find(texts: Corpus, table: Variants, length: PassageLength) -> Reprints {
 
   keys = respelling_keys(texts, table)
   documents = texts.division(:document)
-  var printings = Printings {
-    keys,
-    links: List.filled_by(keys.size, at => at),
-    is_in_run: List.filled(keys.size, false),
-  }
-
-  runs = printings.link_runs(documents, length)
+  runs = unbroken_runs(keys, documents, length)
+  var printings = Printings.of_runs(keys, runs)
   for order in ReadingOrder.all {
     known = Shortcuts(runs, length, documents, order)
     for run in runs {
