@@ -1,19 +1,56 @@
 // Saves reading the same words over and over as reprints are followed in one direction. Without it,
 // a book would be read again for each of its slips, and a chant for each of its lines.
+//
+// The *passage* at a position is just enough words to make a reprint, read from there in that
+// direction. `length` is always the number of words in one.
 import ./slips { Pair, ReadingOrder, UnbrokenRun }
 import ./spans { Division }
 
-pub type Shortcuts {
-  // The *passage* at a position is just enough words to make a reprint, read from there in this
-  // order. For each position, this has where that was first printed, or else itself.
-  passages: List<Size>,
-  // The step from a word to the next is *routine* if it leads to the passage that usually comes
-  // next. So two printings of a passage agree for as long as both take routine steps, and then to
-  // that passage's end. This counts those words from each position, up to the text's edge or a
-  // run's end.
-  routine_words: List<Size>,
-  // For each position, where the run that ends there ends in its first printing, or else itself.
-  first_ends: List<Size>,
+// Each table has an entry for every position.
+pub type Shortcuts { passages: List<Size>, routine_words: List<Size>, first_ends: List<Size> }
+
+pub fn Shortcuts.new(
+  runs: [UnbrokenRun],
+  length: Int,
+  documents: Division,
+  order: ReadingOrder,
+) -> Shortcuts {
+  passages = number_passages(runs, length, documents.end(), order)
+  routine_words = count_routine_words(passages, runs, length, documents, order)
+  Shortcuts { passages, routine_words, first_ends: pair_run_ends(runs, documents.end(), order) }
+}
+
+// For each position, returns where its passage was first printed.
+fn number_passages(
+  runs: [UnbrokenRun],
+  length: Int,
+  words: Size,
+  order: ReadingOrder,
+) -> List<Size> {
+  var passages: List<Size> = List.filled_by(words, at => at)
+  for run in runs {
+    end = run.end(order)
+
+    // A passage that starts any nearer to the run's end would reach beyond it.
+    for distance in length - 1..=run.last.later - run.start.later {
+      at = end.moved(-order.step * distance)
+      passages[at.later] = at.first
+    }
+  }
+
+  passages
+}
+
+// For each position where a run ends, returns where it ends in its first printing. Any other
+// position has itself.
+fn pair_run_ends(runs: [UnbrokenRun], words: Size, order: ReadingOrder) -> List<Size> {
+  var first_ends: List<Size> = List.filled_by(words, at => at)
+  for run in runs {
+    end = run.end(order)
+    first_ends[end.later] = end.first
+  }
+
+  first_ends
 }
 
 // For each passage, the one that's a step on from most of its printings, by Boyer and Moore's vote.
@@ -30,27 +67,25 @@ fn usual_next(passages: [Size], step: Int) -> List<Size> {
   usual
 }
 
-// `length` is the number of words in a passage.
-pub fn Shortcuts.new(
+// The step from a word to the next is *routine* if it leads to the passage that usually comes next.
+// So two printings of a passage still share a passage for as long as both take routine steps. For
+// each position, this counts the next words that are known in that way. The count stops at the
+// text's edge, and where a run ends in its first printing, so that no such end is passed over.
+fn count_routine_words(
+  passages: [Size],
   runs: [UnbrokenRun],
   length: Int,
   documents: Division,
   order: ReadingOrder,
-) -> Shortcuts {
-  step = order.step
-  var passages: List<Size> = List.filled_by(documents.end(), at => at)
-  var first_ends: List<Size> = List.filled_by(passages.size, at => at)
+) -> List<Size> {
   var is_first_end = List.filled(passages.size, false)
-  for run in runs {
-    end = run.end(order)
-    first_ends[end.later] = end.first
-    is_first_end[end.first] = true
-    for distance in length - 1..=run.last.later - run.start.later {
-      at = end.moved(-step * distance)
-      passages[at.later] = at.first
-    }
-  }
+  for run in runs { is_first_end[run.end(order).first] = true }
 
+  // At a step that isn't routine, two printings may go on to different passages. They still share
+  // the one that they're at, so its other words agree, but nothing is known beyond those.
+  rest_of_passage = length - 1
+
+  step = order.step
   usual = usual_next(passages, step)
   var routine_words = List<Size>.filled(passages.size, 0)
   for document in 0..documents.count() {
@@ -61,11 +96,11 @@ pub fn Shortcuts.new(
       if is_first_end[at] { continue }
       onward = routine_words[at + step] + 1
       is_routine = usual[passages[at]] == passages[at + step]
-      routine_words[at] = if is_routine { onward } else { min(onward, length - 1) }
+      routine_words[at] = if is_routine { onward } else { min(onward, rest_of_passage) }
     }
   }
 
-  Shortcuts { passages, routine_words, first_ends }
+  routine_words
 }
 
 // The first test only saves a slow read of memory.
