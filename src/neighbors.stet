@@ -92,49 +92,77 @@ proof fn none_near(texts: Corpus, hits: [Hit], start: Int, from: Int, to: Int) {
   }
 }
 
-// Adds the neighbors of one kind of match to that kind's side of the tallies.
-fn add_near(edit tallies: Map<Size, Tally>, kind: Match, counts: Map<Size, Int>, found: Search) {
-  proved require every _, count in counts { count > 0 }
-  proved require every _, tally in tallies { tally.exact > 0 or tally.loose > 0 }
-  claim every _, tally in tallies { tally.exact > 0 or tally.loose > 0 }
-  claim every word, _ in tallies { is_other_word(found, word) or (old tallies).has(word) }
-  claim every word: Size {
-    every side: Match {
-      tallied(tallies, word, side)
-        == tallied(old tallies, word, side)
-          + if side == kind and is_other_word(found, word) { counts.get(word) else 0 } else { 0 }
-    }
-  }
-
-  for word, count in counts {
-    invariant every each: Size {
-      every side: Match {
-        tallied(tallies, each, side)
-          == tallied(old tallies, each, side)
-            + if side == kind and is_other_word(found, each) and not _rest.has(each) {
-              counts.get(each) else 0
-            } else {
-              0
-            }
-      }
-    }
-
-    if found.matches[word] is none { tallies.get_or_insert(word, Tally {}).add(kind, count) }
-  }
-}
-
 spec fn is_other_word(found: Search, word: Int) -> Bool {
   0 <= word < found.matches.size and found.matches[word] is none
 }
 
-spec fn tallied(tallies: Map<Size, Tally>, word: Size, kind: Match) -> Int {
-  tally = tallies.get(word) else return 0
-  if kind is :exact { tally.exact } else { tally.loose }
+pub data Neighbor {
+  // The word, and its number among the collection's spellings.
+  word: Text,
+  spelling: Size,
+  // How often it stands by an exact match, and by a loose one.
+  near: Tally,
+  // A place that's by both counts once here.
+  places: Int,
 }
 
-// `near` says how often it stands by an exact match, and by a loose one. A place that's by both
-// counts once in `places`.
-pub data Neighbor { word: Text, near: Tally, places: Int }
+// A neighbor's exact count comes from exact matches alone, and its loose count from loose ones.
+spec fn times_near_kind(texts: Corpus, view: Span, hits: [Hit], kind: Match, word: Int) -> Int {
+  times_near(texts, hits.filter(hit => hit.kind == kind), word, view.start, view.end)
+}
+
+// Says that this isn't a match itself, and that its figures are right. No word is a neighbor if it
+// stands only in another text, or out of view.
+spec fn Neighbor.is_right(self, texts: Corpus, view: Span, found: Search, hits: [Hit]) -> Bool {
+  texts.spellings.get(@spelling)?.text == @word
+    and is_other_word(found, @spelling)
+    and @near.exact == times_near_kind(texts, view, hits, :exact, @spelling)
+    and @near.loose == times_near_kind(texts, view, hits, :loose, @spelling)
+    and @places == times_near(texts, hits, @spelling, view.start, view.end)
+    and (@near.exact > 0 or @near.loose > 0)
+}
+
+spec fn is_neighbor(texts: Corpus, view: Span, found: Search, hits: [Hit], word: Int) -> Bool {
+  times = times_near_kind(texts, view, hits, :exact, word)
+    + times_near_kind(texts, view, hits, :loose, word)
+  times > 0 and is_other_word(found, word)
+}
+
+// Lists the neighbors of exact matches in the order they're seen, and then the rest in the same
+// way.
+fn gathered(texts: Corpus, view: Span, found: Search, hits: [Hit]) -> List<Neighbor> {
+  proved require search.are_in_order(hits)
+  claim every neighbor in result { neighbor.is_right(texts, view, found, hits) }
+  claim every word: Size {
+    if is_neighbor(texts, view, found, hits, word) {
+      any neighbor in result { neighbor.spelling == word }
+    }
+  }
+
+  exact = count_near(texts, view, hits.filter(hit => hit.kind is :exact))
+  loose = count_near(texts, view, hits.filter(hit => hit.kind is :loose))
+  places = count_near(texts, view, hits)
+  seen = exact.keys() + loose.keys().filter(word => not exact.has(word))
+  others = seen.filter(word => found.matches[word] is none)
+  prove every word: Size {
+    if is_neighbor(texts, view, found, hits, word) { exact.has(word) or loose.has(word) }
+  }
+
+  prove every word: Size {
+    if exact.has(word) or loose.has(word) { seen.has(word) }
+  }
+
+  prove every word: Size {
+    if is_neighbor(texts, view, found, hits, word) { others.has(word) }
+  }
+
+  others.map(word => Neighbor {
+    word: texts.spellings[word].text,
+    spelling: word,
+    near: Tally { exact: exact.get(word) else 0, loose: loose.get(word) else 0 },
+    places: places[word],
+  })
+}
 
 // This is the log-likelihood ratio, made negative for words that avoid each other. It's near 0 for
 // a particle such as "te", which is no commoner beside the word than anywhere else.
@@ -146,8 +174,28 @@ fn attraction(together: Int, all_near: Int, in_view: Size, all_in_view: Size) ->
   if observed < expected { -surprise } else { surprise }
 }
 
-// Ranks the neighbors of `counted`, which are hits in the view, in order. Words that were seen at
-// just one place come last, since that may be chance.
+// Says that a word that's seen at one place never comes before one that's seen at more.
+spec fn lone_ones_are_last(listed: [Neighbor]) -> Bool {
+  every later in 0..listed.size {
+    every earlier in 0..later { listed[earlier].places != 1 or listed[later].places == 1 }
+  }
+}
+
+// Words that were seen at just one place come last, since that may be chance.
+fn sort_best_first(edit listed: List<Neighbor>, totals: Census) {
+  claim is_permutation(listed, old listed) and lone_ones_are_last(listed)
+
+  all_near = listed.sum(each => each.places)
+  listed.sort_by(
+    each => -attraction(each.places, all_near, totals.by_spelling[each.spelling], totals.words)
+  )
+
+  // This keeps that order within each group. It's a sort of its own so that the proof needs no
+  // floats.
+  listed.sort_by(each => Int(each.places == 1))
+}
+
+// Ranks the neighbors of `counted`, which are hits in the view, in order.
 pub fn ranked(
   texts: Corpus,
   view: Span,
@@ -156,82 +204,17 @@ pub fn ranked(
   counted: [Hit],
 ) -> List<Neighbor> {
   proved require search.are_in_order(counted)
-
-  // A neighbor's exact count comes from exact matches alone, and its loose count from loose ones.
-  spec exact = counted.filter(hit => hit.kind is :exact)
-  spec loose = counted.filter(hit => hit.kind is :loose)
-  claim every neighbor in result {
-    any word, spelling in texts.spellings {
-      neighbor.word == spelling.text
-        and is_other_word(found, word)
-        and neighbor.near.exact == times_near(texts, exact, word, view.start, view.end)
-        and neighbor.near.loose == times_near(texts, loose, word, view.start, view.end)
-        and neighbor.places == times_near(texts, counted, word, view.start, view.end)
-    }
-  }
-
-  // A word that's seen at one place never comes before one that's seen at more.
-  claim every later in 0..result.size {
-    every earlier in 0..later { result[earlier].places != 1 or result[later].places == 1 }
-  }
-
-  // So no word is listed that stands only in another text, or out of view.
-  claim every neighbor in result { neighbor.near.exact > 0 or neighbor.near.loose > 0 }
+  claim every neighbor in result { neighbor.is_right(texts, view, found, counted) }
+  claim lone_ones_are_last(result)
 
   // No neighbor is left out.
-  claim every word, spelling in texts.spellings {
-    times = times_near(texts, exact, word, view.start, view.end)
-      + times_near(texts, loose, word, view.start, view.end)
-    if times > 0 and is_other_word(found, word) {
-      any neighbor in result { neighbor.word == spelling.text }
+  claim every word: Size {
+    if is_neighbor(texts, view, found, counted, word) {
+      any neighbor in result { neighbor.spelling == word }
     }
   }
 
-  var tallies = Map<Size, Tally>()
-  add_near(
-    edit tallies,
-    :exact,
-    count_near(texts, view, counted.filter(hit => hit.kind is :exact)),
-    found,
-  )
-  add_near(
-    edit tallies,
-    :loose,
-    count_near(texts, view, counted.filter(hit => hit.kind is :loose)),
-    found,
-  )
-  prove every word, tally in tallies {
-    tally.exact == tallied(tallies, word, :exact) and tally.loose == tallied(tallies, word, :loose)
-  }
-
-  prove every word, tally in tallies {
-    is_other_word(found, word)
-      and tally.exact == times_near(texts, exact, word, view.start, view.end)
-      and tally.loose == times_near(texts, loose, word, view.start, view.end)
-  }
-
-  prove every word: Size {
-    tallies.has(word) or tallied(tallies, word, :exact) + tallied(tallies, word, :loose) == 0
-  }
-
-  places = count_near(texts, view, counted)
-  var entries = tallies.entry_list()
-  all_near = entries.sum(entry => places[entry.key])
-  entries.sort_by(
-    entry => -attraction(places[entry.key], all_near, totals.by_spelling[entry.key], totals.words)
-  )
-
-  // This keeps that order within each group. It's a sort of its own so that the proof needs no
-  // floats.
-  entries.sort_by(entry => Int(places.get(entry.key) == 1))
-
-  prove every word, _ in tallies {
-    any entry in entries { entry.key == word }
-  }
-
-  entries.map(entry => Neighbor {
-    word: texts.spellings[entry.key].text,
-    near: entry.value,
-    places: places[entry.key],
-  })
+  var listed = gathered(texts, view, found, counted)
+  sort_best_first(edit listed, totals)
+  listed
 }
