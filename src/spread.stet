@@ -82,8 +82,9 @@ fn verdict(shares: [Share]) -> Verdict {
   claim (result is :absent) == (uses == 0)
   claim (result is :too_rare) == (0 < uses < 5)
   claim (result is :lone_writer) == (uses >= 5 and not is_judged)
-  claim every writer, share in shares {
-    (result == :favorite_of(writer)) == (is_judged and is_favorite(shares, share))
+  claim every writer: Size {
+    (result == :favorite_of(writer))
+      == (is_judged and writer < shares.size and is_favorite(shares, shares[writer]))
   }
 
   claim (result is :widespread)
@@ -92,12 +93,6 @@ fn verdict(shares: [Share]) -> Verdict {
       and shares.count(share => share.uses > 0) >= 3
       and ((evenness_percent(shares) is some(percent) and percent >= 50)
         or every share in shares { 3 * share.uses <= uses }))
-
-  // A word that only one or two writers use is never called widespread, however often they do.
-  claim if result is :widespread { shares.count(share => share.uses > 0) >= 3 }
-  claim if result is :favorite_of(writer) {
-    2 * shares[writer].uses > shares.sum(share => share.uses)
-  }
 
   all_uses = shares.sum(share => share.uses)
   if all_uses == 0 { return :absent }

@@ -18,31 +18,13 @@ test "evenness compares each writer's uses with how much they wrote" {
   expect evenness_percent(shares_of([(0, 100), (0, 100)])) is none
 }
 
-test "the verdict tells a widespread word from a favorite" {
-  expect verdict([]) == :absent
-  expect verdict(shares_of([(4, 100), (0, 900)])) == :too_rare
-  expect verdict(shares_of([(5, 100), (0, 0)])) == :lone_writer
-  expect verdict(shares_of([(1, 100), (9, 100), (1, 100)])) == :favorite_of(1)
-  expect verdict(shares_of([(2, 100), (2, 100), (1, 100)])) == :widespread
-  expect verdict(shares_of([(5, 100), (5, 100), (0, 800)])) == :patchy
-  expect verdict(shares_of([(5, 100), (5, 100), (1, 800)])) == :patchy
-}
-
-test "a rare word can be widespread" {
-  expect verdict(shares_of([(2, 10), (2, 10), (2, 10), (0, 9000)])) == :widespread
-}
-
-test "writing most of the collection doesn't make every word your favorite" {
-  expect verdict(shares_of([(80, 800), (10, 100), (10, 100)])) == :widespread
-  expect verdict(shares_of([(5, 990), (0, 10)])) == :patchy
-}
-
 fn verdict_on(pairs: [(Size, Size)]) -> Verdict { verdict(shares_of(pairs)) }
 
 test "a verdict takes five uses and two writers" {
+  expect verdict_on([]) == :absent
   expect verdict_on([(0, 100), (0, 100)]) == :absent
   expect verdict_on([(1, 100), (0, 100)]) == :too_rare
-  expect verdict_on([(4, 100), (0, 100)]) == :too_rare
+  expect verdict_on([(4, 100), (0, each(100, 900))]) == :too_rare
   expect verdict_on([(5, 100), (0, 100)]) == :favorite_of(0)
   expect verdict_on([(4, 100), (0, 0)]) == :too_rare
   expect verdict_on([(5, 100), (0, 0)]) == :lone_writer
@@ -62,11 +44,18 @@ test "a favorite takes 3 times the others' rate, and not a word less" {
 }
 
 test "a favorite takes over half of the uses" {
+  expect verdict_on([(1, 100), (9, 100), (1, 100)]) == :favorite_of(1)
   expect verdict_on([(5, 1000), (6, 10)]) == :favorite_of(1)
   expect verdict_on([(5, 10), (5, 1000)]) == :patchy
 }
 
+test "writing most of the collection doesn't make every word your favorite" {
+  expect verdict_on([(80, 800), (10, 100), (10, 100)]) == :widespread
+  expect verdict_on([(5, 990), (0, 10)]) == :patchy
+}
+
 test "widespread takes three writers who use the word" {
+  expect verdict_on([(2, 100), (2, 100), (1, 100)]) == :widespread
   expect verdict_on([(3, 100), (3, 100), (1, 1)]) == :widespread
   expect verdict_on([(3, 100), (3, 100), (0, 1)]) == :patchy
 }
@@ -79,8 +68,10 @@ test "widespread takes an evenness that shows as 50%" {
 }
 
 test "an uneven word is widespread until one writer has over a third of its uses" {
+  expect verdict_on([(2, 10), (2, 10), (2, 10), (0, 9000)]) == :widespread
   expect verdict_on([(33, 100), (33, 100), (33, 100), (0, 9000)]) == :widespread
   expect verdict_on([(33, 100), (34, 100), (33, 100), (0, 9000)]) == :patchy
+  expect verdict_on([(5, 100), (5, 100), (each(0, 1), 800)]) == :patchy
 }
 
 fn spread_in(texts: Corpus, view: Span) -> Spread {
