@@ -1,5 +1,5 @@
 // The collection laid end to end, in order of date. A *position* counts words from its start.
-import ./document { Document }
+import ./document { Document, unsigned_name }
 import ./prose
 import ./spans { Division, Span }
 import ./spelling { Spelling }
@@ -54,7 +54,7 @@ pub fn decade_name(text: Document) -> Text { "{decade_of(text)}s" }
 
 // Names are spelled as variously as words are, so Hēmi and Hemi are one writer.
 fn number_writers(documents: [Document]) -> (List<Text>, List<Size>) {
-  var names: List<Text> = ["unsigned"], numbers = List<Size>(), known = Map<Text, Size>()
+  var names: List<Text> = [unsigned_name], numbers = List<Size>(), known = Map<Text, Size>()
   for text in documents {
     if text.writer is some(name) {
       number = known.get_or_insert(Spelling.of(name).plain, names.size)

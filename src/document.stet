@@ -22,6 +22,11 @@ pub Date is Shown {
 // `writer` is none if the text is unsigned. `body` is exactly what the file has after its header.
 pub data Document { title: Text, writer: Text?, date: Date, body: Text }
 
+// This stands in for a writer's name, in a header and on the screen.
+pub const unsigned_name = "unsigned"
+
+pub fn Document.writer_name(self) -> Str { @writer else unsigned_name }
+
 pub type Problem = no_date | bad_date(Text) | bad_header_line(Int) | repeated_field(Text) | no_words
 
 pub fn Problem.message(self) -> Text {
@@ -76,7 +81,7 @@ fn split_header(contents: Str) -> (Map<Field, Text>, Str) {
 }
 
 fn named_writer(name: Str) -> Text? {
-  if characters.without_invisibles(name).equals_no_case_ascii("unsigned") { none } else { name }
+  if characters.without_invisibles(name).equals_no_case_ascii(unsigned_name) { none } else { name }
 }
 
 // The file's name serves as the title if the header has none.

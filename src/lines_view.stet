@@ -47,7 +47,7 @@ fn heading(state: App, listed: LineList) {
 fn source(text: Document, width: Size) {
   title = " · {text.title}"
   room = max(width - tui.display_width(title), width / 2)
-  ui.label(tui.truncate("› {text.writer else "unsigned"}", room) + title, look.heading)
+  ui.label(tui.truncate("› {text.writer_name()}", room) + title, look.heading)
 }
 
 // The columns for the date, for the sentence before the use, and for the rest of it.

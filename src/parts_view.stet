@@ -25,7 +25,7 @@ pub fn show(edit state: App) {
   })
 }
 
-fn citation(text: Document) -> Text { "{text.date} · {text.writer else "unsigned"} · {text.title}" }
+fn citation(text: Document) -> Text { "{text.date} · {text.writer_name()} · {text.title}" }
 
 // The width that a text's row needs for its citation and counts. Its strip gets half of the rest.
 const text_row_columns = 48

@@ -67,7 +67,10 @@ fn has_final_stop(gap: Str) -> Bool {
 // `gap` is what lies between `word` and the next word. If a sentence ends there, this returns where
 // in the gap the next one starts. That's after the last space, so an opening quote goes with it.
 fn sentence_break(word: Str, gap: Str) -> Size? {
+  // This only saves time. Most gaps are one space, and a break needs at least a stop and a space,
+  // or two line breaks.
   if gap.size < 2 { return none }
+
   (through_space, _) = unicode.split_suffix_where(gap, char => not char.is_space())
   follows_initial =
     trimmed(gap) == "." and is_initial(word) and without_invisibles(gap).starts_with(".")
