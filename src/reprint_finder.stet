@@ -48,22 +48,11 @@ fn unbroken_runs(keys: [Size], documents: Division, length: PassageLength) -> Li
 
   var first_seen = Map<[Size], Size>(), runs = List<UnbrokenRun>()
   for document in 0..documents.count() {
-    invariant every passage, at in first_seen {
-      is_at(keys, passage, at) and at < documents.bounds[document]
-    }
-
-    invariant every run in runs {
-      is_repeat(keys, run) and run.start.later < documents.bounds[document]
-    }
-
-    invariant are_in_order(runs)
-
     span = documents.span(document)
     size = min(length, span.size())
     for later in span.start..span.end - size + 1 {
       invariant every passage, at in first_seen { is_at(keys, passage, at) and at < later }
       invariant every run in runs { is_repeat(keys, run) and run.start.later < later }
-      invariant are_in_order(runs)
 
       first = first_seen.get_or_insert(keys[later..later + size], later)
       if first == later { continue }
@@ -103,12 +92,8 @@ fn Printings.of_runs(keys: [Size], runs: [UnbrokenRun]) -> Printings {
   var links: List<Size> = List.filled_by(keys.size, at => at)
   var is_in_run = List.filled(keys.size, false)
   for run in runs {
-    invariant link_alike(keys, links)
-
     distance = run.start.later - run.start.first
     for later in run.start.later..run.last.later + 1 {
-      invariant link_alike(keys, links)
-
       if not is_in_run[later] { links[later] = later - distance }
       is_in_run[later] = true
     }

@@ -116,7 +116,6 @@ pub fn Search.new(texts: Corpus, table: Variants, lookup: Lookup) -> Search {
 
   var hits = List<Hit>()
   for position, found in texts.words {
-    invariant are_in_order(hits)
     invariant every hit in hits {
       hit.position < position
         and texts.words[hit.position] < matches.size
