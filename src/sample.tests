@@ -2,11 +2,15 @@
 import ./app { App }
 import ./corpus { Corpus }
 import ./document { Document }
+import ./keyboard { escape }
 import ./lookup { Lookup }
 import ./reprint_finder
-import ./screens { Viewer, single_spaced, strip_rows, title_line }
+import ./screens {
+  Viewer, panel_row, part_rows, single_spaced, strip_rows, title_line, writer_rows,
+}
 
 const files = embed "../sample/texts/"
+const readme: Str = embed "../README.md"
 const table_rows: Str = embed "../sample/variants.csv"
 
 fn sample() -> Viewer {
@@ -19,6 +23,17 @@ fn looking_for(word: Str) -> App {
   var state = sample().state
   state.look_up(Lookup { word })
   state
+}
+
+test "README.md's example runs as it's shown" {
+  expect readme.contains(sample().after("kōrero\r"))
+  expect writer_rows(sample().after("kōrero\rw"))[0] == "Wiremu Tai 140 0 5 35,714"
+  to_sentence = "kōrero\rw\r\r"
+  expect part_rows(sample().after(to_sentence)).join(" ")
+    == "Ka tu te kaumatua ki te korero mo te whenua."
+  shown = sample().after("{to_sentence}{escape.repeat(3)}/otira_\r")
+  expect title_line(shown).trim() == "otirā  All texts"
+  expect panel_row(shown, :both_verdict) == "both favorite of Wiremu Tai"
 }
 
 test "kōrero is widespread, and one of its uses is printed three times" {
