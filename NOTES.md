@@ -18,7 +18,8 @@ None.
 8. Adding a text after all the others never changes which earlier words count, or who is credited
    with them.
 9. A word's neighbors never come from another document.
-10. A neighbor that's seen at one place never comes before one that's seen at more.
+10. With loose matches taken in, a neighbor that's seen at one place never comes before one that's
+    seen at two.
 11. The uses of the writers who aren't set aside add up to "without reprints", exact and loose each
     by itself.
 12. Setting a writer aside changes no writer's figures or lines, and bringing everyone back restores

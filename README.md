@@ -143,7 +143,8 @@ each printing in a file of its own, since in one file they take half a minute or
 also slow with `--reprint-words` in the thousands, and a larger number can take minutes.
 
 ## What's proved, and what's only tested
-The proofs start from what has been read from your files and keys, and stop short of the screen.
+The proofs start from what has been read from your files and keys, and stop short of the screen. They
+allow for writers who are set aside, and for loose matches that `v` has left out. These are proved:
 - **The collection** has each loaded text's words, in order, and no others.
 - **A match** is never exact unless it has your word's vowel lengths, whatever the table says. Every
   use of your own spelling is exact, and every use that differs only in vowel length is found. No other
